@@ -1,0 +1,112 @@
+// Splits one row of the listing into its line number and the words of its code.
+import ./layout { Fields, Layout }
+
+const tab_width = 8
+
+// A word in the label or the operand. `room` is the longest spelling that would fit in its place.
+pub data CodeWord { text: Text, is_label: Bool, room: Int }
+
+pub data Statement { number: Text, words: List<CodeWord> }
+
+// The columns from `start` up to but not including `end`, which may be empty.
+data Span { start: Int, end: Int }
+
+pub fn parse(text: Str, fields: Fields, layout: Layout) -> Statement {
+  row = expand_tabs(text)
+  words = word_spans(row, fields, layout).map(span => {
+    is_label = span.start < fields.label.end
+    code = if is_label {
+      label_span(row, fields, layout)
+    } else {
+      operand_span(row, fields, layout)
+    }
+
+    columns = if is_label { fields.label } else { fields.operand }
+    spare = columns.end - code.start - cell(row, code.start, code.end).char_count()
+    CodeWord {
+      text: cell(row, span.start, span.end),
+      is_label,
+      room: span.end - span.start + spare,
+    }
+  })
+
+  Statement { number: cell(row, fields.number.start, fields.number.end), words }
+}
+
+fn expand_tabs(text: Str) -> List<Char> {
+  var row = List<Char>()
+  for c in text.chars {
+    if c == '\t' { row.grow_by(tab_width - row.size % tab_width, ' ') } else { row.push(c) }
+  }
+
+  row
+}
+
+// What's typed in these columns. A row may end before they do.
+fn cell(row: [Char], start: Int, end: Int) -> Text {
+  Text.from_chars(row[min(start, row.size)..min(end, row.size)]).trim()
+}
+
+fn word_spans(row: [Char], fields: Fields, layout: Layout) -> List<Span> {
+  words_within(row, label_span(row, fields, layout), layout)
+    + words_within(row, operand_span(row, fields, layout), layout)
+}
+
+// Where a marked comment or the row's end stops the code. A mark counts even between quotes, so
+// that a missing quote can't turn a comment into code.
+fn code_end(row: [Char], fields: Fields, layout: Layout) -> Int {
+  var is_blank_so_far = true
+  for at in min(fields.label.start, row.size)..row.size {
+    if layout.comment_marks.has(row[at]) { return at }
+    if is_blank_so_far and layout.comment_line_marks.has(row[at]) { return at }
+    if row[at] != ' ' { is_blank_so_far = false }
+  }
+
+  row.size
+}
+
+fn label_span(row: [Char], fields: Fields, layout: Layout) -> Span {
+  end = min(fields.label.end, code_end(row, fields, layout))
+  Span { start: min(fields.label.start, end), end }
+}
+
+fn operand_span(row: [Char], fields: Fields, layout: Layout) -> Span {
+  end = min(fields.operand.end, code_end(row, fields, layout))
+  start = min(fields.operand.start, end)
+  if has_prose_operation(row, fields, layout) { return Span { start, end: start } }
+  if layout.has_spaced_operands { return Span { start, end } }
+
+  var quote: Char? = none
+  for at in start..end {
+    if quote is none and row[at] == ' ' { return Span { start, end: at } }
+    quote = quote_after(quote, row[at])
+  }
+
+  Span { start, end }
+}
+
+fn has_prose_operation(row: [Char], fields: Fields, layout: Layout) -> Bool {
+  layout.prose_operations.has(cell(row, fields.operation.start, fields.operation.end).upper_ascii())
+}
+
+fn is_quote(c: Char) -> Bool { c is '\'' | '"' }
+
+// The quote that's open after `c`, given the one that was open before it.
+fn quote_after(open: Char?, c: Char) -> Char? {
+  if open is none and is_quote(c) { c } else if open == c { none } else { open }
+}
+
+// Leaves out quoted text, and a word that leads straight into it, as the type in CL8'NAME' does.
+fn words_within(row: [Char], code: Span, layout: Layout) -> List<Span> {
+  var words = List<Span>(), quote: Char? = none, start = code.start
+  for at in code.start..code.end {
+    if quote is none and layout.is_word_char(row[at]) { continue }
+    if start < at and not is_quote(row[at]) { words.push(Span { start, end: at }) }
+    quote = quote_after(quote, row[at])
+    start = at + 1
+  }
+
+  if start < code.end { words.push(Span { start, end: code.end }) }
+
+  words
+}

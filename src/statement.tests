@@ -1,0 +1,49 @@
+fn parse_with(row: Str, settings: [Str]) -> Statement {
+  var layout = Layout {}
+  layout.set("columns number 1-4 label 6-11 operation 13-16 operand 18-40".words().list())
+  for setting in settings { layout.set(setting.words().list()) }
+  parse(row, layout.fields else panic("the columns were just set"), layout)
+}
+
+fn words_of(row: Str, settings: [Str] = []) -> Text {
+  parse_with(row, settings).words.map(word => word.text).join(" ")
+}
+
+test "the label and the operand are read from their columns" {
+  expect parse_with("0012 LOOP   ADD  TABLE+1,X2", []) == Statement {
+    number: "0012",
+    words: [
+      CodeWord { text: "LOOP", is_label: true, room: 6 },
+      CodeWord { text: "TABLE", is_label: false, room: 18 },
+      CodeWord { text: "1", is_label: false, room: 14 },
+      CodeWord { text: "X2", is_label: false, room: 15 },
+    ],
+  }
+
+  expect parse_with("", []) == Statement { number: "", words: [] }
+  expect words_of("0012 L?OP:  ADD  TØP") == "L?OP TØP"
+  expect words_of("0012 LOOP\t TOP") == "LOOP TOP"
+}
+
+test "words in comments aren't read" {
+  expect words_of("0012 * LOOP ADD  TOTAL") == ""
+  expect words_of("0012    * A LONG COMMENT") == ""
+  expect words_of("0012        ADD  TOTAL  AND COUNT") == "TOTAL"
+  expect words_of("0012        HLT    TOTAL IS DONE") == ""
+  expect words_of("0012        ADD  TOTAL;COUNT", ["comment ;"]) == "TOTAL"
+  expect words_of("0012 A;LOOP ADD  TOTAL", ["comment ;"]) == "A"
+  expect words_of("0012 /LOOP  ADD  TOTAL", ["comment-line /"]) == ""
+  expect words_of("0012 LOOP   REM  TOTAL", ["prose rem"]) == "LOOP"
+  expect words_of("0012        ADD  A, B                   COUNT", ["operands spaced"]) == "A B"
+  expect words_of("0012        ADD  \"A ;SAY \"HI THERE\"", ["operands spaced", "comment ;"]) == ""
+}
+
+test "a star in the operand doesn't begin a comment" {
+  expect words_of("0012        TRA  *+SIZE*TWO") == "SIZE TWO"
+}
+
+test "quoted text and its type aren't read" {
+  expect words_of("0012        CLC  =CL4'END ',CARD LAST") == "CARD"
+  expect words_of("0012        DC   \"IT'S A\",B C") == "B"
+  expect words_of("0012        DC   A,'NEVER CLOSED") == "A"
+}
