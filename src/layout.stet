@@ -88,6 +88,10 @@ fn parse_alphabet(text: Str) -> List<Char> {
   alphabet
 }
 
+pub fn Layout.begins_comment(self, c: Char) -> Bool {
+  @comment_line_marks.has(c) or @comment_marks.has(c)
+}
+
 // What a typist writes for a character that can't be made out.
 pub const illegible: Char = '?'
 

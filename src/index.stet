@@ -1,0 +1,45 @@
+// Reads the typed index. An entry is a symbol at the margin and then its line numbers, which may go
+// on in indented rows.
+import ./layout { Layout }
+import ./paper { Place, Unusable }
+
+const separators = ascii_set(" \t,")
+const definition_marks = ascii_set("*#")
+
+// A definition may be printed ahead of the other numbers, so it's exempt from their order.
+pub data Number { place: Place, text: Text, is_definition: Bool }
+
+pub data Entry { place: Place, symbol: Text, numbers: List<Number> }
+
+pub data Index { entries: List<Entry> = [] }
+
+pub fn parse(text: Str, layout: Layout) -> Index {
+  var index = Index {}
+  for row in paper.rows(:index, text) {
+    match row {
+      :bracketed(number, _) => fail unusable(number, "settings belong at the top of the listing")
+      :printed(place, typed) => index.add_row(place, typed, layout)
+    }
+  }
+
+  index
+}
+
+fn Index.add_row(edit self, place: Place, typed: Str, layout: Layout) {
+  var words = typed.split_in(separators).filter(word => not word.is_empty())
+  if not separators.has(typed[0]) {
+    @entries.push(Entry { place, symbol: words.remove(0), numbers: [] })
+    words.remove_range(0, min(layout.skipped_index_words, words.size))
+  }
+
+  edit entry = @entries.last()
+    else fail unusable(place.row, "this row is indented, but there's no symbol above it")
+  for word in words {
+    text = word.trim_chars(definition_marks)
+    if text.is_empty() { continue }
+    is_definition = text != word or (layout.definitions is :first and entry.numbers.is_empty())
+    entry.numbers.push(Number { place, text, is_definition })
+  }
+}
+
+fn unusable(row: Int, message: Str) -> Unusable { Unusable { side: :index, row, message } }

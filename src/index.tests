@@ -1,0 +1,27 @@
+// Writes each entry back, with a star after each definition.
+fn summary(text: Str, layout: Layout = Layout {}) -> Text {
+  entries = parse(text, layout).entries.map(entry => {
+    numbers = entry.numbers.map(n => if n.is_definition { "{n.text}*" } else { "{n.text}" })
+    "{entry.symbol}={numbers.join(" ")}"
+  })
+
+  entries.join("; ")
+}
+
+test "an entry goes on in indented rows, even on the next page" {
+  text = "[page 8]\nA  1, 2\n   3\n[page 9]\n\t4\nB\nC #9 5 7*"
+  expect summary(text) == "A=1 2 3 4; B=; C=9* 5 7*"
+  expect parse(text, Layout {}).entries[0].numbers[3].place
+    == Place { side: :index, page: "9", position: 1, row: 5 }
+}
+
+test "the layout says what stands between the symbol and its uses" {
+  layout = Layout { definitions: :first, skipped_index_words: 1 }
+  expect summary("[page 8]\nA 00777 9 2\n 3\nB", layout) == "A=9* 2 3; B="
+}
+
+test "an index that can't be checked is refused, with the row at fault" {
+  expect summary("[page 8]\n 1 2") fails Unusable { row: some(2), .. }
+  expect summary("[page 8]\n,") fails Unusable { row: some(2), .. }
+  expect summary("[step 2]") fails Unusable { row: some(1), .. }
+}

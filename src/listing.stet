@@ -1,0 +1,49 @@
+// Reads the typed listing: its settings, and then its pages of numbered lines.
+import ./layout { Layout }
+import ./paper { Place, Unusable }
+import ./statement { CodeWord }
+
+pub data Line { place: Place, number: Text, words: List<CodeWord> }
+
+pub data Listing {
+  layout: Layout = Layout {},
+  lines: List<Line> = [],
+  unnumbered_rows: Int = 0,  // Headings and the like, which the index can't refer to.
+}
+
+pub fn parse(text: Str) -> Listing {
+  var listing = Listing {}
+  for row in paper.rows(:listing, text) {
+    match row {
+      :bracketed(number, words) => listing.apply_setting(number, words)
+      :printed(place, typed) => listing.add_row(place, typed)
+    }
+  }
+
+  if listing.lines.is_empty() {
+    fail unusable(none, "no row has a line number in its columns")
+  }
+
+  listing
+}
+
+fn Listing.apply_setting(edit self, row: Int, words: [Str]) {
+  @layout.set(words) catch bad { fail unusable(row, bad.message) }
+  if not @lines.is_empty() {
+    fail unusable(row, "settings have to come before the first line")
+  }
+}
+
+fn Listing.add_row(edit self, place: Place, typed: Str) {
+  fields = @layout.fields else fail unusable(place.row, "a [columns …] setting has to come first")
+  found = statement.parse(typed, fields, @layout)
+
+  // A comment that was typed from the margin has its mark where the number would be.
+  if found.number.char_list().first() is some(first) and not @layout.begins_comment(first) {
+    @lines.push(Line { place, number: found.number, words: found.words })
+  } else {
+    @unnumbered_rows += 1
+  }
+}
+
+fn unusable(row: Int?, message: Str) -> Unusable { Unusable { side: :listing, row, message } }

@@ -1,0 +1,33 @@
+const columns = "[columns number 1-4 label 6-11 operation 13-16 operand 18-40]\n"
+
+test "a line knows its page, and unnumbered rows are only counted" {
+  listing = parse(
+    "\u{feff}" + columns + """
+      [page 1]
+      0001 START  CLA  ONE
+
+      [note the corner is torn]
+      [page 1a]\r
+           PAGE TWO OF THE PROGRAM
+      *    TYPED FROM  THE MARGIN
+      0002        HLT
+      """
+  )
+
+  expect listing.lines.map(line => (line.number, line.place)) == [
+    ("0001", Place { side: :listing, page: "1", position: 1, row: 3 }),
+    ("0002", Place { side: :listing, page: "1a", position: 3, row: 9 }),
+  ]
+
+  expect listing.unnumbered_rows == 2
+}
+
+test "a listing that can't be checked is refused, with the row at fault" {
+  expect parse("") fails Unusable { row: none, .. }
+  expect parse(columns + "0001") fails Unusable { row: some(2), .. }
+  expect parse("[page 1]\n0001") fails Unusable { row: some(2), .. }
+  expect parse(columns + "[page 1\n0001") fails Unusable { row: some(2), .. }
+  expect parse(columns + "[page]\n0001") fails Unusable { row: some(2), .. }
+  expect parse(columns + "[step 0]") fails Unusable { row: some(2), .. }
+  expect parse(columns + "[page 1]\n0001\n[step 2]") fails Unusable { row: some(4), .. }
+}

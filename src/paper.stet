@@ -1,0 +1,41 @@
+// What the two typed files have in common: pages, places on them, and the typist's own lines,
+// which are in square brackets.
+
+pub type Side = listing | index
+
+// `position` counts the typed rows on the page, and `row` counts those in the file, both from 1.
+pub data Place { side: Side, page: Text, position: Int, row: Int }
+
+// A file that can't be checked, as opposed to one that was typed wrongly.
+pub data Unusable { side: Side, row: Int?, message: Text }
+
+pub type Row = printed(Place, Str) | bracketed(row: Int, words: List<Str>)
+
+// Returns all but the blank rows, the page breaks and the notes.
+pub fn rows(side: Side, text: Str) -> List<Row> {
+  var found = List<Row>(), page: Str? = none, position = 0
+  for at, line in text.trim_prefix("\u{feff}").lines() {
+    row = at + 1
+    if line.is_blank() { continue }
+    if line.strip_prefix("[") is some(opened) {
+      inside = opened.trim_end().strip_suffix("]")
+        else fail Unusable { side, row, message: "this [ has no ] at the end of its line" }
+      match inside.words().list()[..] {
+        ["page", name] => {
+          page = name
+          position = 0
+        }
+        ["page", ..] => fail Unusable { side, row, message: "expected one word, as in [page 12]" }
+        ["note", ..] => {}
+        else => found.push(:bracketed(row, inside.words().list()))
+      }
+    } else {
+      name = page
+        else fail Unusable { side, row, message: "a line such as [page 1] has to come first" }
+      position += 1
+      found.push(:printed(Place { side, page: name, position, row }, line))
+    }
+  }
+
+  found
+}
