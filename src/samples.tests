@@ -1,0 +1,58 @@
+// A small program, faithfully typed, for other tests to put mistakes into.
+import ./index
+import ./listing
+import ./transcription { Transcription }
+
+pub const listing_text = """
+  [columns number 1-4 label 6-11 operation 13-16 operand 18-40]
+  [page 1]
+  0010 * ADD UP A TABLE, AND KEEP A COUNT
+  0011 START  LXA  COUNT,1
+  0012 LOOP   ADD  TABLE,1     NOT THE TOTAL YET
+  0013        STO  TEMP1
+  0014        TIX  LOOP,1,10
+  [page 2]
+  0015        CLA  TEMP1
+  0016        DIV  COUNT
+  0017        STO  TEMP2
+  0018        TRA  OUT
+  [page 3]
+  0019 OUT    HLT
+  0020 COUNT  DEC  10
+  0021 TABLE  BSS  10
+  0022 TEMP1  BSS  1
+  0023 TEMP2  BSS  1
+  """
+
+pub const index_text = """
+  [page 4]
+  COUNT  20* 11 16
+  LOOP   12* 14
+  OUT    19* 18
+  [page 5]
+  START  11*
+  TABLE  21* 12
+  TEMP1  22* 13 15
+  TEMP2  23* 17
+  """
+
+pub data Typed { listing: Text = listing_text, index: Text = index_text }
+
+// Makes each replacement in the one file that has its text.
+pub fn mistyped(slips: [(Str, Str)]) -> Typed {
+  var typed = Typed {}
+  for (right, wrong) in slips {
+    expect typed.listing.count(right) + typed.index.count(right) == 1
+    typed = Typed {
+      listing: typed.listing.replace(right, wrong),
+      index: typed.index.replace(right, wrong),
+    }
+  }
+
+  typed
+}
+
+pub fn Typed.transcription(self) -> Transcription {
+  parsed = listing.parse(@listing)
+  Transcription(parsed, index.parse(@index, parsed.layout))
+}
