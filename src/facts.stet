@@ -33,7 +33,7 @@ pub fn Fact.counterpart(self) -> Fact? {
   }
 }
 
-fn reference(symbol: Str, number: Str) -> Reference {
+pub fn reference(symbol: Str, number: Str) -> Reference {
   Reference { symbol, line: if number.parse_digits(10) is some(n) { "{n}" } else { number } }
 }
 

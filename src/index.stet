@@ -1,6 +1,7 @@
 // Reads the typed index. An entry is a symbol at the margin and then its line numbers, which may go
 // on in indented rows.
 import ./layout { Layout }
+import ./lost { LostSymbols }
 import ./paper { Place, Unusable }
 
 const separators = ascii_set(" \t,")
@@ -11,29 +12,51 @@ pub data Number { place: Place, text: Text, is_definition: Bool }
 
 pub data Entry { place: Place, symbol: Text, numbers: List<Number> }
 
-pub data Index { entries: List<Entry> = [] }
+pub data Index { entries: List<Entry> = [], lost: List<LostSymbols> = [] }
 
 pub fn parse(text: Str, layout: Layout) -> Index {
-  var index = Index {}
+  var index = Index {}, is_in_entry = false
   for row in paper.rows(:index, text) {
     match row {
-      :bracketed(number, _) => fail unusable(number, "settings belong at the top of the listing")
-      :printed(place, typed) => index.add_row(place, typed, layout)
+      :bracketed(number, words) => {
+        index.add_lost(number, words, layout)
+        is_in_entry = false
+      }
+      :printed(place, typed) => {
+        if is_indented(typed) and not is_in_entry {
+          fail unusable(place.row, "this row is indented, but there's no symbol above it")
+        }
+
+        index.add_row(place, typed, layout)
+        is_in_entry = true
+      }
     }
   }
 
   index
 }
 
+fn is_indented(typed: Str) -> Bool { separators.has(typed[0]) }
+
+fn Index.add_lost(edit self, row: Int, words: [Str], layout: Layout) {
+  if words.first() != "lost" {
+    fail unusable(row, "settings belong at the top of the listing")
+  }
+
+  @lost.push(
+    lost.parse_symbols(words[1..], layout)
+      else fail unusable(row, "expected a page and its range of symbols, as in [lost 9 COUNT-LOOP]")
+  )
+}
+
 fn Index.add_row(edit self, place: Place, typed: Str, layout: Layout) {
   var words = typed.split_in(separators).filter(word => not word.is_empty())
-  if not separators.has(typed[0]) {
+  if not is_indented(typed) {
     @entries.push(Entry { place, symbol: words.remove(0), numbers: [] })
     words.remove_range(0, min(layout.skipped_index_words, words.size))
   }
 
-  edit entry = @entries.last()
-    else fail unusable(place.row, "this row is indented, but there's no symbol above it")
+  edit entry = @entries.last() else panic("an indented row follows an entry")
   for word in words {
     text = word.trim_chars(definition_marks)
     if text.is_empty() { continue }

@@ -1,5 +1,6 @@
 // Reads the typed listing: its settings, and then its pages of numbered lines.
 import ./layout { Layout }
+import ./lost { LostLines }
 import ./paper { Place, Unusable }
 import ./statement { CodeWord }
 
@@ -8,6 +9,7 @@ pub data Line { place: Place, number: Text, words: List<CodeWord> }
 pub data Listing {
   layout: Layout = Layout {},
   lines: List<Line> = [],
+  lost: List<LostLines> = [],
   unnumbered_rows: Int = 0,  // Headings and the like, which the index can't refer to.
 }
 
@@ -15,6 +17,7 @@ pub fn parse(text: Str) -> Listing {
   var listing = Listing {}
   for row in paper.rows(:listing, text) {
     match row {
+      :bracketed(number, words) if words.first() == "lost" => listing.add_lost(number, words[1..])
       :bracketed(number, words) => listing.apply_setting(number, words)
       :printed(place, typed) => listing.add_row(place, typed)
     }
@@ -32,6 +35,13 @@ fn Listing.apply_setting(edit self, row: Int, words: [Str]) {
   if not @lines.is_empty() {
     fail unusable(row, "settings have to come before the first line")
   }
+}
+
+fn Listing.add_lost(edit self, row: Int, words: [Str]) {
+  @lost.push(
+    lost.parse_lines(words, row, @lines.size)
+      else fail unusable(row, "expected a page and its first and last line, as in [lost 7 120-159]")
+  )
 }
 
 fn Listing.add_row(edit self, place: Place, typed: Str) {

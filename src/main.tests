@@ -42,3 +42,18 @@ test "a reader that goes away ends the tool with 141" with scenarios {
     expect process.wait_for_exit(1m) == 141
   })
 }
+
+test "references into a lost page are listed separately, and aren't a disagreement" with scenarios {
+  stdout = """
+    The listing and the index agree.
+
+    Not checked, because listing page 1 is lost:
+      COUNT: 11
+      LOOP: 12, 14
+      START: 11
+      TABLE: 12
+      TEMP1: 13
+
+    """
+  expect_result(Typed {}.without_page(1, "[lost 1 10-14]"), CommandResult { stdout })
+}

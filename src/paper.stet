@@ -27,6 +27,10 @@ pub fn rows(side: Side, text: Str) -> List<Row> {
         }
         ["page", ..] => fail Unusable { side, row, message: "expected one word, as in [page 12]" }
         ["note", ..] => {}
+        ["lost", name, ..] if page != name => {
+          page = none  // Unless just a part of this page is lost, the next one has to be named.
+          found.push(:bracketed(row, inside.words().list()))
+        }
         else => found.push(:bracketed(row, inside.words().list()))
       }
     } else {

@@ -6,7 +6,20 @@ import ./transcription { LinkId, Transcription }
 pub fn write(typed: Transcription, comparison: Comparison) -> Text {
   var lines = comparison.broken_links().map(link => disagreement(typed, link))
   if lines.is_empty() { lines.push("The listing and the index agree.") }
+  lines.append(lost_pages(typed))
   lines.map(line => "{printf.replace_control_chars(line)}\n").join("")
+}
+
+fn lost_pages(typed: Transcription) -> List<Text> {
+  var lines = List<Text>()
+  for (side, page), references in typed.set_aside.group_by(each => (each.side, each.page)) {
+    lines.append(["", "Not checked, because {side.name} page {page} is lost:"])
+    for symbol, uses in references.group_by(each => each.symbol) {
+      lines.push("  {symbol}: {uses.map(each => each.number).join(", ")}")
+    }
+  }
+
+  lines
 }
 
 fn disagreement(typed: Transcription, id: LinkId) -> Text {

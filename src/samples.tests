@@ -56,3 +56,17 @@ pub fn Typed.transcription(self) -> Transcription {
   parsed = listing.parse(@listing)
   Transcription(parsed, index.parse(@index, parsed.layout))
 }
+
+// Replaces a page of either file, up to the next page, with `declaration`.
+pub fn Typed.without_page(self, page: Int, declaration: Str) -> Typed {
+  Typed {
+    listing: replace_page(@listing, page, declaration),
+    index: replace_page(@index, page, declaration),
+  }
+}
+
+fn replace_page(text: Str, page: Int, declaration: Str) -> Text {
+  (before, some(rest)) = text.cut_text("[page {page}]") else return text
+  (_, some(after)) = rest.cut_text("[page") else return "{before}{declaration}"
+  "{before}{declaration}\n[page{after}"
+}

@@ -1,15 +1,18 @@
 // Both files as one list of typed words, with a link between each two that say something together.
 // A reading changes only how words are spelled, so the links stay as they are.
+import ./facts
 import ./index { Index }
 import ./layout { Layout }
-import ./listing { Listing }
-import ./paper { Place }
+import ./listing { Line, Listing }
+import ./lost { LostLines }
+import ./paper { Place, Side }
 
 // Positions in a Transcription's lists.
 pub type WordId = Size
 pub type LinkId = Size
 
-pub type Role = label | operand | line_number | entry_symbol | entry_number
+// A lost_end is the first or the last line number that a lost page is declared to have.
+pub type Role = label | operand | line_number | lost_end | entry_symbol | entry_number
 
 pub data Word {
   text: Text,
@@ -24,26 +27,73 @@ pub type LinkKind = used | listed | line_order | symbol_order | number_order
 
 pub data Link { kind: LinkKind, first: WordId, second: WordId }
 
-pub data Transcription { layout: Layout, words: List<Word> = [], links: List<Link> = [] }
+// A reference that can't be checked, because `page` of the file on `side` is lost.
+pub data SetAside { side: Side, page: Text, symbol: Text, number: Text }
+
+// What's set aside doesn't become a word, so nothing can blame it or suggest a reading for it.
+pub data Transcription {
+  layout: Layout,
+  lost_lines: List<LostLines>,
+  unnumbered_rows: Int,
+  words: List<Word> = [],
+  links: List<Link> = [],
+  set_aside: List<SetAside> = [],
+}
 
 pub fn Transcription.new(listing: Listing, index: Index) -> Transcription {
-  var typed = Transcription { layout: listing.layout }
-  typed.add_listing(listing)
+  var typed = Transcription {
+    layout: listing.layout,
+    lost_lines: listing.lost,
+    unnumbered_rows: listing.unnumbered_rows,
+  }
+
+  typed.add_listing(listing.lines, index)
   typed.add_index(index)
   typed
 }
 
-fn Transcription.add_listing(edit self, listing: Listing) {
+fn Transcription.add_listing(edit self, lines: [Line], index: Index) {
+  listed = Set.of(index.entries.flat_map(entry => {
+    entry.numbers.map(number => facts.reference(entry.symbol, number.text))
+  }))
+
   var previous: WordId? = none
-  for line in listing.lines {
+  for at, line in lines {
+    @add_lost_ends(at, edit previous)
     head = @add_head(line.number, :line_number, line.place)
     @chain(:line_order, edit previous, head)
     for word in line.words {
       if word.is_label and @layout.definitions is :unlisted { continue }
+
+      // An entry at either end of a lost range may have survived in part.
+      if @layout.is_symbol(word.text)
+          and index.lost.first_where(page => page.has(word.text, @layout)) is some(lost)
+          and not listed.has(facts.reference(word.text, line.number)) {
+        @set_aside.push(SetAside {
+          side: :index,
+          page: lost.page,
+          symbol: word.text,
+          number: line.number,
+        })
+
+        continue
+      }
+
       role: Role = if word.is_label { :label } else { :operand }
       id = @add(Word { text: word.text, role, place: line.place, head, room: word.room })
       @links.push(Link { kind: :used, first: id, second: head })
     }
+  }
+
+  @add_lost_ends(lines.size, edit previous)
+}
+
+// The numbering has to run up to a lost page, and go on from it.
+fn Transcription.add_lost_ends(edit self, lines_before: Int, edit previous: WordId?) {
+  for lost in @lost_lines.filter(page => page.lines_before == lines_before) {
+    @chain(:line_order, edit previous, @add_head("{lost.first}", :lost_end, lost.place))
+    previous = none
+    if lost.last is some(last) { previous = @add_head("{last}", :lost_end, lost.place) }
   }
 }
 
@@ -54,11 +104,26 @@ fn Transcription.add_index(edit self, index: Index) {
     @chain(:symbol_order, edit previous, head)
     var previous_number: WordId? = none
     for number in entry.numbers {
+      if @lost_page_of(number.text) is some(page) {
+        @set_aside.push(SetAside {
+          side: :listing,
+          page,
+          symbol: entry.symbol,
+          number: number.text,
+        })
+
+        continue
+      }
+
       id = @add(Word { text: number.text, role: :entry_number, place: number.place, head })
       @links.push(Link { kind: :listed, first: head, second: id })
       if not number.is_definition { @chain(:number_order, edit previous_number, id) }
     }
   }
+}
+
+pub fn Transcription.lost_page_of(self, number: Str) -> Text? {
+  @lost_lines.first_where(page => page.has(number))?.place.page
 }
 
 fn Transcription.add(edit self, take word: Word) -> WordId {

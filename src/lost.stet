@@ -1,0 +1,36 @@
+// Pages that are declared lost, as in [lost 7 120-159] in the listing, or [lost 9 COUNT-LOOP] in
+// the index. Both ends of a range are included, and none means that it runs to the end.
+import ./layout { Layout }
+import ./paper { Place }
+
+// `lines_before` is how many typed lines come before the page.
+pub data LostLines { place: Place, first: Int, last: Int?, lines_before: Int }
+
+pub data LostSymbols { page: Text, first: Text, last: Text? }
+
+// `words` are those that follow "lost".
+pub fn parse_lines(words: [Str], row: Int, lines_before: Int) -> LostLines? {
+  [page, range] = words else return none
+  (first_digits, some(last_digits)) = range.cut('-') else return none
+  first = try first_digits.parse_digits(10)
+  last = last_digits.parse_digits(10)
+  if not (last_digits.is_empty() or (last is some(end) and first <= end)) { return none }
+  LostLines { place: Place { side: :listing, page, position: 0, row }, first, last, lines_before }
+}
+
+pub fn parse_symbols(words: [Str], layout: Layout) -> LostSymbols? {
+  [page, range] = words else return none
+  (first, some(last)) = range.cut('-') else return none
+  if last.is_empty() { return LostSymbols { page, first, last: none } }
+  if layout.is_alphabetical(first, last) { LostSymbols { page, first, last } } else { none }
+}
+
+pub fn LostLines.has(self, number: Str) -> Bool {
+  line = number.parse_digits(10) else return false
+  @first <= line and not (@last is some(last) and last < line)
+}
+
+pub fn LostSymbols.has(self, symbol: Str, layout: Layout) -> Bool {
+  if @last is some(last) and not layout.is_alphabetical(symbol, last) { return false }
+  layout.is_alphabetical(@first, symbol)
+}

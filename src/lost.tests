@@ -1,0 +1,55 @@
+import ./comparison { Comparison }
+import ./paper { Unusable }
+import ./samples { Typed, mistyped }
+
+// The number of disagreements, and then what's set aside.
+fn outcome(typed: Typed) -> Text {
+  transcription = typed.transcription()
+  aside = transcription.set_aside.map(each => " {each.symbol}@{each.number}/{each.page}")
+  "{Comparison(transcription).broken_links().size}{aside.join("")}"
+}
+
+test "references into a lost page of the listing are set aside" {
+  expect outcome(Typed {}.without_page(2, "[lost 2 15-18]"))
+    == "0 COUNT@16/2 OUT@18/2 TEMP1@15/2 TEMP2@17/2"
+  expect outcome(Typed {}.without_page(1, "[lost 1 10-14]")).starts_with("0 COUNT@11/1 LOOP@12/1")
+  expect outcome(Typed {}.without_page(3, "[lost 3 19-]"))
+    == "0 COUNT@20/3 OUT@19/3 TABLE@21/3 TEMP1@22/3 TEMP2@23/3"
+}
+
+test "a page that's missing but not declared lost excuses nothing" {
+  expect outcome(Typed {}.without_page(2, "")) == "5"
+}
+
+test "a reference into a lost page isn't blamed for being out of order" {
+  expect outcome(mistyped([("13 15", "15 13")]).without_page(2, "[lost 2 15-18]")).starts_with("0 ")
+}
+
+test "the numbering has to meet both ends of a lost page" {
+  expect outcome(Typed {}.without_page(2, "[lost 2 16-17]")) == "4 COUNT@16/2 TEMP2@17/2"
+}
+
+test "a part of a page may be lost" {
+  expect outcome(mistyped([("0016        DIV  COUNT", "[lost 2 16-16]")])) == "0 COUNT@16/2"
+}
+
+test "uses of the symbols on a lost page of the index are set aside" {
+  expect outcome(Typed {}.without_page(4, "[lost 4 -START]"))
+    == "0 COUNT@0011/4 LOOP@0012/4 LOOP@0014/4 COUNT@0016/4 OUT@0018/4 OUT@0019/4 COUNT@0020/4"
+  expect outcome(mistyped([(" 15\nTEMP2  23* 17", "\n[lost 6 TEMP1-]")]))
+    == "0 TEMP1@0015/6 TEMP2@0017/6 TEMP2@0023/6"
+}
+
+test "a declaration that makes no sense is refused" {
+  (page, declaration) = each(
+    (2, "[lost]"),
+    (2, "[lost 2]"),
+    (2, "[lost 2 18-15]"),
+    (2, "[lost 2 15-1B]"),
+    (2, "[lost 2 15-17]\n0018        TRA  OUT"),
+    (5, "[lost 5 Z-A]"),
+    (5, "[lost 5 OUT-]\n[page 6]\n  17"),
+  )
+
+  expect outcome(Typed {}.without_page(page, declaration)) fails Unusable { .. }
+}
