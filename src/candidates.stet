@@ -1,0 +1,150 @@
+// Proposes readings that might mend a disagreement. They're weighed and checked elsewhere.
+import ./comparison { Comparison, Reading }
+import ./layout { illegible }
+import ./slips
+import ./survey { Mention, Survey }
+import ./transcription { Role, Transcription, WordId }
+
+// A typist who loses count soon notices, and looking further ahead from every break would be slow.
+const longest_misnumbered_run = 20
+
+type Proposer {
+  typed: read Transcription,
+  comparison: read Comparison,
+  survey: read Survey,
+  line_width: Int,
+  reference_width: Int,
+  proposed: Set<List<(WordId, Text)>> = Set(),
+}
+
+pub fn propose(typed: Transcription, comparison: Comparison, survey: Survey) -> List<Reading> {
+  var proposer = Proposer {
+    typed,
+    comparison,
+    survey,
+    line_width: padded_width(typed, :line_number),
+    reference_width: padded_width(typed, :entry_number),
+  }
+
+  proposer.respell_uses()
+  proposer.respell_entries()
+  proposer.renumber_references()
+  proposer.renumber_lines()
+  proposer.proposed.map(pairs => Map.of_pairs(pairs))
+}
+
+// The width that the printer filled these numbers to with zeros, or 0 if it didn't.
+fn padded_width(typed: Transcription, role: Role) -> Int {
+  numbers = typed.words.filter_map(word => if word.role == role { word.text[..] } else { none })
+  usual = numbers.map(number => number.size).sorted().get(numbers.size / 2) else return 0
+  is_padded = numbers.count(n => n.starts_with("0")) > numbers.count(n => n.size < usual)
+  if is_padded { usual } else { 0 }
+}
+
+fn Proposer.add(edit self, take pairs: List<(WordId, Text)>) {
+  pairs.retain(((word, spelling)) => spelling != @comparison.spellings[word])
+  if not pairs.is_empty() and pairs.all(((word, spelling)) => @could_be_printed(word, spelling)) {
+    @proposed.put(pairs)
+  }
+}
+
+fn Proposer.could_be_printed(self, id: WordId, spelling: Str) -> Bool {
+  word = @typed.words[id]
+  match word.role {
+    :label | :operand | :entry_symbol => {
+      spelling.chars.all(c => c != illegible and @typed.layout.is_word_char(c))
+        and not (word.room is some(room) and spelling.char_count() > room)
+    }
+
+    // Moving a number into a lost page would only hide its disagreement.
+    :line_number | :entry_number => @typed.lost_page_of(spelling) is none
+    :lost_end => false
+  }
+}
+
+fn Proposer.add_if_alike(edit self, word: WordId, spelling: Str) {
+  if slips.between(@comparison.spellings[word], spelling) is not :unlike {
+    @add([(word, spelling)])
+  }
+}
+
+// A word in the listing may be a symbol that the index has on that line, a register or a constant.
+fn Proposer.respell_uses(edit self) {
+  for used in @survey.unlisted {
+    for listed in @survey.listed_on_line.get(used.line) else [] {
+      // With no other suspect on the line, even an unlike word may have been typed in its place.
+      if @survey.unlisted_per_line[used.line] == 1 and @comparison.is_broken(listed.link) {
+        @add([(used.symbol_word, listed.symbol)])
+      } else {
+        @add_if_alike(used.symbol_word, listed.symbol)
+      }
+    }
+
+    if @typed.words[used.symbol_word].role is :operand and @survey.use_count(used.symbol) == 1 {
+      for name in @typed.layout.ignored { @add_if_alike(used.symbol_word, name) }
+      if slips.as_digits(used.symbol) is some(digits) { @add([(used.symbol_word, digits)]) }
+    }
+  }
+}
+
+// An entry may be for another symbol, if that one is unlisted on at least half of its lines.
+fn Proposer.respell_entries(edit self) {
+  unlisted_on_line = @survey.unlisted.group_by(used => used.line)
+  var votes = Map<(WordId, Text), Int>()
+  for listed in @survey.unused {
+    for used in unlisted_on_line.get(listed.line) else [] {
+      votes.increment((listed.symbol_word, used.symbol))
+    }
+  }
+
+  for (entry, symbol), count in votes {
+    if 2 * count >= @survey.references_per_entry[entry] { @add([(entry, symbol)]) }
+  }
+}
+
+// Where the two files have a symbol on different lines, either number may be the wrong one.
+fn Proposer.renumber_references(edit self) {
+  unlisted_by_symbol = @survey.unlisted.group_by(used => used.symbol)
+  for listed in @survey.unused {
+    for used in unlisted_by_symbol.get(listed.symbol) else [] {
+      if used.line.parse_digits(10) is some(line) {
+        @add_if_alike(listed.number_word, line.zero_pad(@reference_width))
+      }
+
+      if listed.line.parse_digits(10) is some(line) {
+        @add_if_alike(used.number_word, line.zero_pad(@line_width))
+      }
+    }
+  }
+}
+
+fn Proposer.renumber_lines(edit self) {
+  first_link = @comparison.links.find_where(link => link.kind is :line_order)
+  for id, link in @comparison.links {
+    if link.kind is not :line_order or not @comparison.is_broken(id) { continue }
+    for word in [link.first, link.second] {
+      if slips.as_digits(@comparison.spellings[word]) is some(digits) { @add([(word, digits)]) }
+    }
+
+    step = @typed.layout.step else continue
+    if @count_on_from(link.first, step) is some(run) { @add(run) }
+    if id == first_link and @number_of(link.second) is some(second) and second >= step {
+      @add([(link.first, (second - step).zero_pad(@line_width))])
+    }
+  }
+}
+
+// Renumbers the lines after `anchor`, if that leads back into the typed numbering or to its end.
+fn Proposer.count_on_from(self, anchor: WordId, step: Int) -> List<(WordId, Text)>? {
+  var run = List<(WordId, Text)>(), word = anchor, expected = try @number_of(anchor)
+  while run.size <= longest_misnumbered_run {
+    word = @survey.next_line.get(word) else return if run.size == 1 { run } else { none }
+    expected = try expected.checked_add(step)
+    if @number_of(word) == expected { return run }
+    run.push((word, expected.zero_pad(@line_width)))
+  }
+
+  none
+}
+
+fn Proposer.number_of(self, word: WordId) -> Int? { @comparison.spellings[word].parse_digits(10) }
