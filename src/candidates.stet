@@ -1,5 +1,6 @@
 // Proposes readings that might mend a disagreement. They're weighed and checked elsewhere.
 import ./comparison { Comparison, Reading }
+import ./facts
 import ./layout { illegible }
 import ./slips
 import ./survey { Mention, Survey }
@@ -27,6 +28,7 @@ pub fn propose(typed: Transcription, comparison: Comparison, survey: Survey) -> 
   }
 
   proposer.respell_uses()
+  proposer.respell_constants()
   proposer.respell_entries()
   proposer.renumber_references()
   proposer.renumber_lines()
@@ -83,6 +85,21 @@ fn Proposer.respell_uses(edit self) {
     if @typed.words[used.symbol_word].role is :operand and @survey.use_count(used.symbol) == 1 {
       for name in @typed.layout.ignored { @add_if_alike(used.symbol_word, name) }
       if slips.as_digits(used.symbol) is some(digits) { @add([(used.symbol_word, digits)]) }
+    }
+  }
+}
+
+// A symbol stops being a use when its first letter is typed as a digit, as in 0UT.
+fn Proposer.respell_constants(edit self) {
+  unused_on_line = @survey.unused.group_by(listed => listed.line)
+  for id, link in @comparison.links {
+    if link.kind is not :used or @comparison.facts[id] is not none { continue }
+    constant =
+      facts.reference(@comparison.spellings[link.first], @comparison.spellings[link.second])
+    for listed in unused_on_line.get(constant.line) else [] {
+      if slips.between(constant.symbol, listed.symbol) is :lookalikes(_) {
+        @add([(link.first, listed.symbol)])
+      }
     }
   }
 }

@@ -84,3 +84,7 @@ pub fn Survey.gap_at(self, comparison: Comparison, line: Str) -> LinkId? {
   (_, link) = try @line_links[..lower].last()
   if comparison.is_broken(link) { link } else { none }
 }
+
+pub fn Survey.has_unlisted_use(self, number: Str) -> Bool {
+  number.parse_digits(10) is some(line) and @unlisted_per_line.has("{line}")
+}

@@ -1,0 +1,88 @@
+// Explains as many disagreements as it can, by taking the best readings first.
+import ./candidates
+import ./comparison { Comparison }
+import ./evidence { Holders, Weighed }
+import ./paper { Side }
+import ./survey { Survey }
+import ./transcription { LinkId, LinkKind, Transcription, WordId }
+
+// The best reading in the other file for any of the same disagreements.
+pub data Rival { word: WordId, weight: Int, spoiled: List<LinkKind> }
+
+pub data Explanation { best: Weighed, rival: Rival? }
+
+pub type Search {
+  pub readonly corrected: Comparison,  // With every explanation's reading applied.
+  pub readonly explanations: List<Explanation> = [],
+  holders: Holders,
+  reread: Set<WordId> = Set(),
+}
+
+pub fn run(typed: Transcription, as_typed: Comparison) -> Search {
+  var search = Search { corrected: as_typed, holders: Map() }
+  search.record_holders(as_typed.broken_links())
+
+  // One reading can uncover another, as when a line's number and its symbol are both mistyped.
+  // Each mends a link and spoils none, so this ends.
+  loop {
+    found = search.explanations.size
+    search.take_best_readings(typed)
+    if search.explanations.size == found { return search }
+  }
+}
+
+fn Search.record_holders(edit self, links: [LinkId]) {
+  for link in links {
+    if @corrected.facts[link] is some(fact) { @holders.get_or_insert(fact, []).push(link) }
+  }
+}
+
+fn Search.take_best_readings(edit self, typed: Transcription) {
+  survey = Survey(@corrected)
+  var ranked = candidates.propose(typed, @corrected, survey)
+    .map(reading => evidence.weigh(reading, typed, @corrected, survey, @holders))
+  ranked.sort_by(each => (not each.spoiled.is_empty(), -each.weight()))
+
+  var best_for = Map<(Side, LinkId), Int>()
+  for rank, each in reverse ranked {
+    for link in each.mended { best_for[(each.side, link)] = rank }
+  }
+
+  for candidate in ranked {
+    if not @is_worth_taking(candidate) { continue }
+
+    // The readings before it may have mended the same links.
+    best = evidence.weigh(candidate.reading, typed, @corrected, survey, @holders)
+    if not @is_worth_taking(best) { continue }
+
+    other_side: Side = if best.side is :listing { :index } else { :listing }
+    rival = best.mended.filter_map(link => best_for.get((other_side, link))).min().map(rank => {
+      Rival {
+        word: ranked[rank].word,
+        weight: ranked[rank].weight(),
+        spoiled: ranked[rank].spoiled,
+      }
+    })
+
+    @accept(Explanation { best, rival })
+  }
+}
+
+fn Search.is_worth_taking(self, candidate: Weighed) -> Bool {
+  // Otherwise an index's number could be read as a mere repeat of another.
+  has_support =
+    candidate.mended.any(link => candidate.side is :listing or @corrected.links[link].kind is :used)
+  has_support
+    and candidate.spoiled.is_empty()
+    and candidate.weight() > 0
+    and not candidate.reading.any((word, _) => @reread.has(word))
+}
+
+fn Search.accept(edit self, take explanation: Explanation) {
+  reading = explanation.best.reading
+  touched = @corrected.change(reading).facts.keys()
+  @corrected.apply(reading)
+  @record_holders(touched)
+  @reread.extend(reading.keys())
+  @explanations.push(explanation)
+}
