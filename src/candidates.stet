@@ -145,7 +145,7 @@ fn Proposer.renumber_lines(edit self) {
 
     step = @typed.layout.step else continue
     if @count_on_from(link.first, step) is some(run) { @add(run) }
-    if id == first_link and @number_of(link.second) is some(second) and second >= step {
+    if id == first_link and @comparison.number_of(link.second) is some(second) and second >= step {
       @add([(link.first, (second - step).zero_pad(@line_width))])
     }
   }
@@ -153,15 +153,13 @@ fn Proposer.renumber_lines(edit self) {
 
 // Renumbers the lines after `anchor`, if that leads back into the typed numbering or to its end.
 fn Proposer.count_on_from(self, anchor: WordId, step: Int) -> List<(WordId, Text)>? {
-  var run = List<(WordId, Text)>(), word = anchor, expected = try @number_of(anchor)
+  var run = List<(WordId, Text)>(), word = anchor, expected = try @comparison.number_of(anchor)
   while run.size <= longest_misnumbered_run {
     word = @survey.next_line.get(word) else return if run.size == 1 { run } else { none }
     expected = try expected.checked_add(step)
-    if @number_of(word) == expected { return run }
+    if @comparison.number_of(word) == expected { return run }
     run.push((word, expected.zero_pad(@line_width)))
   }
 
   none
 }
-
-fn Proposer.number_of(self, word: WordId) -> Int? { @comparison.spellings[word].parse_digits(10) }

@@ -54,6 +54,8 @@ fn tally(facts: [Fact?]) -> Map<Fact, Int> {
   counts
 }
 
+pub fn Comparison.number_of(self, word: WordId) -> Int? { @spellings[word].parse_digits(10) }
+
 pub fn Comparison.is_stated(self, fact: Fact) -> Bool { (@counts.get(fact) else 0) > 0 }
 
 pub fn Comparison.is_disagreement(self, fact: Fact) -> Bool {

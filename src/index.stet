@@ -33,6 +33,8 @@ pub fn parse(text: Str, layout: Layout) -> Index {
     }
   }
 
+  if index.entries.is_empty() { fail unusable(none, "there are no entries to compare with") }
+
   index
 }
 
@@ -65,4 +67,4 @@ fn Index.add_row(edit self, place: Place, typed: Str, layout: Layout) {
   }
 }
 
-fn unusable(row: Int, message: Str) -> Unusable { Unusable { side: :index, row, message } }
+fn unusable(row: Int?, message: Str) -> Unusable { Unusable { side: :index, row, message } }

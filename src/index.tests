@@ -23,5 +23,6 @@ test "the layout says what stands between the symbol and its uses" {
 test "an index that can't be checked is refused, with the row at fault" {
   expect summary("[page 8]\n 1 2") fails Unusable { row: some(2), .. }
   expect summary("[page 8]\n,") fails Unusable { row: some(2), .. }
+  expect summary("[page 8]") fails Unusable { row: none, .. }
   expect summary("[step 2]") fails Unusable { row: some(1), .. }
 }

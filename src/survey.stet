@@ -64,11 +64,9 @@ fn Survey.add_reference(edit self, mention: Mention, is_broken: Bool) {
 fn Survey.add_line_link(edit self, comparison: Comparison, id: LinkId) {
   link = comparison.links[id]
   @next_line[link.first] = link.second
-  if comparison.spellings[link.second].parse_digits(10) is some(number) {
-    @line_numbers.add(number)
-  }
+  if comparison.number_of(link.second) is some(number) { @line_numbers.add(number) }
 
-  if comparison.spellings[link.first].parse_digits(10) is some(number) {
+  if comparison.number_of(link.first) is some(number) {
     @line_numbers.add(number)
     @line_links.push((number, id))
   }

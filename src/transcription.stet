@@ -139,3 +139,12 @@ fn Transcription.chain(edit self, kind: LinkKind, edit previous: WordId?, next: 
   if previous is some(first) { @links.push(Link { kind, first, second: next }) }
   previous = next
 }
+
+pub fn Transcription.words_with(self, role: Role) -> List<WordId> {
+  var found = List<WordId>()
+  for id, word in @words {
+    if word.role == role { found.push(id) }
+  }
+
+  found
+}

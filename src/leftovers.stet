@@ -1,0 +1,184 @@
+// Guesses the cause of each disagreement that no reading explains, and gathers those that share
+// one.
+import ./comparison { Comparison }
+import ./paper { Side }
+import ./survey { Mention, Survey }
+import ./transcription { LinkId, Transcription, WordId }
+
+// `side` is the file that's more likely wrong.
+pub table Cause  | side: Side {
+  numbering      | :listing
+  starts_late    | :listing
+  ends_early     | :listing
+  dropped_use    | :listing
+  stray_word     | :listing
+  dropped_number | :index
+  dropped_entry  | :index
+  no_such_line   | :index
+  entry_order    | :index
+  number_order   | :index
+}
+
+// Disagreements with the same Suspect are reported together.
+pub data Suspect { cause: Cause, word: WordId, symbol: Text = "" }
+
+// `others` are the words to look at if the suspect turns out to be right.
+pub data Leftover { suspect: Suspect, others: List<WordId>, links: List<LinkId> }
+
+type Sorter {
+  typed: read Transcription,
+  comparison: read Comparison,
+  survey: Survey,
+  lines: List<WordId>,
+  entries: List<WordId>,
+  line_by_number: Map<Int, WordId> = Map(),
+  entry_by_symbol: Map<Text, WordId> = Map(),
+  misplaced: Set<WordId> = Set(),  // Numbers that are wrong by their order and by something else.
+  leftovers: Map<Suspect, Leftover> = Map(),
+}
+
+pub fn gather(typed: Transcription, comparison: Comparison) -> List<Leftover> {
+  var sorter = Sorter {
+    typed,
+    comparison,
+    survey: Survey(comparison),
+    lines: typed.words_with(:line_number),
+    entries: typed.words_with(:entry_symbol),
+  }
+
+  sorter.fill_lookups()
+  sorter.add_order_breaks()
+  sorter.add_unused()
+  sorter.add_unlisted()
+  sorter.leftovers.values()
+}
+
+fn Sorter.fill_lookups(edit self) {
+  for line in @lines {
+    if @comparison.number_of(line) is some(number) {
+      @line_by_number[number] = line
+    } else {
+      @misplaced.add(line)
+    }
+  }
+
+  for entry in @entries { @entry_by_symbol[@comparison.spellings[entry]] = entry }
+
+  var doubted = Set.of(@survey.unused.map(listed => listed.number_word))
+  for id in @comparison.broken_links() {
+    link = @comparison.links[id]
+    if link.kind is not (:line_order | :number_order) { continue }
+    for word in [link.first, link.second] {
+      if not doubted.add(word) { @misplaced.add(word) }
+    }
+  }
+}
+
+fn Sorter.add(edit self, link: LinkId, suspect: Suspect, other: WordId? = none) {
+  edit leftover = @leftovers.get_or_insert(suspect, Leftover { suspect, others: [], links: [] })
+  leftover.links.push(link)
+  if other is some(word) and word != suspect.word { leftover.others.push(word) }
+}
+
+// Which of the two words at a break in the order to look at first.
+fn Sorter.word_at_break(self, id: LinkId) -> WordId {
+  link = @comparison.links[id]
+  if @misplaced.has(link.first) or @typed.words[link.second].role is :lost_end {
+    link.first
+  } else {
+    link.second
+  }
+}
+
+fn Sorter.add_order_breaks(edit self) {
+  for id in @comparison.broken_links() {
+    link = @comparison.links[id]
+    cause: Cause = match link.kind {
+      :line_order => :numbering
+      :symbol_order => :entry_order
+      :number_order => :number_order
+      :used | :listed => continue
+    }
+
+    word = @word_at_break(id)
+    @add(id, Suspect { cause, word }, if word == link.first { link.second } else { link.first })
+  }
+}
+
+fn Sorter.add_unused(edit self) {
+  suspects = @survey.unused.map(listed => @suspect_of_unused(listed))
+  early = suspects.count(suspect => suspect.cause is :starts_late)
+  late = suspects.count(suspect => suspect.cause is :ends_early)
+  for at, listed in copy @survey.unused {
+    // A single number that's out of range is likelier to be a slip in the index.
+    is_alone = (suspects[at].cause is :starts_late and early == 1)
+      or (suspects[at].cause is :ends_early and late == 1)
+    if is_alone {
+      @add(listed.link, Suspect { cause: :no_such_line, word: listed.number_word })
+    } else {
+      @add(
+        listed.link,
+        suspects[at],
+        if suspects[at].cause is :dropped_use { listed.number_word } else { none },
+      )
+    }
+  }
+}
+
+fn Sorter.suspect_of_unused(self, listed: Mention) -> Suspect {
+  if @misplaced.has(listed.number_word) {
+    return Suspect { cause: :number_order, word: listed.number_word }
+  }
+
+  if @survey.gap_at(@comparison, listed.line) is some(gap) {
+    return Suspect { cause: :numbering, word: @word_at_break(gap) }
+  }
+
+  if listed.line.parse_digits(10) is some(number) {
+    first = @lines[0]
+    last = @lines[@lines.size - 1]
+    if @line_by_number.get(number) is some(word) { return Suspect { cause: :dropped_use, word } }
+    if @comparison.number_of(first) is some(start) and number < start {
+      return Suspect { cause: :starts_late, word: first }
+    }
+
+    if @comparison.number_of(last) is some(end) and number > end {
+      return Suspect { cause: :ends_early, word: last }
+    }
+  }
+
+  Suspect { cause: :no_such_line, word: listed.number_word }
+}
+
+fn Sorter.add_unlisted(edit self) {
+  for used in copy @survey.unlisted {
+    is_lone_operand =
+      @typed.words[used.symbol_word].role is :operand and @survey.use_count(used.symbol) == 1
+    if @misplaced.has(used.number_word) {
+      @add(used.link, Suspect { cause: :numbering, word: used.number_word })
+    } else if @entry_by_symbol.get(used.symbol) is some(word) {
+      @add(used.link, Suspect { cause: :dropped_number, word }, used.symbol_word)
+    } else if is_lone_operand {
+      @add(
+        used.link,
+        Suspect { cause: :stray_word, word: used.symbol_word },
+        @entry_near(used.symbol),
+      )
+    } else {
+      word = @entry_near(used.symbol)
+      @add(
+        used.link,
+        Suspect { cause: :dropped_entry, word, symbol: used.symbol },
+        used.symbol_word,
+      )
+    }
+  }
+}
+
+// The entry that the symbol's would follow, or else the first.
+fn Sorter.entry_near(self, symbol: Str) -> WordId {
+  before = @entries.partition_point(
+    entry => @typed.layout.is_alphabetical(@comparison.spellings[entry], symbol)
+  )
+  @entries[..before].last() else @entries[0]
+}

@@ -1,0 +1,39 @@
+import ./samples { Typed, mistyped }
+
+// Each leftover's cause, the word to look at, and how many disagreements it covers.
+fn causes(typed: Typed) -> Text {
+  transcription = typed.transcription()
+  gather(transcription, Comparison(transcription))
+    .map(
+      each => "{each.suspect.cause.name} {transcription.words[each.suspect.word].text} {each.links.size}"
+    )
+    .join(", ")
+}
+
+test "a break in the numbering takes the references that fall into it" {
+  expect causes(mistyped([("0016        DIV  COUNT\n", "")])) == "numbering 0017 2"
+  expect causes(Typed {}.without_page(2, "")) == "numbering 0019 5"
+  expect causes(mistyped([("0016", "X   ")])) == "numbering X 4"
+  expect causes(Typed {}.without_page(2, "[lost 2 16-18]")) == "numbering 0014 2"
+}
+
+test "several references past an end of the listing mean that it's incomplete" {
+  expect causes(Typed {}.without_page(3, "")) == "ends_early 0018 5"
+  expect causes(Typed {}.without_page(1, "")) == "starts_late 0015 6"
+  expect causes(mistyped([("12* 14", "12* 14 99")])) == "no_such_line 99 1"
+}
+
+test "something that's in just one file was probably left out of the other" {
+  expect causes(mistyped([("DIV  COUNT", "DIV   COUNT")])) == "dropped_use 0016 1"
+  expect causes(mistyped([("11 16", "11")])) == "dropped_number COUNT 1"
+  expect causes(mistyped([("LOOP   12* 14\n", "")])) == "dropped_entry COUNT 2"
+}
+
+test "a word that's nowhere else is probably a slip" {
+  expect causes(mistyped([("DEC  10", "DEC  TEN")])) == "stray_word TEN 1"
+}
+
+test "the index's order is the index's fault" {
+  expect causes(mistyped([("[page 5]", "[page 5]\nBEGIN")])) == "entry_order BEGIN 1"
+  expect causes(mistyped([("13 15", "13 17 15")])) == "number_order 17 2"
+}
