@@ -3,10 +3,11 @@ import cli
 import io
 import system
 import ./comparison { Comparison }
+import ./findings
 import ./index
 import ./listing
 import ./paper { Unusable }
-import ./report
+import ./report { Source }
 import ./transcription { Transcription }
 
 const exit_agrees: u8 = 0
@@ -22,10 +23,20 @@ data Options {
 
 Options is cli.Cli { listing as "LISTING", index as "INDEX" }
 
-fn read_transcription(options: Options) -> Transcription {
-  typed_listing = listing.parse(io.read_text(options.listing.path()))
-  typed_index = index.parse(io.read_text(options.index.path()), typed_listing.layout)
-  Transcription(typed_listing, typed_index)
+data Outcome { report: Text, is_clean: Bool }
+
+fn read_source(file: cli.File) -> Source {
+  Source { name: file.text(), text: io.read_text(file.path()) }
+}
+
+fn proofread(listing_file: Source, index_file: Source) -> Outcome {
+  typed_listing = listing.parse(listing_file.text)
+  typed = Transcription(typed_listing, index.parse(index_file.text, typed_listing.layout))
+  found = findings.find(typed, Comparison(typed))
+  Outcome {
+    report: report.write(found, typed, listing_file, index_file),
+    is_clean: found.is_empty(),
+  }
 }
 
 fn explain(problem: Unusable, options: Options) -> Text {
@@ -43,17 +54,16 @@ fn report_error(exit_code: u8, message: Str) -> u8 {
 
 fn main() -> u8 {
   options = cli.read<Options>("proofread") catch e { return cli.report(e) }
-  typed = read_transcription(options) catch e {
+  outcome = proofread(read_source(options.listing), read_source(options.index)) catch e {
     return match e {
       Unusable(problem) => report_error(exit_unusable, explain(problem, options))
       io.Error(problem) => report_error(exit_unusable, problem.unquoted())
     }
   }
 
-  comparison = Comparison(typed)
-  io.with_stdout(print => print(report.write(typed, comparison))) catch e {
+  io.with_stdout(print => print(outcome.report)) catch e {
     return report_error(exit_output_lost, "the report is incomplete: {e}")
   }
 
-  if comparison.broken_links().is_empty() { exit_agrees } else { exit_disagrees }
+  if outcome.is_clean { exit_agrees } else { exit_disagrees }
 }

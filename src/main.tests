@@ -12,13 +12,25 @@ fn expect_result(typed: Typed, expected: CommandResult) {
 }
 
 test "a faithful transcription exits with 0" with scenarios {
-  expect_result(Typed {}, CommandResult { stdout: "The listing and the index agree.\n" })
+  expect_result(
+    Typed {},
+    CommandResult { stdout: "Checked 14 lines against 7 index entries: no disagreements.\n" },
+  )
 }
 
 test "a disagreement exits with 1" with scenarios {
   stdout = """
-    Line 0016 uses C0UNT, but the index doesn't say so.
-    The index has COUNT on line 16, but the listing doesn't.
+    1. The listing is more likely wrong.
+       Inspect:   listing page 2, line 0016, row 2 of the page (listing:10)
+                  | 0016        DIV  C0UNT
+       Suggested: Read C0UNT as COUNT.
+       Why:       0 looks like O.
+                  COUNT is on other lines of the listing.
+                  C0UNT is an odd spelling for a symbol.
+       Disagrees: The listing has C0UNT on line 0016, but the index doesn't.
+                  The index has COUNT on line 16, but the listing doesn't.
+
+    Checked 14 lines against 7 index entries: 1 place to inspect.
 
     """
   expect_result(mistyped([("DIV  COUNT", "DIV  C0UNT")]), CommandResult { exit_code: 1, stdout })
@@ -45,14 +57,14 @@ test "a reader that goes away ends the tool with 141" with scenarios {
 
 test "references into a lost page are listed separately, and aren't a disagreement" with scenarios {
   stdout = """
-    The listing and the index agree.
-
     Not checked, because listing page 1 is lost:
-      COUNT: 11
-      LOOP: 12, 14
-      START: 11
-      TABLE: 12
-      TEMP1: 13
+       COUNT: 11
+       LOOP: 12, 14
+       START: 11
+       TABLE: 12
+       TEMP1: 13
+
+    Checked 9 lines against 7 index entries: no disagreements.
 
     """
   expect_result(Typed {}.without_page(1, "[lost 1 10-14]"), CommandResult { stdout })

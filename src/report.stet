@@ -1,36 +1,120 @@
-// Puts what was found into words.
+// Lays out the report, for someone who has the paper in front of them.
 import printf
-import ./comparison { Comparison }
-import ./transcription { LinkId, Transcription }
+import ./comparison { Reading }
+import ./findings { Finding }
+import ./paper { Place }
+import ./statement
+import ./transcription { Transcription, WordId }
+import ./wording
 
-pub fn write(typed: Transcription, comparison: Comparison) -> Text {
-  var lines = comparison.broken_links().map(link => disagreement(typed, link))
-  if lines.is_empty() { lines.push("The listing and the index agree.") }
-  lines.append(lost_pages(typed))
-  lines.map(line => "{printf.replace_control_chars(line)}\n").join("")
+const heading_width = 11
+
+// A file's name and what's in it.
+pub data Source { name: Text, text: Text }
+
+type Writer {
+  typed: read Transcription,
+  listing_name: Str,
+  listing_rows: List<Str>,
+  index_name: Str,
+  index_rows: List<Str>,
+  output: Text = "",
 }
 
-fn lost_pages(typed: Transcription) -> List<Text> {
-  var lines = List<Text>()
-  for (side, page), references in typed.set_aside.group_by(each => (each.side, each.page)) {
-    lines.append(["", "Not checked, because {side.name} page {page} is lost:"])
-    for symbol, uses in references.group_by(each => each.symbol) {
-      lines.push("  {symbol}: {uses.map(each => each.number).join(", ")}")
-    }
+pub fn write(found: [Finding], typed: Transcription, listing: Source, index: Source) -> Text {
+  var writer = Writer {
+    typed,
+    listing_name: listing.name,
+    listing_rows: listing.text.lines(),
+    index_name: index.name,
+    index_rows: index.text.lines(),
+  }
+
+  for at, finding in found { writer.add_finding(at + 1, finding) }
+  writer.add_lost_pages()
+  writer.add_summary(found)
+  writer.output
+}
+
+// The typed files may hold anything, so control characters never reach the terminal.
+fn Writer.add_line(edit self, line: Str) { @output.add("{printf.replace_control_chars(line)}\n") }
+
+fn Writer.add_item(edit self, heading: Str, lines: [Text]) {
+  for at, line in lines {
+    @add_line("   {(if at == 0 { heading } else { "" }).pad_end(heading_width)}{line}")
+  }
+}
+
+fn Writer.add_finding(edit self, number: Int, finding: Finding) {
+  @add_line("{number}. {wording.verdict(finding.verdict)}")
+  @add_item("Inspect:", @quoted(finding.words))
+  if finding.suggestion is some(reading) { @add_item("Suggested:", @suggestion(reading)) }
+  @add_item("Why:", wording.reasons(finding, @typed))
+  @add_item("Disagrees:", wording.disagreements(finding.links, @typed))
+  @add_item("Or else:", @quoted(finding.otherwise))
+  @add_line("")
+}
+
+fn Writer.suggestion(self, reading: Reading) -> List<Text> {
+  reading.map((id, spelling) => {
+    word = @typed.words[id]
+    place = if reading.size > 1 { " ({@file_position(word.place)})" } else { "" }
+    "Read {word.text} as {spelling}{place}."
+  })
+}
+
+// Says where each word's row is, on paper and in its file, and shows it.
+fn Writer.quoted(self, words: [WordId]) -> List<Text> {
+  var lines = List<Text>(), seen = Set<Place>()
+  for id in words {
+    place = @typed.words[id].place
+    if not seen.add(place) { continue }
+    rows = if place.side is :listing { @listing_rows[..] } else { @index_rows[..] }
+    lines.push("{@paper_position(id)} ({@file_position(place)})")
+    lines.push("| {Text.from_chars(statement.expand_tabs(rows[place.row - 1].trim_end()))}")
   }
 
   lines
 }
 
-fn disagreement(typed: Transcription, id: LinkId) -> Text {
-  link = typed.links[id]
-  first = typed.words[link.first]
-  second = typed.words[link.second].text
-  match link.kind {
-    :used => "Line {second} uses {first.text}, but the index doesn't say so."
-    :listed => "The index has {first.text} on line {second}, but the listing doesn't."
-    :line_order => "Line {second} follows line {first.text}."
-    :symbol_order => "The index has {first.text} before {second}."
-    :number_order => "The entry {typed.words[first.head].text} has {first.text} before {second}."
+// The row is given as well as the line number, since that may be the very thing that's mistyped.
+fn Writer.paper_position(self, id: WordId) -> Text {
+  word = @typed.words[id]
+  head = @typed.words[word.head].text
+  page = "{word.place.side.name} page {word.place.page}"
+  match word.role {
+    :label | :operand | :line_number => "{page}, line {head}, row {word.place.position} of the page"
+    :entry_symbol | :entry_number => "{page}, entry {head}, row {word.place.position} of the page"
+    :lost_end => "{page}, which is declared lost"
+  }
+}
+
+fn Writer.file_position(self, place: Place) -> Text {
+  "{if place.side is :listing { @listing_name } else { @index_name }}:{place.row}"
+}
+
+fn Writer.add_lost_pages(edit self) {
+  for (side, page), references in @typed.set_aside.group_by(each => (each.side, each.page)) {
+    @add_line("Not checked, because {side.name} page {page} is lost:")
+    for symbol, uses in references.group_by(each => each.symbol) {
+      @add_line("   {symbol}: {uses.map(each => each.number).join(", ")}")
+    }
+
+    @add_line("")
+  }
+}
+
+fn Writer.add_summary(edit self, found: [Finding]) {
+  lines = @typed.words_with(:line_number).size.with_noun("line", "lines")
+  entries = @typed.words_with(:entry_symbol).size.with_noun("index entry", "index entries")
+  outcome = if found.is_empty() {
+    "no disagreements"
+  } else {
+    "{found.size.with_noun("place", "places")} to inspect"
+  }
+
+  @add_line("Checked {lines} against {entries}: {outcome}.")
+  if @typed.unnumbered_rows > 0 {
+    @add_line("Passed over {@typed.unnumbered_rows.with_noun("row", "rows")} with no line number.")
   }
 }

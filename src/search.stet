@@ -11,6 +11,10 @@ pub data Rival { word: WordId, weight: Int, spoiled: List<LinkKind> }
 
 pub data Explanation { best: Weighed, rival: Rival? }
 
+pub fn Explanation.possible_rival(self) -> Rival? {
+  if @rival is some(rival) and rival.spoiled.is_empty() { rival } else { none }
+}
+
 pub type Search {
   pub readonly corrected: Comparison,  // With every explanation's reading applied.
   pub readonly explanations: List<Explanation> = [],

@@ -33,7 +33,7 @@ pub fn parse(text: Str, fields: Fields, layout: Layout) -> Statement {
   Statement { number: cell(row, fields.number.start, fields.number.end), words }
 }
 
-fn expand_tabs(text: Str) -> List<Char> {
+pub fn expand_tabs(text: Str) -> List<Char> {
   var row = List<Char>()
   for c in text.chars {
     if c == '\t' { row.grow_by(tab_width - row.size % tab_width, ' ') } else { row.push(c) }

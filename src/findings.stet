@@ -1,0 +1,92 @@
+// Turns the search's guesses into findings. Only here does a reading become a suggestion.
+import graph
+import ./comparison { Comparison, Reading }
+import ./leftovers { Cause, Leftover }
+import ./paper { Side }
+import ./search { Explanation }
+import ./transcription { LinkId, Transcription, WordId }
+
+// Which file is more likely wrong.
+pub type Verdict = one(Side) | either | both
+
+pub type Basis = explained(List<Explanation>) | unexplained(Cause)
+
+pub data Finding {
+  verdict: Verdict,
+  words: List<WordId>,      // Where to look.
+  otherwise: List<WordId>,  // Where to look next, if those were typed correctly.
+  basis: Basis,
+  links: List<LinkId>,  // The disagreements that it accounts for.
+  suggestion: Reading? = none,
+}
+
+// Returns the findings in the order of the pages, with the listing's first.
+pub fn find(typed: Transcription, as_typed: Comparison) -> List<Finding> {
+  searched = search.run(typed, as_typed)
+  groups = entangled(searched.explanations, as_typed)
+  explained = groups
+    .flat_map(group => batches(group, as_typed))
+    .map(batch => from_explanations(batch, as_typed))
+  unexplained = leftovers.gather(typed, searched.corrected).map(leftover => from_leftover(leftover))
+  (explained + unexplained).sorted_by(finding => finding.words[0])
+}
+
+// Groups the explanations that touch or mend the same links, directly or through others.
+fn entangled(explanations: [Explanation], as_typed: Comparison) -> List<List<Explanation>> {
+  var sets = graph.UnionFind(), first_to_touch = Map<LinkId, Int>()
+  for at, each in explanations {
+    for link in as_typed.change(each.best.reading).facts.keys() + each.best.mended {
+      _ = sets.union(at, first_to_touch.get_or_insert(link, at))
+    }
+  }
+
+  var groups = Map<Int, List<Explanation>>()
+  for at, each in explanations { groups.get_or_insert(sets.find(at), []).push(each) }
+  groups.values()
+}
+
+// Readings are suggested one at a time, unless some only work together.
+fn batches(group: [Explanation], as_typed: Comparison) -> List<List<Explanation>> {
+  work_alone = group.all(each => as_typed.is_improved_by(each.best.reading))
+  if not work_alone and as_typed.is_improved_by(joint_reading(group)) { return [group.list()] }
+  group.map(each => [each])
+}
+
+fn joint_reading(batch: [Explanation]) -> Reading {
+  Map.of_pairs(batch.flat_map(each => each.best.reading.into_list()).sorted())
+}
+
+fn from_explanations(batch: [Explanation], as_typed: Comparison) -> Finding {
+  reading = joint_reading(batch)
+  verdicts = batch.map(each => verdict_on(each))
+  Finding {
+    verdict: if verdicts.all(verdict => verdict == verdicts[0]) {
+      verdicts[0]
+    } else if verdicts.has(:either) {
+      :either
+    } else {
+      :both
+    },
+    words: reading.keys(),
+    otherwise: batch.filter_map(each => each.possible_rival()?.word),
+    basis: :explained(batch.list()),
+    links: batch.flat_map(each => each.best.mended).sorted(),
+    suggestion: if as_typed.is_improved_by(reading) { reading } else { none },
+  }
+}
+
+fn verdict_on(explanation: Explanation) -> Verdict {
+  is_tied =
+    explanation.possible_rival() is some(rival) and rival.weight >= explanation.best.weight()
+  if is_tied { :either } else { :one(explanation.best.side) }
+}
+
+fn from_leftover(leftover: Leftover) -> Finding {
+  Finding {
+    verdict: :one(leftover.suspect.cause.side),
+    words: [leftover.suspect.word],
+    otherwise: leftover.others,
+    basis: :unexplained(leftover.suspect.cause),
+    links: leftover.links.sorted(),
+  }
+}

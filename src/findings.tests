@@ -1,0 +1,47 @@
+import ./samples { mistyped }
+
+// Each finding's verdict, its page and line, and its suggestion.
+fn found(slips: [(Str, Str)]) -> Text {
+  typed = mistyped(slips).transcription()
+  described = find(typed, Comparison(typed)).map(finding => {
+    verdict = match finding.verdict {
+      :one(side) => side.name
+      :either => "either"
+      :both => "both"
+    }
+
+    place = typed.words[finding.words[0]].place
+    suggestion = finding.suggestion.map(reading => reading.values().join("+")) else "none"
+    "{verdict} {place.page}:{place.position} {suggestion}"
+  })
+
+  described.join(", ")
+}
+
+test "findings are in the order of the pages" {
+  expect found([]) == ""
+  expect found([
+    ("12* 14", "12* I4"),
+    ("DIV  COUNT", "DIV  C0UNT"),
+    ("0013        STO  TEMP1\n", ""),
+  ]) == "listing 1:4 none, listing 2:2 COUNT, index 4:2 14"
+}
+
+test "with nothing to choose between the files, neither is blamed" {
+  expect found([("START  11", "STARY  11")]) == "either 1:2 STARY"
+}
+
+test "readings that only work together are suggested together" {
+  expect found([("COUNT  20* 11 16", "C0UNT  20* 11 I6")]) == "index 4:1 COUNT+16"
+  expect found([("COUNT  20*", "C0UNT  20*"), ("DIV  COUNT", "DIV  COUNY")])
+    == "both 2:2 COUNT+COUNT"
+}
+
+test "readings that work alone are suggested alone" {
+  expect found([("COUNT  20*", "C0UNT  20*"), ("LOOP   12*", "L0OP   12*")])
+    == "index 4:1 COUNT, index 4:2 LOOP"
+}
+
+test "a reading that would leave a new disagreement is withheld, but its place is still given" {
+  expect found([("COUNT  20* 11 16", "C0UNT  20* 11 16 99")]) == "index 4:1 none, index 4:1 none"
+}
