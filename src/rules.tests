@@ -1,0 +1,115 @@
+// The rules in NOTES.md, tried against the model on programs with planted slips.
+import random
+import ./comparison { Comparison }
+import ./findings
+import ./model { Printout, Spot }
+import ./samples { Typed }
+import ./transcription { LinkId, Transcription, WordId }
+
+// These are so alike that a slip often makes another of them.
+const close_symbols: List<Text> = ["A", "AB", "B", "BO", "I", "LOOP", "LOOP1", "S", "SO"]
+
+const usual_symbols: List<Text> = "BUFFER COUNT DONE ERROR FLAG GETCH INDEX LIMIT LOOP LOOP2 MASK NEXT ONE OUT PRINT PUTCH READ RETURN SAVE SIGN START SUM TABLE TEMP1 TEMP2 TEN WORD X Y ZERO".words()
+  .map(word => "{word}")
+
+fn transcribe(printout: Printout) -> Transcription {
+  Typed { listing: printout.listing_text(), index: printout.index_text() }.transcription()
+}
+
+// Where the model has this word. A row may have the same spelling twice.
+fn spot_of(id: WordId, typed: Transcription, printout: Printout) -> Spot {
+  word = typed.words[id]
+  is_index = word.place.side is :index
+  item = printout.item_at_row(is_index, word.place.row)
+  if id == word.head { return Spot { is_index, item, column: 0 } }
+  var repeats = typed.words[word.head + 1..id].count(earlier => earlier.text == word.text)
+  for at, text in if is_index {
+    printout.entries[item].numbers
+  } else {
+    printout.lines[item].words
+  } {
+    if text != word.text { continue }
+    if repeats == 0 { return Spot { is_index, item, column: at + 1 } }
+    repeats -= 1
+  }
+
+  panic("the model has no {word.text}")
+}
+
+fn in_model_words(id: LinkId, typed: Transcription) -> Text {
+  link = typed.links[id]
+  second = typed.words[link.second].text
+  shown = if link.kind is :used | :listed { model.plain(second) } else { second }
+  "{link.kind.name} {typed.words[link.first].text} {shown}"
+}
+
+fn check_rules(printout: Printout) {
+  typed = transcribe(printout)
+  found = findings.find(typed, Comparison(typed))
+  before = printout.disagreements()
+
+  // Every disagreement is reported once, and nothing else is.
+  links = found.flat_map(finding => finding.links)
+  expect Set.of(links).size == links.size
+  expect Set.of(links.map(link => in_model_words(link, typed)))
+    == Set.of(before.map(each => each.0))
+
+  expect typed.set_aside.map(each => "{each.symbol} {each.number}") == printout.lost_references()
+
+  for finding in found {
+    expect not finding.words.is_empty() and not finding.links.is_empty()
+    for id in finding.words + finding.otherwise {
+      expect not (typed.words[id].role is :entry_number and printout.is_lost(typed.words[id].text))
+    }
+
+    reading = finding.suggestion else continue
+    var corrected = printout
+    for id, spelling in reading { corrected.word(spot_of(id, typed, printout)) = spelling }
+    after = corrected.disagreements()
+    expect before.has_all(after) and after.size < before.size
+    expect corrected.lost_references().size == typed.set_aside.size
+  }
+}
+
+type SlipCount = Int where 0 <= it <= 12
+type LostSize = Int where 0 <= it <= 4
+
+test "the rules hold whatever is mistyped" (seed: u64, slips: SlipCount, lost: LostSize) {
+  var rng = random.new(seed)
+  var printout = model.generate(edit rng, close_symbols, 20, lost)
+  expect printout.disagreements().is_empty()
+  for _ in 0..slips {
+    spot = printout.random_spot(edit rng)
+    printout.word(spot) = model.slipped(printout.word(spot), edit rng)
+  }
+
+  check_rules(printout)
+}
+
+test "a lone slip is pointed to, and nearly always read correctly" {
+  var rng = random.new(1), noticed = 0, restored = 0
+  for _ in 0..400 {
+    faithful = model.generate(edit rng, usual_symbols, 70, 0)
+    spot = faithful.random_spot(edit rng)
+    var printout = copy faithful
+    printout.word(spot) = model.slipped(faithful.word(spot), edit rng)
+    if printout.disagreements().is_empty() { continue }
+
+    typed = transcribe(printout)
+    found = findings.find(typed, Comparison(typed))
+    noticed += 1
+
+    // The slip's row is always among the places, and the other file is never blamed.
+    places = found
+      .flat_map(finding => finding.words + finding.otherwise)
+      .map(id => spot_of(id, typed, printout))
+    expect places.any(place => place.is_index == spot.is_index and place.item == spot.item)
+    expect found.all(
+      finding => finding.verdict != :one(if spot.is_index { :listing } else { :index })
+    )
+    if found[..] is [only] and only.suggestion?.values() == [faithful.word(spot)] { restored += 1 }
+  }
+
+  // The rest are mostly symbols on just one line, where either spelling could be right.
+  expect noticed > 350 and restored * 100 >= noticed * 95
+}
