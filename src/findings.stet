@@ -20,8 +20,16 @@ pub data Finding {
   suggestion: Reading? = none,
 }
 
+// A suggested reading removes at least one disagreement without creating another.
+spec fn keeps_the_rule(finding: Finding, as_typed: Comparison) -> Bool {
+  reading = finding.suggestion else return true
+  comparison.is_improvement(as_typed.facts, as_typed.restated(reading))
+}
+
 // Returns the findings in the order of the pages, with the listing's first.
 pub fn find(typed: Transcription, as_typed: Comparison) -> List<Finding> {
+  claim every finding in result { keeps_the_rule(finding, as_typed) }
+
   searched = search.run(typed, as_typed)
   groups = entangled(searched.explanations, as_typed)
   explained = groups
@@ -57,6 +65,8 @@ fn joint_reading(batch: [Explanation]) -> Reading {
 }
 
 fn from_explanations(batch: [Explanation], as_typed: Comparison) -> Finding {
+  claim keeps_the_rule(result, as_typed)
+
   reading = joint_reading(batch)
   verdicts = batch.map(each => verdict_on(each))
   Finding {
