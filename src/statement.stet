@@ -47,7 +47,49 @@ fn cell(row: [Char], start: Int, end: Int) -> Text {
   Text.from_chars(row[min(start, row.size)..min(end, row.size)]).trim()
 }
 
+// Whether a comment has been marked at or before this column.
+spec fn follows_mark(row: [Char], at: Int, fields: Fields, layout: Layout) -> Bool {
+  any mark, c in row {
+    fields.label.start <= mark <= at
+      and (layout.comment_marks.has(c)
+        or (layout.comment_line_marks.has(c)
+          and every before in fields.label.start..mark { row[before] == ' ' }))
+  }
+}
+
+// The quote that's open at column `at`, in an operand that begins at `start`.
+spec fn open_quote(row: [Char], start: Int, at: Int) -> Char? {
+  if at <= start { return none }
+  c = row.get(at - 1) else return none
+  match open_quote(row, start, at - 1) {
+    some(quote) => if c == quote { none } else { quote }
+    none => if c == '\'' or c == '"' { c } else { none }
+  }
+}
+
+// Whether this column is in the prose that takes an operand's place, or the remark after one.
+spec fn is_remark(row: [Char], at: Int, fields: Fields, layout: Layout) -> Bool {
+  has_prose_operation(row, fields, layout)
+    or (not layout.has_spaced_operands and any blank, c in row {
+      fields.operand.start <= blank <= at
+        and c == ' '
+        and open_quote(row, fields.operand.start, blank) is none
+    })
+}
+
+spec fn is_comment(row: [Char], at: Int, fields: Fields, layout: Layout) -> Bool {
+  is_label = fields.label.start <= at < fields.label.end
+  is_operand =
+    fields.operand.start <= at < fields.operand.end and not is_remark(row, at, fields, layout)
+  follows_mark(row, at, fields, layout) or not (is_label or is_operand)
+}
+
 fn word_spans(row: [Char], fields: Fields, layout: Layout) -> List<Span> {
+  // No part of a word that's read is in a comment.
+  claim every word in result {
+    every at in word.start..word.end { not is_comment(row, at, fields, layout) }
+  }
+
   words_within(row, label_span(row, fields, layout), layout)
     + words_within(row, operand_span(row, fields, layout), layout)
 }
@@ -55,8 +97,14 @@ fn word_spans(row: [Char], fields: Fields, layout: Layout) -> List<Span> {
 // Where a marked comment or the row's end stops the code. A mark counts even between quotes, so
 // that a missing quote can't turn a comment into code.
 fn code_end(row: [Char], fields: Fields, layout: Layout) -> Int {
+  claim every at in 0..result { not follows_mark(row, at, fields, layout) }
+
   var is_blank_so_far = true
   for at in min(fields.label.start, row.size)..row.size {
+    invariant is_blank_so_far
+      == every before in min(fields.label.start, at)..at { row[before] == ' ' }
+    invariant not follows_mark(row, at - 1, fields, layout)
+
     if layout.comment_marks.has(row[at]) { return at }
     if is_blank_so_far and layout.comment_line_marks.has(row[at]) { return at }
     if row[at] != ' ' { is_blank_so_far = false }
@@ -71,6 +119,8 @@ fn label_span(row: [Char], fields: Fields, layout: Layout) -> Span {
 }
 
 fn operand_span(row: [Char], fields: Fields, layout: Layout) -> Span {
+  claim every at in result.start..result.end { not is_comment(row, at, fields, layout) }
+
   end = min(fields.operand.end, code_end(row, fields, layout))
   start = min(fields.operand.start, end)
   if has_prose_operation(row, fields, layout) { return Span { start, end: start } }
@@ -78,6 +128,11 @@ fn operand_span(row: [Char], fields: Fields, layout: Layout) -> Span {
 
   var quote: Char? = none
   for at in start..end {
+    invariant quote == open_quote(row, start, at)
+    invariant every blank in start..at {
+      row[blank] != ' ' or open_quote(row, start, blank) is not none
+    }
+
     if quote is none and row[at] == ' ' { return Span { start, end: at } }
     quote = quote_after(quote, row[at])
   }
@@ -98,6 +153,8 @@ fn quote_after(open: Char?, c: Char) -> Char? {
 
 // Leaves out quoted text, and a word that leads straight into it, as the type in CL8'NAME' does.
 fn words_within(row: [Char], code: Span, layout: Layout) -> List<Span> {
+  claim every word in result { code.start <= word.start and word.end <= code.end }
+
   var words = List<Span>(), quote: Char? = none, start = code.start
   for at in code.start..code.end {
     if quote is none and layout.is_word_char(row[at]) { continue }
