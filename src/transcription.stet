@@ -1,7 +1,7 @@
 // Both files as one list of typed words, with a link between each two that say something together.
 // A reading changes only how words are spelled, so the links stay as they are.
 import ./facts
-import ./index { Index }
+import ./index { Index, Number }
 import ./layout { Layout }
 import ./listing { Line, Listing }
 import ./lost { LostLines }
@@ -40,7 +40,42 @@ pub data Transcription {
   set_aside: List<SetAside> = [],
 }
 
+spec fn is_lost(number: Str, pages: [LostLines]) -> Bool {
+  line = number.parse_digits(10) else return false
+  any page in pages { page.first <= line <= (page.last else line) }
+}
+
+spec fn has_no_lost_reference(words: [Word], pages: [LostLines]) -> Bool {
+  every word in words {
+    not (word.role is :entry_number and is_lost(word.text, pages))
+  }
+}
+
+spec fn is_set_aside(symbol: Str, number: Str, set_aside: [SetAside]) -> Bool {
+  any each in set_aside {
+    each.side is :listing and each.symbol == symbol and each.number == number
+  }
+}
+
+spec fn sets_aside_lost(
+  symbol: Str,
+  numbers: [Number],
+  pages: [LostLines],
+  set_aside: [SetAside],
+) -> Bool {
+  every number in numbers {
+    if is_lost(number.text, pages) { is_set_aside(symbol, number.text, set_aside) }
+  }
+}
+
 pub fn Transcription.new(listing: Listing, index: Index) -> Transcription {
+  // Each reference into a lost page of the listing is set aside, and isn't among the words.
+  claim every entry in index.entries {
+    sets_aside_lost(entry.symbol, entry.numbers, listing.lost, result.set_aside)
+  }
+
+  claim has_no_lost_reference(result.words, listing.lost)
+
   var typed = Transcription {
     layout: listing.layout,
     lost_lines: listing.lost,
@@ -123,6 +158,8 @@ fn Transcription.add_index(edit self, index: Index) {
 }
 
 pub fn Transcription.lost_page_of(self, number: Str) -> Text? {
+  claim (result is not none) == is_lost(number, @lost_lines)
+
   @lost_lines.first_where(page => page.has(number))?.place.page
 }
 
