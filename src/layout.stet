@@ -36,7 +36,7 @@ pub fn Layout.set(edit self, words: [Str]) {
     }
     ["step", "any"] => @step = none
     ["step", size] if size.parse_digits(10) is some(step) and step > 0 => @step = step
-    ["comment-line", _, ..] => @comment_line_marks.append(parse_marks(words[1..]))
+    ["comment-line", _, ..] => @comment_line_marks = parse_marks(words[1..])
     ["comment", _, ..] => @comment_marks.append(parse_marks(words[1..]))
     ["prose", _, ..] => for name in words[1..] { @prose_operations.push(name.upper_ascii()) }
     ["operands", "spaced"] => @has_spaced_operands = true

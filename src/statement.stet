@@ -81,7 +81,9 @@ spec fn is_comment(row: [Char], at: Int, fields: Fields, layout: Layout) -> Bool
   is_label = fields.label.start <= at < fields.label.end
   is_operand =
     fields.operand.start <= at < fields.operand.end and not is_remark(row, at, fields, layout)
-  follows_mark(row, at, fields, layout) or not (is_label or is_operand)
+  has_mark_in_margin(row, fields, layout)
+    or follows_mark(row, at, fields, layout)
+    or not (is_label or is_operand)
 }
 
 fn word_spans(row: [Char], fields: Fields, layout: Layout) -> List<Span> {
@@ -98,6 +100,9 @@ fn word_spans(row: [Char], fields: Fields, layout: Layout) -> List<Span> {
 // that a missing quote can't turn a comment into code.
 fn code_end(row: [Char], fields: Fields, layout: Layout) -> Int {
   claim every at in 0..result { not follows_mark(row, at, fields, layout) }
+  claim if has_mark_in_margin(row, fields, layout) { result == 0 }
+
+  if has_mark_in_margin(row, fields, layout) { return 0 }
 
   var is_blank_so_far = true
   for at in min(fields.label.start, row.size)..row.size {
@@ -111,6 +116,12 @@ fn code_end(row: [Char], fields: Fields, layout: Layout) -> Int {
   }
 
   row.size
+}
+
+// Some listings give the mark a column of its own before the label, and a typist may start early.
+fn has_mark_in_margin(row: [Char], fields: Fields, layout: Layout) -> Bool {
+  start = if fields.number.end <= fields.label.start { fields.number.end } else { 0 }
+  cell(row, start, fields.label.start).char_list().first() is some(c) and layout.begins_comment(c)
 }
 
 fn label_span(row: [Char], fields: Fields, layout: Layout) -> Span {

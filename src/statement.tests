@@ -27,6 +27,7 @@ test "the label and the operand are read from their columns" {
 
 test "words in comments aren't read" {
   expect words_of("0012 * LOOP ADD  TOTAL") == ""
+  expect words_of("0012*LOOP   ADD  TOTAL") == ""
   expect words_of("0012    * A LONG COMMENT") == ""
   expect words_of("0012        ADD  TOTAL  AND COUNT") == "TOTAL"
   expect words_of("0012        HLT    TOTAL IS DONE") == ""
@@ -38,7 +39,8 @@ test "words in comments aren't read" {
   expect words_of("0012        ADD  \"A ;SAY \"HI THERE\"", ["operands spaced", "comment ;"]) == ""
 }
 
-test "a star in the operand doesn't begin a comment" {
+test "a star doesn't always begin a comment" {
+  expect words_of("0012*LOOP   ADD  TOTAL", ["comment-line /"]) == "LOOP TOTAL"
   expect words_of("0012        TRA  *+SIZE*TWO") == "SIZE TWO"
 }
 
