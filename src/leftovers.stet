@@ -55,6 +55,9 @@ pub fn gather(typed: Transcription, comparison: Comparison) -> List<Leftover> {
 
 fn Sorter.fill_lookups(edit self) {
   for line in @lines {
+    // The index's references to such a line are set aside, so it mustn't be blamed for lacking
+    // them.
+    if @typed.lost_page_of(@comparison.spellings[line]) is not none { @misplaced.add(line) }
     if @comparison.number_of(line) is some(number) {
       @line_by_number[number] = line
     } else {

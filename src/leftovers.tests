@@ -17,6 +17,10 @@ test "a break in the numbering takes the references that fall into it" {
   expect causes(Typed {}.without_page(2, "[lost 2 16-18]")) == "numbering 0014 2"
 }
 
+test "a line that's both typed and declared lost isn't the index's fault" {
+  expect causes(Typed {}.without_page(2, "[lost 2 15-19]")) == "numbering 0019 2"
+}
+
 test "several references past an end of the listing mean that it's incomplete" {
   expect causes(Typed {}.without_page(3, "")) == "ends_early 0018 5"
   expect causes(Typed {}.without_page(1, "")) == "starts_late 0015 6"
