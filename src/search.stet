@@ -53,9 +53,9 @@ fn Search.take_best_readings(edit self, typed: Transcription) {
   }
 
   for candidate in ranked {
-    if not @is_worth_taking(candidate) { continue }
+    if not candidate.spoiled.is_empty() { continue }
 
-    // The readings before it may have mended the same links.
+    // The readings before it may have mended the same links, or the other ends of its own.
     best = evidence.weigh(candidate.reading, typed, @corrected, survey, @holders)
     if not @is_worth_taking(best) { continue }
 

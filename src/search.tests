@@ -56,3 +56,8 @@ test "a number isn't read as a repeat of its neighbor" {
   expect chosen([("12* 14", "12* 14 19")]) == ""
   expect chosen([("13 15", "13 16 15")]) == ""
 }
+
+test "a habit of typing O for 0 is mended even where no symbol is used" {
+  rows = "\n0024\n0025\n0026\n0027\n0028".replace("0", "O")
+  expect chosen([("TEMP2  BSS  1", "TEMP2  BSS  1{rows}")]).count("listing OO") == 5
+}

@@ -40,7 +40,8 @@ pub fn between(typed_text: Str, reading_text: Str) -> Slip {
     if c != reading[at] and c != illegible { differences.push(at) }
   }
 
-  pairs = differences.map(at => (typed[at], reading[at]))
+  // Confusing the same two characters again is a habit, and not another slip.
+  pairs = Set.of(differences.map(at => (typed[at], reading[at]))).keys()
   if pairs.is_empty() { return :unread }
   if pairs.size <= max_lookalikes and pairs.all(((a, b)) => look_alike(a, b)) {
     return :lookalikes(pairs)

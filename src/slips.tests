@@ -1,6 +1,7 @@
 test "each kind of slip is recognized" {
   expect between("C0UNT", "COUNT") == :lookalikes([('0', 'O')])
   expect between("l0", "1O") == :lookalikes([('l', '1'), ('0', 'O')])
+  expect between("OOOO7", "00007") == :lookalikes([('O', '0')])
   expect between("COUNt", "COUNT") == :lookalikes([('t', 'T')])
   expect between("C??NT", "COUNT") == :unread
   expect between("CUONT", "COUNT") == :swapped

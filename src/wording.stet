@@ -74,7 +74,7 @@ table kept_by(kind: LinkKind) -> Str {
 
 fn slip_reason(slip: Slip) -> Text? {
   match slip {
-    :lookalikes(pairs) => "{Set.of(pairs).map(((a, b)) => "{a} looks like {b}").join(", and ")}."
+    :lookalikes(pairs) => "{pairs.map(((a, b)) => "{a} looks like {b}").join(", and ")}."
     :unread => "It fills in what couldn't be made out."
     :swapped => "Two characters are swapped."
     :wrong_char => "Just one character differs."
