@@ -122,10 +122,18 @@ fn Proposer.respell_entries(edit self) {
 // Where the two files have a symbol on different lines, either number may be the wrong one.
 fn Proposer.renumber_references(edit self) {
   unlisted_by_symbol = @survey.unlisted.group_by(used => used.symbol)
+  unused_by_symbol = @survey.unused.group_by(listed => listed.symbol)
   for listed in @survey.unused {
     for used in unlisted_by_symbol.get(listed.symbol) else [] {
       if used.line.parse_digits(10) is some(line) {
-        @add_if_alike(listed.number_word, line.zero_pad(@reference_width))
+        spelling = line.zero_pad(@reference_width)
+
+        // With no other suspect for the symbol, the two numbers needn't be alike.
+        if unlisted_by_symbol[used.symbol].size == 1 and unused_by_symbol[used.symbol].size == 1 {
+          @add([(listed.number_word, spelling)])
+        } else {
+          @add_if_alike(listed.number_word, spelling)
+        }
       }
 
       if listed.line.parse_digits(10) is some(line) {

@@ -61,3 +61,8 @@ test "a habit of typing O for 0 is mended even where no symbol is used" {
   rows = "\n0024\n0025\n0026\n0027\n0028".replace("0", "O")
   expect chosen([("TEMP2  BSS  1", "TEMP2  BSS  1{rows}")]).count("listing OO") == 5
 }
+
+test "a number that's beyond recognition is read as the one use that's unlisted" {
+  expect chosen([("13 15", "13 ?")]) == "index ?>15"
+  expect chosen([("13 15", "13 970")]) == "index 970>15"
+}

@@ -40,8 +40,7 @@ table cause_reason(cause: Cause) -> Str {
 fn support(explanation: Explanation, typed: Transcription) -> List<Text> {
   best = explanation.best
   typed_as = typed.words[best.word].text
-  var sentences = List<Text>()
-  if slip_reason(best.slip) is some(reason) { sentences.push(reason) }
+  var sentences: List<Text> = [slip_reason(best.slip)]
   for link in best.mended {
     kind = typed.links[link].kind
     if kind is not (:used | :listed) { sentences.push_unique("It restores {kept_by(kind)}.") }
@@ -72,7 +71,7 @@ table kept_by(kind: LinkKind) -> Str {
   :number_order    => "the order of the entry's numbers"
 }
 
-fn slip_reason(slip: Slip) -> Text? {
+fn slip_reason(slip: Slip) -> Text {
   match slip {
     :lookalikes(pairs) => "{pairs.map(((a, b)) => "{a} looks like {b}").join(", and ")}."
     :unread => "It fills in what couldn't be made out."
@@ -80,7 +79,7 @@ fn slip_reason(slip: Slip) -> Text? {
     :wrong_char => "Just one character differs."
     :extra_char => "There's one character too many."
     :missing_char => "One character is missing."
-    :unlike => none
+    :unlike => "The two aren't alike, but this reading fits the place."
   }
 }
 
