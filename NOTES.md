@@ -15,3 +15,14 @@ SPEC.md is a short brief, so these were decided without the owner.
 4. No disagreement goes unreported, and a faithful transcription gets no complaint.
 5. Every finding names a page and a line to inspect.
 6. The volunteers' files are never changed.
+
+## Other rules that a user would notice
+- A row with no line number is passed over, and the report counts such rows. So an unnumbered continuation's symbols aren't read.
+- Symbols aren't read from the operation's columns, from quoted text, or from a word that leads straight into a quote, as in `CL8'NAME'`.
+- Symbols match only if their case does, but the index's order ignores case. Leading zeros in numbers don't matter. Tabs stop every 8 columns.
+- An entry or a number may be repeated in the index.
+- Readings that only work together are one suggestion. If the two files are equally likely to be wrong, the report says so and gives both places.
+- A reading never contains `?`, never makes a symbol too long for its columns, and never moves a number into a lost page.
+- A number that isn't all digits, such as `I4`, isn't a reference into a lost page, so it's reported.
+- References that are set aside don't affect the exit code. A part of a page may be declared lost, in the middle of that page.
+- A listing with no numbered line, or an index with no entry, is refused.
