@@ -232,7 +232,6 @@ fn overwrite<T: Copy + Owned>(edit items: List<T>, replacements: Map<Size, T>) {
   claim every at, item in items { identical(item, replacements.get(at) else (old items)[at]) }
 
   for at, item in replacements {
-    invariant items.size == (old items).size
     invariant every i, each in items {
       identical(
         each,

@@ -108,7 +108,6 @@ fn code_end(row: [Char], fields: Fields, layout: Layout) -> Int {
   for at in min(fields.label.start, row.size)..row.size {
     invariant is_blank_so_far
       == every before in min(fields.label.start, at)..at { row[before] == ' ' }
-    invariant not follows_mark(row, at - 1, fields, layout)
 
     if layout.comment_marks.has(row[at]) { return at }
     if is_blank_so_far and layout.comment_line_marks.has(row[at]) { return at }
@@ -140,9 +139,6 @@ fn operand_span(row: [Char], fields: Fields, layout: Layout) -> Span {
   var quote: Char? = none
   for at in start..end {
     invariant quote == open_quote(row, start, at)
-    invariant every blank in start..at {
-      row[blank] != ' ' or open_quote(row, start, blank) is not none
-    }
 
     if quote is none and row[at] == ' ' { return Span { start, end: at } }
     quote = quote_after(quote, row[at])
