@@ -63,11 +63,23 @@ pub fn Printout.listing_text(self) -> Text {
   var text = "[columns number 1-7 label 9-18 operation 20-22 operand 24-60]\n[page 1]\n"
   for at, line in @lines {
     if @is_after_loss(at) { text.add("[lost 2 {@lost_first}-{@lost_last}]\n[page 3]\n") }
-    operand = line.words[1..].join(",")
-    text.add("{line.number.pad_end(8)}{line.words[0].pad_end(11)}ADD {operand} {line.comment}\n")
+    operand = with_quotes(line.words[1..], at)
+    comment = if at % 2 == 0 { line.comment } else { "IT'S,{line.comment}" }
+    text.add("{line.number.pad_end(8)}{line.words[0].pad_end(11)}ADD {operand} {comment}\n")
   }
 
   text
+}
+
+// An operand that uses just these words. Most lines have quotes too, lone or paired.
+fn with_quotes(words: [Text], line: Int) -> Text {
+  match line % 5 {
+    0 => words.join(",")
+    1 => words.map(word => "L'{word}").join(",")
+    2 => "#'A,{words.join(",")}"
+    3 => "#\"AB,{words.join(",")}"
+    else => "{words.map(word => "L'{word}").join(",")},C'A B'"
+  }
 }
 
 pub fn Printout.index_text(self) -> Text {

@@ -68,6 +68,11 @@ fn check_rules(printout: Printout) {
     after = corrected.disagreements()
     expect before.has_all(after) and after.size < before.size
     expect corrected.lost_references().size == typed.set_aside.size
+
+    // The checker agrees, when it's run again on the corrected files.
+    retyped = transcribe(corrected)
+    expect Set.of(Comparison(retyped).broken_links().map(link => in_model_words(link, retyped)))
+      == Set.of(after.map(each => each.0))
   }
 }
 

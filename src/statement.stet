@@ -57,13 +57,37 @@ spec fn follows_mark(row: [Char], at: Int, fields: Fields, layout: Layout) -> Bo
   }
 }
 
-// The quote that's open at column `at`, in an operand that begins at `start`.
-spec fn open_quote(row: [Char], start: Int, at: Int) -> Char? {
-  if at <= start { return none }
+// Whether this column has a quote that could end quoted text in the operand. The one in USER'S
+// couldn't, and nor could one that's past the operand's columns or a comment mark.
+spec fn could_close(row: [Char], at: Int, fields: Fields, layout: Layout) -> Bool {
+  (operand_char(row, at, fields, layout) is some('\'' | '"'))
+    and not (operand_char(row, at + 1, fields, layout) is some(next) and layout.is_word_char(next))
+}
+
+spec fn operand_char(row: [Char], at: Int, fields: Fields, layout: Layout) -> Char? {
+  if at < fields.operand.end and not follows_mark(row, at, fields, layout) {
+    row.get(at)
+  } else {
+    none
+  }
+}
+
+// Whether this column has a quote, and the next one of its kind could close it.
+spec fn is_paired(row: [Char], at: Int, fields: Fields, layout: Layout) -> Bool {
+  any close in at + 1..row.size {
+    row.get(close) == row.get(at)
+      and could_close(row, close, fields, layout)
+      and every between in at + 1..close { row.get(between) != row.get(at) }
+  }
+}
+
+// The quote that's open at column `at` of the operand.
+spec fn open_quote(row: [Char], at: Int, fields: Fields, layout: Layout) -> Char? {
+  if at <= fields.operand.start { return none }
   c = row.get(at - 1) else return none
-  match open_quote(row, start, at - 1) {
+  match open_quote(row, at - 1, fields, layout) {
     some(quote) => if c == quote { none } else { quote }
-    none => if c == '\'' or c == '"' { c } else { none }
+    none => if is_paired(row, at - 1, fields, layout) { c } else { none }
   }
 }
 
@@ -73,7 +97,7 @@ spec fn is_remark(row: [Char], at: Int, fields: Fields, layout: Layout) -> Bool 
     or (not layout.has_spaced_operands and any blank, c in row {
       fields.operand.start <= blank <= at
         and c == ' '
-        and open_quote(row, fields.operand.start, blank) is none
+        and open_quote(row, blank, fields, layout) is none
     })
 }
 
@@ -131,6 +155,13 @@ fn label_span(row: [Char], fields: Fields, layout: Layout) -> Span {
 fn operand_span(row: [Char], fields: Fields, layout: Layout) -> Span {
   claim every at in result.start..result.end { not is_comment(row, at, fields, layout) }
 
+  // However quotes are paired, a remark isn't read if it has none, or only ones as in USER'S.
+  claim layout.has_spaced_operands or every blank in result.start..result.end {
+    if row[blank] == ' ' {
+      any at in blank..row.size { could_close(row, at, fields, layout) }
+    }
+  }
+
   end = min(fields.operand.end, code_end(row, fields, layout))
   start = min(fields.operand.start, end)
   if has_prose_operation(row, fields, layout) { return Span { start, end: start } }
@@ -138,7 +169,7 @@ fn operand_span(row: [Char], fields: Fields, layout: Layout) -> Span {
 
   var quote: Char? = none
   for at in start..end {
-    invariant quote == open_quote(row, start, at)
+    invariant quote == open_quote(row, at, fields, layout)
 
     if quote is none and row[at] == ' ' { return Span { start, end: at } }
     quote = quote_after(quote, row[at])

@@ -49,3 +49,52 @@ test "quoted text and its type aren't read" {
   expect words_of("0012        DC   \"IT'S A\",B C") == "B"
   expect words_of("0012        DC   A,'NEVER CLOSED") == "A"
 }
+
+// Each part of an operand, and the symbols that it uses. The test tries both kinds of quote.
+table Term      | typed: Str         | symbols: Str {
+  symbol        | "NAME"             | "NAME"
+  length        | "L'SIZE"           | "SIZE"
+  indexed       | "OUT(L'IN+N)"      | "OUT IN N"
+  character     | "#'A"              | ""
+  characters    | "#\"AB+BIAS"       | "BIAS"
+  string        | "=CL8'NOT, THIS '" | ""
+  doubled_quote | "C'IT''S OUT'"     | ""
+  other_quote   | "\"DON'T READ\""   | ""
+}
+
+// A remark that nothing sets apart has its quotes inside words, which is README.md's limit.
+table Remark | typed: Str {
+  missing    | ""
+  plain      | " COPY IT"
+  apostrophe | " THE USER'S NAME"
+  several    | "  IT'S,OUT OR 5\"X O'CLOCK"
+}
+
+// What may follow a comment mark, or the operand's last column.
+table Aside | typed: Str {
+  missing   | ""
+  closing   | "' END"
+  quoted    | "IS IT 'A' OR \"B\" THEN"
+}
+
+test "an operand gives just its symbols, whatever quotes it and its comment have" (
+  terms: List<Term>,
+  remark: Remark,
+  aside: Aside,
+  is_marked: Bool,
+  is_spaced: Bool,
+  swaps_quotes: Bool,
+) {
+  operand = terms.map(term => term.typed).join(if is_spaced { ", " } else { "," })
+  code = "0012 LOOP   MVC  {operand}{if is_spaced { "" } else { remark.typed }} "
+  row = if is_marked { "{code};{aside.typed}" } else { "{code} {aside.typed}" }
+  last_column = if is_marked { row.size } else { code.size + 1 }
+  columns = "columns number 1-4 label 6-11 operation 13-16 operand 18-{last_column}"
+  var settings: List<Str> = [columns, "comment ;"]
+  if is_spaced { settings.push("operands spaced") }
+
+  swapped = row.replace("'", "`").replace("\"", "'").replace("`", "\"")
+  symbols = terms.flat_map(term => term.symbols.words().list())
+  expect words_of(if swaps_quotes { swapped } else { row }, settings).words().list()
+    == ["LOOP"] + symbols
+}
