@@ -124,7 +124,11 @@ fn word_spans(row: [Char], fields: Fields, layout: Layout) -> List<Span> {
 // that a missing quote can't turn a comment into code.
 fn code_end(row: [Char], fields: Fields, layout: Layout) -> Int {
   claim every at in 0..result { not follows_mark(row, at, fields, layout) }
-  claim if has_mark_in_margin(row, fields, layout) { result == 0 }
+  claim if has_mark_in_margin(row, fields, layout) {
+    result == 0
+  } else {
+    result == row.size or follows_mark(row, result, fields, layout)
+  }
 
   if has_mark_in_margin(row, fields, layout) { return 0 }
 
@@ -170,9 +174,14 @@ fn operand_span(row: [Char], fields: Fields, layout: Layout) -> Span {
   var quote: Char? = none
   for at in start..end {
     invariant quote == open_quote(row, at, fields, layout)
+    invariant if quote is some(open) {
+      any close in at..end {
+        row[close] == open and could_close(row, close, fields, layout)
+      }
+    }
 
     if quote is none and row[at] == ' ' { return Span { start, end: at } }
-    quote = quote_after(quote, row[at])
+    quote = quote_after(quote, row, at, end, layout)
   }
 
   Span { start, end }
@@ -184,24 +193,40 @@ fn has_prose_operation(row: [Char], fields: Fields, layout: Layout) -> Bool {
 
 fn is_quote(c: Char) -> Bool { c is '\'' | '"' }
 
-// The quote that's open after `c`, given the one that was open before it.
-fn quote_after(open: Char?, c: Char) -> Char? {
-  if open is none and is_quote(c) { c } else if open == c { none } else { open }
+// The quote that's open after column `at`, given the one that was open before it.
+fn quote_after(open: Char?, row: [Char], at: Int, end: Int, layout: Layout) -> Char? {
+  if open is none and opens_text(row, at, end, layout) { return row[at] }
+  if open == row[at] { none } else { open }
 }
 
-// Leaves out quoted text, and a word that leads straight into it, as the type in CL8'NAME' does.
+// A quote opens text if the next of its kind comes before `end`, and doesn't lead into a word.
+// Otherwise it's a lone quote, as in L'NAME and #'A.
+fn opens_text(row: [Char], at: Int, end: Int, layout: Layout) -> Bool {
+  if not is_quote(row[at]) { return false }
+  for close in at + 1..end {
+    if row[close] == row[at] {
+      return close + 1 == end or not layout.is_word_char(row[close + 1])
+    }
+  }
+
+  false
+}
+
+// Leaves out quoted text, a word that leads straight into a quote, as the type in CL8'NAME' and the
+// L in L'NAME do, and a word after a lone quote that no word leads into, as in #'A.
 fn words_within(row: [Char], code: Span, layout: Layout) -> List<Span> {
   claim every word in result { code.start <= word.start and word.end <= code.end }
 
-  var words = List<Span>(), quote: Char? = none, start = code.start
+  var words = List<Span>(), quote: Char? = none, start = code.start, is_text = false
   for at in code.start..code.end {
     if quote is none and layout.is_word_char(row[at]) { continue }
-    if start < at and not is_quote(row[at]) { words.push(Span { start, end: at }) }
-    quote = quote_after(quote, row[at])
+    if start < at and not is_text and not is_quote(row[at]) { words.push(Span { start, end: at }) }
+    is_text = is_quote(row[at]) and start == at
+    quote = quote_after(quote, row, at, code.end, layout)
     start = at + 1
   }
 
-  if start < code.end { words.push(Span { start, end: code.end }) }
+  if start < code.end and not is_text { words.push(Span { start, end: code.end }) }
 
   words
 }

@@ -50,6 +50,47 @@ test "quoted text and its type aren't read" {
   expect words_of("0012        DC   A,'NEVER CLOSED") == "A"
 }
 
+test "the word after a lone quote is read only if a word leads into the quote" {
+  expect words_of("0012        MVC  OUT(L'NAME),IN") == "OUT NAME IN"
+  expect words_of("0012        MOV  #\"AB,WORD") == "WORD"
+  expect words_of("0012        MOV  WORD,#'A") == "WORD"
+  expect words_of("0012        MOV  #'+,WORD") == "WORD"
+  expect words_of("0012        DC   C'A''B,WORD") == "WORD"
+  expect words_of("0012        DC   C'HELLO THERE") == "HELLO"
+  expect words_of("0012        DC   C'HELLO THERE", ["operands spaced"]) == "HELLO THERE"
+  expect words_of("0012 L'TOP  DC  X'A,B") == "TOP B"
+}
+
+test "a quote looks no further than its columns or a comment mark" {
+  expect words_of("0012 A'B    DC'  C'") == "B"
+  expect words_of("0012        DC   C'A B                 'X") == ""
+  expect words_of("0012        DC   C'A B                  '") == "A"
+  expect words_of("0012        DC   C'A B;'", ["comment ;"]) == "A"
+  expect words_of("0012        DC   C'A B'#X", ["comment #", "alphabet #A-Z0-9"]) == ""
+}
+
+test "only the next quote of its kind can close a quote" {
+  expect words_of("0012        LA   L'A  SAY \"B\" C") == "A"
+  expect words_of("0012        LA   L'A  SAY 'B' C") == "A"
+  expect words_of("0012        LA   L'A  IT'? B") == "A"
+  expect words_of("0012        LA   L'A  IT'$ B", ["alphabet $A-Z0-9"]) == "A"
+}
+
+test "the wrong quotes can still be paired, as README.md says" {
+  expect words_of("0012        LA   L'NAME  USERS' NAMES") == ""
+  expect words_of("0012        LA   L'NAME  USERS',NAMES") == "NAMES"
+  expect words_of("0012        MVC  OUT(L'IN),=C' '") == "OUT"
+}
+
+test "a quote that's in the alphabet is part of a symbol" {
+  expect words_of("0012 A'     MOV  A',B  COPY IT", ["alphabet 'A-Z0-9"]) == "A' A' B"
+}
+
+test "a word after a lone quote has the room that the operand leaves" {
+  expect parse_with("0012        LA   L'NAME  THE USER'S NAME", []).words
+    == [CodeWord { text: "NAME", is_label: false, room: 21 }]
+}
+
 // Each part of an operand, and the symbols that it uses. The test tries both kinds of quote.
 table Term      | typed: Str         | symbols: Str {
   symbol        | "NAME"             | "NAME"
