@@ -7,18 +7,21 @@ SPEC.md is a short brief, so these were decided without the owner.
 - **What is a disagreement?** A use that the index lacks, a reference that the listing lacks, and also a break in the line numbering, in the index's alphabetical order or in the order of an entry's numbers.
 - **Is a disagreement that changes its wording a new one?** Yes, which is the stricter choice. If reading the entry `C0UNT` as `COUNT` leaves its `77` unmatched, that reading isn't suggested unless the `77` can be mended along with it. The place is still reported.
 - **How is a lost page declared?** With the lines that it held. Inferring them from the neighboring pages would let one mistyped number turn lost references into blame.
+- **Should a lone quote protect the character after it?** It opens nothing, so no. In `#' ,CHAR` the blank ends the operand, and in `#';,CHAR` a `;` that's a comment mark does, so `CHAR` is missed. In `#"+A`, `A` is a use. Those faithful lines get a complaint.
+- **Does a correction move the comment?** A reading is judged as if the rest of its row kept its meaning, which it does if the comment stays in its columns. If a longer or shorter word shifts the quote of a comment's `USER'S` into the operand's very last column, a lone quote before it pairs with it, which is the limit on quotes in README.md.
 
 ## Rules that must always hold
 1. A suggested reading removes at least one disagreement, and creates no other.
-2. Words in comments never count as symbol uses.
+2. Words in comments never count as symbol uses, within README.md's limit on quotes.
 3. References into a page declared lost are listed separately, and never blamed on a typist.
-4. No disagreement goes unreported, and a faithful transcription gets no complaint.
+4. No disagreement goes unreported, and a faithful transcription gets no complaint, within that same limit.
 5. Every finding names a page and a line to inspect.
 6. The volunteers' files are never changed.
 
 ## Other rules that a user would notice
 - A row with no line number is passed over, and the report counts such rows. So an unnumbered continuation's symbols aren't read.
-- Symbols aren't read from the operation's columns, from quoted text, or from a word that leads straight into a quote, as in `CL8'NAME'`.
+- Symbols aren't read from the operation's columns.
+- A quote that's listed in `[alphabet]` is a part of its word, as in `A'`. The rule for quotes still says where the operand ends.
 - Symbols match only if their case does, but the index's order ignores case. Leading zeros in numbers don't matter. Tabs stop every 8 columns.
 - An entry or a number may be repeated in the index.
 - Readings that only work together are one suggestion. If the two files are equally likely to be wrong, the report says so and gives both places.
