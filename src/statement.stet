@@ -1,5 +1,5 @@
 // Splits one row of the listing into its line number and the words of its code.
-import ./layout { Fields, Layout }
+import ./layout { Columns, Fields, Layout }
 
 const tab_width = 8
 
@@ -91,9 +91,25 @@ spec fn open_quote(row: [Char], at: Int, fields: Fields, layout: Layout) -> Char
   }
 }
 
+// Whether `start..end` is the first word in these columns.
+spec fn is_first_word(row: [Char], start: Int, end: Int, columns: Columns) -> Bool {
+  columns.start <= start < end <= min(columns.end, row.size)
+    and (every at in columns.start..start { row[at] == ' ' })
+    and (every at in start..end { row[at] != ' ' })
+    and (end == min(columns.end, row.size) or row[end] == ' ')
+}
+
+// Whether [prose] names the row's operation, in either case.
+spec fn is_prose(row: [Char], fields: Fields, layout: Layout) -> Bool {
+  any start: Int, end: Int {
+    is_first_word(row, start, end, fields.operation)
+      and layout.prose_operations.has(Text.from_chars(row[start..end]).upper_ascii())
+  }
+}
+
 // Whether this column is in the prose that takes an operand's place, or the remark after one.
 spec fn is_remark(row: [Char], at: Int, fields: Fields, layout: Layout) -> Bool {
-  has_prose_operation(row, fields, layout)
+  is_prose(row, fields, layout)
     or (not layout.has_spaced_operands and any blank, c in row {
       fields.operand.start <= blank <= at
         and c == ' '
@@ -187,8 +203,28 @@ fn operand_span(row: [Char], fields: Fields, layout: Layout) -> Span {
   Span { start, end }
 }
 
+// The operation is the first word in its columns, since its prose may begin in them too.
 fn has_prose_operation(row: [Char], fields: Fields, layout: Layout) -> Bool {
-  layout.prose_operations.has(cell(row, fields.operation.start, fields.operation.end).upper_ascii())
+  claim result == is_prose(row, fields, layout)
+
+  limit = min(fields.operation.end, row.size)
+  start = first_nonblank(row, fields.operation.start, limit) else return false
+  var end = start + 1
+  while end < limit and row[end] != ' ' { end += 1 }
+  prove is_first_word(row, start, end, fields.operation)
+  prove every a: Int, b: Int {
+    if is_first_word(row, a, b, fields.operation) { a == start and b == end }
+  }
+
+  layout.prose_operations.has(Text.from_chars(row[start..end]).upper_ascii())
+}
+
+fn first_nonblank(row: [Char], start: Int, end: Int) -> Int? {
+  for at in start..min(end, row.size) {
+    if row[at] != ' ' { return at }
+  }
+
+  none
 }
 
 fn is_quote(c: Char) -> Bool { c is '\'' | '"' }

@@ -39,6 +39,14 @@ test "words in comments aren't read" {
   expect words_of("0012        ADD  \"A ;SAY \"HI THERE\"", ["operands spaced", "comment ;"]) == ""
 }
 
+test "prose may begin in the operation's own columns" {
+  expect words_of("0012 LOOP   Z A TOTAL", ["prose Z"]) == "LOOP"
+  expect words_of("0012 LOOP    z A TOTAL", ["prose Z"]) == "LOOP"
+  expect words_of("0012 LOOP   ZZ   TOTAL", ["prose Z"]) == "LOOP TOTAL"
+  expect words_of("0012 LOOP   A Z  TOTAL", ["prose Z"]) == "LOOP TOTAL"
+  expect words_of("0012 LOOP   Z    TOTAL", ["prose ZZ"]) == "LOOP TOTAL"
+}
+
 test "a star doesn't always begin a comment" {
   expect words_of("0012*LOOP   ADD  TOTAL", ["comment-line /"]) == "LOOP TOTAL"
   expect words_of("0012        TRA  *+SIZE*TWO") == "SIZE TWO"
