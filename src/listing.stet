@@ -47,12 +47,10 @@ fn Listing.add_lost(edit self, row: Int, words: [Str]) {
 fn Listing.add_row(edit self, place: Place, typed: Str) {
   fields = @layout.fields else fail unusable(place.row, "a [columns …] setting has to come first")
   found = statement.parse(typed, fields, @layout)
-
-  // A comment that was typed from the margin has its mark where the number would be.
-  if found.number.char_list().first() is some(first) and not @layout.begins_comment(first) {
-    @lines.push(Line { place, number: found.number, words: found.words })
-  } else {
+  if found.number.is_empty() {
     @unnumbered_rows += 1
+  } else {
+    @lines.push(Line { place, number: found.number, words: found.words })
   }
 }
 

@@ -30,7 +30,22 @@ pub fn parse(text: Str, fields: Fields, layout: Layout) -> Statement {
     }
   })
 
-  Statement { number: cell(row, fields.number.start, fields.number.end), words }
+  Statement { number: line_number(row, fields, layout), words }
+}
+
+// Returns "" if a comment was typed over the number's columns, with its mark in them or before
+// them.
+fn line_number(row: [Char], fields: Fields, layout: Layout) -> Text {
+  number = cell(row, fields.number.start, fields.number.end)
+  is_run_over = fields.number.end <= fields.label.start
+    and begins_with_mark(row, 0, fields.number.start, layout)
+    and number.parse_digits(10) is none
+  is_marked = begins_with_mark(row, fields.number.start, fields.number.end, layout)
+  if is_run_over or is_marked { "" } else { number }
+}
+
+fn begins_with_mark(row: [Char], start: Int, end: Int, layout: Layout) -> Bool {
+  first_nonblank(row, start, end) is some(at) and layout.begins_comment(row[at])
 }
 
 pub fn expand_tabs(text: Str) -> List<Char> {
@@ -47,13 +62,24 @@ fn cell(row: [Char], start: Int, end: Int) -> Text {
   Text.from_chars(row[min(start, row.size)..min(end, row.size)]).trim()
 }
 
+// Whether this column has the first thing that's typed from `start` on.
+spec fn is_first_from(row: [Char], start: Int, at: Int) -> Bool {
+  0 <= start <= at < row.size and every before in start..at { row[before] == ' ' }
+}
+
+// Whether this column begins the row, or what follows a number on the left, or the code.
+spec fn begins_line(row: [Char], at: Int, fields: Fields) -> Bool {
+  is_first_from(row, 0, at)
+    or (fields.number.end <= fields.label.start and is_first_from(row, fields.number.end, at))
+    or is_first_from(row, fields.label.start, at)
+}
+
 // Whether a comment has been marked at or before this column.
 spec fn follows_mark(row: [Char], at: Int, fields: Fields, layout: Layout) -> Bool {
   any mark, c in row {
-    fields.label.start <= mark <= at
+    mark <= at
       and (layout.comment_marks.has(c)
-        or (layout.comment_line_marks.has(c)
-          and every before in fields.label.start..mark { row[before] == ' ' }))
+        or (layout.comment_line_marks.has(c) and begins_line(row, mark, fields)))
   }
 }
 
@@ -121,9 +147,7 @@ spec fn is_comment(row: [Char], at: Int, fields: Fields, layout: Layout) -> Bool
   is_label = fields.label.start <= at < fields.label.end
   is_operand =
     fields.operand.start <= at < fields.operand.end and not is_remark(row, at, fields, layout)
-  has_mark_in_margin(row, fields, layout)
-    or follows_mark(row, at, fields, layout)
-    or not (is_label or is_operand)
+  follows_mark(row, at, fields, layout) or not (is_label or is_operand)
 }
 
 fn word_spans(row: [Char], fields: Fields, layout: Layout) -> List<Span> {
@@ -140,31 +164,24 @@ fn word_spans(row: [Char], fields: Fields, layout: Layout) -> List<Span> {
 // that a missing quote can't turn a comment into code.
 fn code_end(row: [Char], fields: Fields, layout: Layout) -> Int {
   claim every at in 0..result { not follows_mark(row, at, fields, layout) }
-  claim if has_mark_in_margin(row, fields, layout) {
-    result == 0
-  } else {
-    result == row.size or follows_mark(row, result, fields, layout)
-  }
+  claim result == row.size or follows_mark(row, result, fields, layout)
 
-  if has_mark_in_margin(row, fields, layout) { return 0 }
-
+  // Some listings give a comment line's mark a column of its own before the label, and a typist
+  // may start early.
+  margin = if fields.number.end <= fields.label.start { fields.number.end } else { 0 }
   var is_blank_so_far = true
-  for at in min(fields.label.start, row.size)..row.size {
-    invariant is_blank_so_far
-      == every before in min(fields.label.start, at)..at { row[before] == ' ' }
+  for at, c in row {
+    invariant at == row.size
+      or begins_line(row, at, fields)
+        == (is_blank_so_far or at == margin or at == fields.label.start)
 
-    if layout.comment_marks.has(row[at]) { return at }
-    if is_blank_so_far and layout.comment_line_marks.has(row[at]) { return at }
-    if row[at] != ' ' { is_blank_so_far = false }
+    if at == margin or at == fields.label.start { is_blank_so_far = true }
+    if layout.comment_marks.has(c) { return at }
+    if is_blank_so_far and layout.comment_line_marks.has(c) { return at }
+    if c != ' ' { is_blank_so_far = false }
   }
 
   row.size
-}
-
-// Some listings give the mark a column of its own before the label, and a typist may start early.
-fn has_mark_in_margin(row: [Char], fields: Fields, layout: Layout) -> Bool {
-  start = if fields.number.end <= fields.label.start { fields.number.end } else { 0 }
-  cell(row, start, fields.label.start).char_list().first() is some(c) and layout.begins_comment(c)
 }
 
 fn label_span(row: [Char], fields: Fields, layout: Layout) -> Span {

@@ -47,6 +47,24 @@ test "prose may begin in the operation's own columns" {
   expect words_of("0012 LOOP   Z    TOTAL", ["prose ZZ"]) == "LOOP TOTAL"
 }
 
+const wide_margins = "columns number 3-6 label 14-19 operation 21-24 operand 26-40"
+
+test "a comment mark counts anywhere to the left of the label" {
+  expect words_of("  0012 0100 ;KEEP A RUNNING TOTAL", [wide_margins, "comment ;"]) == ""
+  expect words_of("  0012 0100* LOOP   ADD  TOTAL", [wide_margins]) == "LOOP TOTAL"
+}
+
+test "a comment line may begin to the left of the number's columns" {
+  expect parse_with("* KEEP A RUNNING TOTAL", [wide_margins]) == Statement { number: "", words: [] }
+  expect parse_with("* 0012       KEEP A TOTAL", [wide_margins])
+    == Statement { number: "0012", words: [] }
+}
+
+test "a comment line keeps a number that's on its right, even a mistyped one" {
+  columns = "columns number 20-23 label 3-8 operation 10-12 operand 14-18"
+  expect parse_with("* KEEP THE TOTAL   00I2", [columns]) == Statement { number: "00I2", words: [] }
+}
+
 test "a star doesn't always begin a comment" {
   expect words_of("0012*LOOP   ADD  TOTAL", ["comment-line /"]) == "LOOP TOTAL"
   expect words_of("0012        TRA  *+SIZE*TWO") == "SIZE TWO"
