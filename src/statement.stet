@@ -12,25 +12,42 @@ pub data Statement { number: Text, words: List<CodeWord> }
 data Span { start: Int, end: Int }
 
 pub fn parse(text: Str, fields: Fields, layout: Layout) -> Statement {
-  row = expand_tabs(text)
-  words = word_spans(row, fields, layout).map(span => {
-    is_label = span.start < fields.label.end
-    code = if is_label {
-      label_span(row, fields, layout)
-    } else {
-      operand_span(row, fields, layout)
-    }
+  // Each word is a copy of some columns, none of which is in a comment.
+  claim every word in result.words { is_from_code(word.text, expand_tabs(text), fields, layout) }
 
-    columns = if is_label { fields.label } else { fields.operand }
-    spare = columns.end - code.start - cell(row, code.start, code.end).char_count()
-    CodeWord {
-      text: cell(row, span.start, span.end),
-      is_label,
-      room: span.end - span.start + spare,
+  // It can't keep that rule by reading too little.
+  claim every at, _ in expand_tabs(text) {
+    if must_be_read(expand_tabs(text), at, fields, layout) {
+      any word in result.words { is_copied_around(word.text, expand_tabs(text), at) }
     }
+  }
+
+  row = expand_tabs(text)
+  spans = word_spans(row, fields, layout)
+  words = spans.map(span => CodeWord {
+    text: Text.from_chars(row[span.start..span.end]),
+    is_label: span.start < fields.label.end,
+    room: room_at(span, row, fields, layout),
   })
 
+  prove every at, span in spans { is_copy(words[at].text, row, span.start, span.end) }
+  prove every word in words { is_from_code(word.text, row, fields, layout) }
+  prove every i, span in spans {
+    every at in span.start..span.end { is_copied_around(words[i].text, row, at) }
+  }
+
   Statement { number: line_number(row, fields, layout), words }
+}
+
+fn room_at(word: Span, row: [Char], fields: Fields, layout: Layout) -> Int {
+  (code, columns) = if word.start < fields.label.end {
+    (label_span(row, fields, layout), fields.label)
+  } else {
+    (operand_span(row, fields, layout), fields.operand)
+  }
+
+  spare = columns.end - code.start - cell(row, code.start, code.end).char_count()
+  word.end - word.start + spare
 }
 
 // Returns "" if a comment was typed over the number's columns, with its mark in them or before
@@ -150,10 +167,39 @@ spec fn is_comment(row: [Char], at: Int, fields: Fields, layout: Layout) -> Bool
   follows_mark(row, at, fields, layout) or not (is_label or is_operand)
 }
 
+spec fn is_copy(word: Str, row: [Char], start: Int, end: Int) -> Bool {
+  0 <= start < end <= row.size and word == Text.from_chars(row[start..end])
+}
+
+pub spec fn is_from_code(word: Str, row: [Char], fields: Fields, layout: Layout) -> Bool {
+  any start: Int, end: Int {
+    is_copy(word, row, start, end)
+      and every at in start..end { not is_comment(row, at, fields, layout) }
+  }
+}
+
+spec fn is_copied_around(word: Str, row: [Char], at: Int) -> Bool {
+  any start: Int, end: Int { start <= at < end and is_copy(word, row, start, end) }
+}
+
+// Whether this column has a word's character, in the code of a row that has no quotes.
+spec fn must_be_read(row: [Char], at: Int, fields: Fields, layout: Layout) -> Bool {
+  (row.get(at) is some(c) and layout.is_word_char(c))
+    and not is_comment(row, at, fields, layout)
+    and every each in row { each is not ('\'' | '"') }
+}
+
 fn word_spans(row: [Char], fields: Fields, layout: Layout) -> List<Span> {
   // No part of a word that's read is in a comment.
   claim every word in result {
     every at in word.start..word.end { not is_comment(row, at, fields, layout) }
+  }
+
+  claim every word in result { 0 <= word.start < word.end <= row.size }
+  claim every at, _ in row {
+    if must_be_read(row, at, fields, layout) {
+      any word in result { word.start <= at < word.end }
+    }
   }
 
   words_within(row, label_span(row, fields, layout), layout)
@@ -190,7 +236,11 @@ fn label_span(row: [Char], fields: Fields, layout: Layout) -> Span {
 }
 
 fn operand_span(row: [Char], fields: Fields, layout: Layout) -> Span {
+  claim 0 <= result.start <= result.end <= row.size
   claim every at in result.start..result.end { not is_comment(row, at, fields, layout) }
+  claim every at in fields.operand.start..row.size {
+    is_comment(row, at, fields, layout) or result.start <= at < result.end
+  }
 
   // However quotes are paired, a remark isn't read if it has none, or only ones as in USER'S.
   claim layout.has_spaced_operands or every blank in result.start..result.end {
@@ -268,10 +318,26 @@ fn opens_text(row: [Char], at: Int, end: Int, layout: Layout) -> Bool {
 // Leaves out quoted text, a word that leads straight into a quote, as the type in CL8'NAME' and the
 // L in L'NAME do, and a word after a lone quote that no word leads into, as in #'A.
 fn words_within(row: [Char], code: Span, layout: Layout) -> List<Span> {
-  claim every word in result { code.start <= word.start and word.end <= code.end }
+  claim every word in result { code.start <= word.start < word.end <= code.end }
+  claim if row.all(c => not is_quote(c)) {
+    every at in code.start..code.end {
+      if row.get(at) is some(c) and layout.is_word_char(c) {
+        any word in result { word.start <= at < word.end }
+      }
+    }
+  }
 
   var words = List<Span>(), quote: Char? = none, start = code.start, is_text = false
   for at in code.start..code.end {
+    invariant code.start <= start <= at
+    invariant if row.all(c => not is_quote(c)) {
+      quote is none and not is_text and every done in code.start..start {
+        if row.get(done) is some(c) and layout.is_word_char(c) {
+          any word in words { word.start <= done < word.end }
+        }
+      }
+    }
+
     if quote is none and layout.is_word_char(row[at]) { continue }
     if start < at and not is_text and not is_quote(row[at]) { words.push(Span { start, end: at }) }
     is_text = is_quote(row[at]) and start == at
