@@ -22,7 +22,7 @@ SPEC.md is a short brief, so these were decided without the owner.
 - A row with no line number is passed over, and the report counts such rows. So an unnumbered continuation's symbols aren't read.
 - Symbols aren't read from the operation's columns.
 - A quote that's listed in `[alphabet]` is a part of its word, as in `A'`. The rule for quotes still says where the operand ends.
-- Symbols match only if their case does, but the index's order ignores case. Leading zeros in numbers don't matter. Tabs stop every 8 columns.
+- Symbols match only if their case does, but the index's order ignores case. Leading zeros in numbers don't matter. In the listing, tabs stop every 8 columns, and any other kind of space, such as a no-break one, is a blank.
 - An entry or a number may be repeated in the index.
 - Readings that only work together are one suggestion. If the two files are equally likely to be wrong, the report says so and gives both places.
 - A reading never contains `?`, never makes a symbol too long for its columns, and never moves a number into a lost page.

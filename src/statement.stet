@@ -65,10 +65,15 @@ fn begins_with_mark(row: [Char], start: Int, end: Int, layout: Layout) -> Bool {
   first_nonblank(row, start, end) is some(at) and layout.begins_comment(row[at])
 }
 
+// Any other kind of space becomes a blank too, since a typist can't tell them apart.
 pub fn expand_tabs(text: Str) -> List<Char> {
   var row = List<Char>()
   for c in text.chars {
-    if c == '\t' { row.grow_by(tab_width - row.size % tab_width, ' ') } else { row.push(c) }
+    if c == '\t' {
+      row.grow_by(tab_width - row.size % tab_width, ' ')
+    } else {
+      row.push(if c.is_space() { ' ' } else { c })
+    }
   }
 
   row
