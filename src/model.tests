@@ -1,175 +1,172 @@
-// A slow and obvious model of the spec, and programs with planted slips to try it on. It calls
-// nothing of the checker's.
-import random
+// A slow and obvious model of the spec. It calls nothing of the checker's.
 
-pub data Line { number: Text, words: List<Text>, comment: Text }  // The first word is the label.
-pub data Entry { symbol: Text, numbers: List<Text> }
+// The comments say what a row of each kind has in `words`.
+pub type Kind =
+  | aside  // A setting, a note or nothing, as one word.
+  | page   // Its name.
+  | lost   // The page's name, and the two ends of its range.
+  | line   // Its number, its label or "", and the words of its operand.
+  | entry  // Its symbol, and then its numbers.
 
-// The lines from `lost_first` to `lost_last` are on a lost page, and aren't in `lines`.
-pub data Printout { lines: List<Line>, entries: List<Entry>, lost_first: Int, lost_last: Int }
+// `style` chooses how a line's operand and comment are typed.
+pub data Row { kind: Kind, words: List<Text>, comment: Text = "", style: Int = 0 }
 
-// The word at `column` of a line or an entry, where 0 is the line's number or the entry's symbol.
-pub data Spot { is_index: Bool, item: Int, column: Int }
+// The rows of the two files.
+pub data Printout { listing: List<Row>, index: List<Row> }
+
+// A word of a row. Both count from 0.
+pub data Spot { is_index: Bool, row: Int, column: Int = 0 }
+
+pub fn Printout.rows(self, is_index: Bool) -> edit List<Row> {
+  if is_index { @index } else { @listing }
+}
 
 pub fn Printout.word(self, spot: Spot) -> edit Text {
-  if spot.is_index {
-    if spot.column == 0 { return @entries[spot.item].symbol }
-    return @entries[spot.item].numbers[spot.column - 1]
+  @rows(spot.is_index)[spot.row].words[spot.column]
+}
+
+// Where each row of these kinds begins.
+pub fn Printout.spots(self, is_index: Bool, kinds: [Kind]) -> List<Spot> {
+  var spots = List<Spot>()
+  for row, each in @rows(is_index) {
+    if kinds.has(each.kind) { spots.push(Spot { is_index, row }) }
   }
 
-  if spot.column == 0 { return @lines[spot.item].number }
-  @lines[spot.item].words[spot.column - 1]
-}
-
-// A faithful transcription. Its lines are numbered from 1, and every comment names a symbol.
-pub fn generate(edit rng: random.Rng, symbols: [Text], size: Int, lost_size: Int) -> Printout {
-  var lines = List<Line>()
-  for number in 1..=size {
-    var words: List<Text> = [if number % 2 == 1 { symbols.get(number / 2) else "" } else { "" }]
-    for _ in 0..rng.below(3) {
-      words.push(if rng.below(8) == 0 { "10" } else { symbols[rng.below(symbols.size)] })
-    }
-
-    lines.push(Line {
-      number: number.zero_pad(4),
-      words,
-      comment: symbols[rng.below(symbols.size)],
-    })
-  }
-
-  entries = symbols.sorted().map(symbol => Entry {
-    symbol,
-    numbers: lines.filter(line => line.words.has(symbol)).map(line => plain(line.number)),
-  })
-
-  lost_first = size / 2 + 1
-  lines.remove_range(lost_first - 1, lost_first - 1 + lost_size)
-  Printout { lines, entries, lost_first, lost_last: lost_first + lost_size - 1 }
-}
-
-// Any word that isn't an empty label.
-pub fn Printout.random_spot(self, edit rng: random.Rng) -> Spot {
-  loop {
-    is_index = rng.below(2) == 0
-    item = rng.below(if is_index { @entries.size } else { @lines.size })
-    size = if is_index { @entries[item].numbers.size } else { @lines[item].words.size }
-    spot = Spot { is_index, item, column: rng.below(size + 1) }
-    if not @word(spot).is_empty() { return spot }
-  }
-}
-
-// The listing's rows are 3 onward, with two more at a lost page. The index's are 2 onward.
-pub fn Printout.listing_text(self) -> Text {
-  var text = "[columns number 1-7 label 9-18 operation 20-22 operand 24-60]\n[page 1]\n"
-  for at, line in @lines {
-    if @is_after_loss(at) { text.add("[lost 2 {@lost_first}-{@lost_last}]\n[page 3]\n") }
-    operand = with_quotes(line.words[1..], at)
-    comment = if at % 2 == 0 { line.comment } else { "IT'S,{line.comment}" }
-    text.add("{line.number.pad_end(8)}{line.words[0].pad_end(11)}ADD {operand} {comment}\n")
-  }
-
-  text
-}
-
-// An operand that uses just these words. Most lines have quotes too, lone or paired.
-fn with_quotes(words: [Text], line: Int) -> Text {
-  match line % 5 {
-    0 => words.join(",")
-    1 => words.map(word => "L'{word}").join(",")
-    2 => "#'A,{words.join(",")}"
-    3 => "#\"AB,{words.join(",")}"
-    else => "{words.map(word => "L'{word}").join(",")},C'A B'"
-  }
-}
-
-pub fn Printout.index_text(self) -> Text {
-  "[page 4]\n" + @entries.map(entry => "{entry.symbol} {entry.numbers.join(" ")}\n").join("")
-}
-
-fn Printout.is_after_loss(self, at: Int) -> Bool {
-  @lost_first <= @lost_last and at == @lost_first - 1
-}
-
-pub fn Printout.item_at_row(self, is_index: Bool, row: Int) -> Int {
-  if is_index {
-    row - 2
-  } else if @lost_first <= @lost_last and row > @lost_first + 1 {
-    row - 5
-  } else {
-    row - 3
-  }
+  spots
 }
 
 pub fn plain(number: Str) -> Text {
   if number.to_int() is some(n) { "{n}" } else { number }
 }
 
-pub fn Printout.is_lost(self, number: Str) -> Bool {
-  number.to_int() is some(n) and @lost_first <= n <= @lost_last
-}
-
-pub fn Printout.lost_references(self) -> List<Text> {
-  @entries.flat_map(entry => entry.numbers.filter(n => @is_lost(n)).map(n => "{entry.symbol} {n}"))
-}
-
-// The number tells apart two breaks in the order that have the same words.
-pub fn Printout.disagreements(self) -> Set<(Text, Int)> {
-  var rebuilt = Set<Text>()
-  var printed = Set<Text>()
-  var found = Set<(Text, Int)>()
-  var numbering = List<Text>()
-  for at, line in @lines {
-    for word in line.words {
-      if not word.is_empty() and not word[0].is_digit() {
-        rebuilt.add("{word} {plain(line.number)}")
-      }
+// The lost page of the listing that held this line.
+pub fn Printout.lost_page_of(self, number: Str) -> Text? {
+  line = try number.to_int()
+  for row in @listing {
+    if row.kind is :lost and (try row.words[1].to_int()) <= line <= (try row.words[2].to_int()) {
+      return row.words[0]
     }
-
-    if @is_after_loss(at) { numbering.append(["{@lost_first}", "", "{@lost_last}"]) }
-    numbering.push(line.number)
   }
 
-  for at in 1..numbering.size {
-    (a, b) = (numbering[at - 1], numbering[at])
-    if a.is_empty() or b.is_empty() { continue }
-    if not (a.to_int() is some(n) and b.to_int() == n + 1) { found.add(("line_order {a} {b}", at)) }
-  }
+  none
+}
 
-  for at, entry in @entries {
-    if at > 0 and @entries[at - 1].symbol > entry.symbol {
-      found.add(("symbol_order {@entries[at - 1].symbol} {entry.symbol}", at))
-    }
+// A symbol and a line number that one of the files puts together.
+pub data Reference { symbol: Text, number: Text, symbol_at: Spot, number_at: Spot }
 
-    numbers = entry.numbers.filter(number => not @is_lost(number))
-    for i, number in numbers {
-      printed.add("{entry.symbol} {plain(number)}")
-      if i > 0 and numbers[i - 1].to_int() is some(a) and number.to_int() is some(b) and a > b {
-        found.add(("number_order {numbers[i - 1]} {number}", at))
+fn Reference.name(self) -> Text { "{@symbol} {plain(@number)}" }
+
+fn Printout.reference(self, symbol_at: Spot, number_at: Spot) -> Reference {
+  Reference { symbol: @word(symbol_at), number: @word(number_at), symbol_at, number_at }
+}
+
+fn Printout.in_listing(self) -> List<Reference> {
+  var found = List<Reference>()
+  for line in @spots(false, [:line]) {
+    for column, word in @listing[line.row].words {
+      if column > 0 and not word.is_empty() and not word[0].is_digit() {
+        found.push(@reference(Spot { ..line, column }, line))
       }
     }
   }
 
-  for each in rebuilt.difference(printed) { found.add(("used {each}", 0)) }
-  for each in printed.difference(rebuilt) { found.add(("listed {each}", 0)) }
   found
 }
 
-const confusions = "O0 0O I1 1I S5 5S B8 8B 38 83 17 71 56 65 EF FE UV PR RP CG MN NM Z2 2Z"
-
-// The word with one slip in it, which is a lookalike as often as not.
-pub fn slipped(word: Str, edit rng: random.Rng) -> Text {
-  var chars = word.char_list()
-  at = rng.below(chars.size)
-  keys =
-    (if chars[at].is_digit() { "0123456789" } else { "ABCDEFGHIJKLMNOPQRSTUVWXYZ" }).char_list()
-  lookalike = confusions.words().first_where(pair => Char(pair[0]) == chars[at])
-  match rng.below(8) {
-    0 if chars.size > 1 => chars.remove(at)
-    1 if chars.size < 7 => chars.insert(at, chars[at])
-    2 if at > 0 => chars.swap(at - 1, at)
-    4..=7 if lookalike is some(pair) => chars[at] = Char(pair[1])
-    else => chars[at] = keys[rng.below(keys.size)]
+fn Printout.in_index(self) -> List<Reference> {
+  var found = List<Reference>()
+  for entry in @spots(true, [:entry]) {
+    for column in 1..@index[entry.row].words.size {
+      found.push(@reference(entry, Spot { ..entry, column }))
+    }
   }
 
-  Text.from_chars(chars)
+  found
+}
+
+fn Printout.checked_in_index(self) -> List<Reference> {
+  @in_index().filter(each => @lost_page_of(each.number) is none)
+}
+
+pub fn Printout.lost_references(self) -> List<Reference> {
+  @in_index().filter(each => @lost_page_of(each.number) is not none)
+}
+
+// There's one for each pair of words that's at fault, so a name may come up twice.
+pub data Disagreement { name: Text, first: Spot, second: Spot, is_break: Bool = false }
+
+// What has to stay the same for this not to be a new disagreement.
+pub fn Disagreement.identity(self) -> (Text, Spot?) {
+  (@name, if @is_break { @first } else { none })
+}
+
+pub fn Printout.disagreements(self) -> List<Disagreement> {
+  used = @in_listing()
+  listed = @checked_in_index()
+  unmatched("used", used, listed)
+    + unmatched("listed", listed, used)
+    + @line_breaks()
+    + @symbol_breaks()
+    + @number_breaks()
+}
+
+// Whether `corrected` has lost a disagreement and gained none.
+pub fn Printout.is_improved_in(self, corrected: Printout) -> Bool {
+  before = Set.of(@disagreements().map(each => each.identity()))
+  after = Set.of(corrected.disagreements().map(each => each.identity()))
+  before.has_all(after) and after.size < before.size
+}
+
+fn unmatched(kind: Str, references: [Reference], others: [Reference]) -> List<Disagreement> {
+  matched = Set.of(others.map(each => each.name()))
+  references.filter(each => not matched.has(each.name())).map(each => Disagreement {
+    name: "{kind} {each.name()}",
+    first: each.symbol_at,
+    second: each.number_at,
+  })
+}
+
+fn Printout.break_at(self, kind: Str, first: Spot, second: Spot) -> Disagreement {
+  Disagreement { name: "{kind} {@word(first)} {@word(second)}", first, second, is_break: true }
+}
+
+fn Printout.line_breaks(self) -> List<Disagreement> {
+  var found = List<Disagreement>()
+  rows = @spots(false, [:line, :lost])
+  for at in 1..rows.size {
+    (above, below) = (rows[at - 1], rows[at])
+    first = Spot { ..above, column: if @listing[above.row].kind is :lost { 2 } else { 0 } }
+    second = Spot { ..below, column: if @listing[below.row].kind is :lost { 1 } else { 0 } }
+    if not (@word(first).to_int() is some(a) and @word(second).to_int() == a + 1) {
+      found.push(@break_at("line_order", first, second))
+    }
+  }
+
+  found
+}
+
+fn Printout.symbol_breaks(self) -> List<Disagreement> {
+  var found = List<Disagreement>()
+  entries = @spots(true, [:entry])
+  for at in 1..entries.size {
+    if @word(entries[at - 1]) > @word(entries[at]) {
+      found.push(@break_at("symbol_order", entries[at - 1], entries[at]))
+    }
+  }
+
+  found
+}
+
+fn Printout.number_breaks(self) -> List<Disagreement> {
+  var found = List<Disagreement>()
+  listed = @checked_in_index()
+  for at in 1..listed.size {
+    (first, second) = (listed[at - 1], listed[at])
+    if first.symbol_at != second.symbol_at { continue }
+    if first.number.to_int() is some(a) and second.number.to_int() is some(b) and a > b {
+      found.push(@break_at("number_order", first.number_at, second.number_at))
+    }
+  }
+
+  found
 }

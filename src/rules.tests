@@ -3,33 +3,26 @@ import random
 import ./comparison { Comparison }
 import ./findings
 import ./model { Printout, Spot }
-import ./samples { Typed }
+import ./programs { close_symbols }
 import ./transcription { LinkId, Transcription, WordId }
-
-// These are so alike that a slip often makes another of them.
-const close_symbols: List<Text> = ["A", "AB", "B", "BO", "I", "LOOP", "LOOP1", "S", "SO"]
+import ./typist
 
 const usual_symbols: List<Text> = "BUFFER COUNT DONE ERROR FLAG GETCH INDEX LIMIT LOOP LOOP2 MASK NEXT ONE OUT PRINT PUTCH READ RETURN SAVE SIGN START SUM TABLE TEMP1 TEMP2 TEN WORD X Y ZERO".words()
   .map(word => "{word}")
 
-fn transcribe(printout: Printout) -> Transcription {
-  Typed { listing: printout.listing_text(), index: printout.index_text() }.transcription()
-}
+fn transcribe(printout: Printout) -> Transcription { typist.files(printout).transcription() }
 
 // Where the model has this word. A row may have the same spelling twice.
 fn spot_of(id: WordId, typed: Transcription, printout: Printout) -> Spot {
   word = typed.words[id]
-  is_index = word.place.side is :index
-  item = printout.item_at_row(is_index, word.place.row)
-  if id == word.head { return Spot { is_index, item, column: 0 } }
-  var repeats = typed.words[word.head + 1..id].count(earlier => earlier.text == word.text)
-  for at, text in if is_index {
-    printout.entries[item].numbers
-  } else {
-    printout.lines[item].words
-  } {
-    if text != word.text { continue }
-    if repeats == 0 { return Spot { is_index, item, column: at + 1 } }
+  head = Spot { is_index: word.place.side is :index, row: word.place.row - 1 }
+  if id == word.head { return head }
+  var repeats = typed.words[word.head + 1..id].count(
+    earlier => earlier.text == word.text and earlier.place == word.place
+  )
+  for column, text in printout.rows(head.is_index)[head.row].words {
+    if column == 0 or text != word.text { continue }
+    if repeats == 0 { return Spot { ..head, column } }
     repeats -= 1
   }
 
@@ -43,36 +36,39 @@ fn in_model_words(id: LinkId, typed: Transcription) -> Text {
   "{link.kind.name} {typed.words[link.first].text} {shown}"
 }
 
+fn names_in(printout: Printout) -> List<Text> {
+  printout.disagreements().map(each => each.name).sorted()
+}
+
 fn check_rules(printout: Printout) {
   typed = transcribe(printout)
   found = findings.find(typed, Comparison(typed))
-  before = printout.disagreements()
 
   // Every disagreement is reported once, and nothing else is.
   links = found.flat_map(finding => finding.links)
   expect Set.of(links).size == links.size
-  expect Set.of(links.map(link => in_model_words(link, typed)))
-    == Set.of(before.map(each => each.0))
+  expect links.map(link => in_model_words(link, typed)).sorted() == names_in(printout)
 
-  expect typed.set_aside.map(each => "{each.symbol} {each.number}") == printout.lost_references()
+  expect typed.set_aside.map(each => (each.symbol, each.number))
+    == printout.lost_references().map(each => (each.symbol, each.number))
 
   for finding in found {
     expect not finding.words.is_empty() and not finding.links.is_empty()
     for id in finding.words + finding.otherwise {
-      expect not (typed.words[id].role is :entry_number and printout.is_lost(typed.words[id].text))
+      word = typed.words[id]
+      expect word.role is not :entry_number or printout.lost_page_of(word.text) is none
     }
 
     reading = finding.suggestion else continue
     var corrected = printout
     for id, spelling in reading { corrected.word(spot_of(id, typed, printout)) = spelling }
-    after = corrected.disagreements()
-    expect before.has_all(after) and after.size < before.size
+    expect printout.is_improved_in(corrected)
     expect corrected.lost_references().size == typed.set_aside.size
 
     // The checker agrees, when it's run again on the corrected files.
     retyped = transcribe(corrected)
-    expect Set.of(Comparison(retyped).broken_links().map(link => in_model_words(link, retyped)))
-      == Set.of(after.map(each => each.0))
+    expect Comparison(retyped).broken_links().map(link => in_model_words(link, retyped)).sorted()
+      == names_in(corrected)
   }
 }
 
@@ -81,11 +77,11 @@ type LostSize = Int where 0 <= it <= 4
 
 test "the rules hold whatever is mistyped" (seed: u64, slips: SlipCount, lost: LostSize) {
   var rng = random.new(seed)
-  var printout = model.generate(edit rng, close_symbols, 20, lost)
+  var printout = programs.generate(edit rng, close_symbols, 20, lost)
   expect printout.disagreements().is_empty()
   for _ in 0..slips {
-    spot = printout.random_spot(edit rng)
-    printout.word(spot) = model.slipped(printout.word(spot), edit rng)
+    spot = programs.random_spot(printout, edit rng)
+    printout.word(spot) = programs.slipped(printout.word(spot), edit rng)
   }
 
   check_rules(printout)
@@ -94,10 +90,10 @@ test "the rules hold whatever is mistyped" (seed: u64, slips: SlipCount, lost: L
 test "a lone slip is pointed to, and nearly always read correctly" {
   var rng = random.new(1), noticed = 0, restored = 0
   for _ in 0..400 {
-    faithful = model.generate(edit rng, usual_symbols, 70, 0)
-    spot = faithful.random_spot(edit rng)
+    faithful = programs.generate(edit rng, usual_symbols, 70, 0)
+    spot = programs.random_spot(faithful, edit rng)
     var printout = copy faithful
-    printout.word(spot) = model.slipped(faithful.word(spot), edit rng)
+    printout.word(spot) = programs.slipped(faithful.word(spot), edit rng)
     if printout.disagreements().is_empty() { continue }
 
     typed = transcribe(printout)
@@ -108,7 +104,7 @@ test "a lone slip is pointed to, and nearly always read correctly" {
     places = found
       .flat_map(finding => finding.words + finding.otherwise)
       .map(id => spot_of(id, typed, printout))
-    expect places.any(place => place.is_index == spot.is_index and place.item == spot.item)
+    expect places.any(place => place.is_index == spot.is_index and place.row == spot.row)
     expect found.all(
       finding => finding.verdict != :one(if spot.is_index { :listing } else { :index })
     )
