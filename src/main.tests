@@ -1,7 +1,10 @@
 // These tests run the real main on a simulated machine.
 import tasks
 import server/scenarios { CommandResult, run_command, start_command }
+import ./programs { Recipe }
+import ./reader
 import ./samples { Typed, mistyped }
+import ./typist
 
 fn with_files(typed: Typed, scene: fn()) {
   files = [("listing", typed.listing.bytes), ("index", typed.index.bytes)]
@@ -241,11 +244,20 @@ test "the example gives the report that's kept beside it" with scenarios {
   })
 }
 
-fn report_on(typed: Typed) -> Text {
+fn outcome_of(typed: Typed) -> Outcome {
   proofread(
     Source { name: "listing", text: typed.listing },
     Source { name: "index", text: typed.index },
-  ).report
+  )
+}
+
+fn report_on(typed: Typed) -> Text { outcome_of(typed).report }
+
+test "the report says what the model does, whatever is mistyped" (recipe: Recipe) {
+  printout = recipe.printout()
+  outcome = outcome_of(typist.files(printout))
+  expect outcome.is_clean == printout.disagreements().is_empty()
+  reader.check_report(outcome.report, printout)
 }
 
 test "a joint suggestion says where each of its words is" {

@@ -25,6 +25,9 @@ pub fn Printout.word(self, spot: Spot) -> edit Text {
   @rows(spot.is_index)[spot.row].words[spot.column]
 }
 
+// The number of the word's line, or the symbol of its entry.
+pub fn Printout.head_of(self, spot: Spot) -> Text { @word(Spot { ..spot, column: 0 }) }
+
 // Where each row of these kinds begins.
 pub fn Printout.spots(self, is_index: Bool, kinds: [Kind]) -> List<Spot> {
   var spots = List<Spot>()
@@ -95,6 +98,10 @@ pub fn Printout.lost_references(self) -> List<Reference> {
 // There's one for each pair of words that's at fault, so a name may come up twice.
 pub data Disagreement { name: Text, first: Spot, second: Spot, is_break: Bool = false }
 
+pub fn Disagreement.is_on(self, row: Spot) -> Bool {
+  Spot { ..@first, column: 0 } == row or Spot { ..@second, column: 0 } == row
+}
+
 // What has to stay the same for this not to be a new disagreement.
 pub fn Disagreement.identity(self) -> (Text, Spot?) {
   (@name, if @is_break { @first } else { none })
@@ -130,7 +137,7 @@ fn Printout.break_at(self, kind: Str, first: Spot, second: Spot) -> Disagreement
   Disagreement { name: "{kind} {@word(first)} {@word(second)}", first, second, is_break: true }
 }
 
-fn Printout.line_breaks(self) -> List<Disagreement> {
+pub fn Printout.line_breaks(self) -> List<Disagreement> {
   var found = List<Disagreement>()
   rows = @spots(false, [:line, :lost])
   for at in 1..rows.size {

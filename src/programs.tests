@@ -3,7 +3,25 @@ import random { Rng }
 import ./model { Printout, Row, Spot, plain }
 
 // These are so alike that a slip often makes another of them.
-pub const close_symbols: List<Text> = ["A", "AB", "B", "BO", "I", "LOOP", "LOOP1", "S", "SO"]
+const close_symbols: List<Text> = ["A", "AB", "B", "BO", "I", "LOOP", "LOOP1", "S", "SO"]
+
+type SlipCount = Int where 0 <= it <= 12
+type LostSize = Int where 0 <= it <= 4
+
+// What a generated test draws.
+pub data Recipe { seed: u64, slips: SlipCount, lost: LostSize }
+
+pub fn Recipe.printout(self) -> Printout {
+  var rng = random.new(@seed)
+  var printout = generate(edit rng, close_symbols, 20, @lost)
+  expect printout.disagreements().is_empty()
+  for _ in 0..@slips {
+    spot = random_spot(printout, edit rng)
+    printout.word(spot) = slipped(printout.word(spot), edit rng)
+  }
+
+  printout
+}
 
 // A faithful transcription. Its lines are numbered from 1, and every comment names a symbol.
 pub fn generate(edit rng: Rng, symbols: [Text], size: Int, lost_size: Int) -> Printout {

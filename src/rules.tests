@@ -3,7 +3,7 @@ import random
 import ./comparison { Comparison }
 import ./findings
 import ./model { Printout, Spot }
-import ./programs { close_symbols }
+import ./programs { Recipe }
 import ./transcription { LinkId, Transcription, WordId }
 import ./typist
 
@@ -72,20 +72,7 @@ fn check_rules(printout: Printout) {
   }
 }
 
-type SlipCount = Int where 0 <= it <= 12
-type LostSize = Int where 0 <= it <= 4
-
-test "the rules hold whatever is mistyped" (seed: u64, slips: SlipCount, lost: LostSize) {
-  var rng = random.new(seed)
-  var printout = programs.generate(edit rng, close_symbols, 20, lost)
-  expect printout.disagreements().is_empty()
-  for _ in 0..slips {
-    spot = programs.random_spot(printout, edit rng)
-    printout.word(spot) = programs.slipped(printout.word(spot), edit rng)
-  }
-
-  check_rules(printout)
-}
+test "the rules hold whatever is mistyped" (recipe: Recipe) { check_rules(recipe.printout()) }
 
 test "a lone slip is pointed to, and nearly always read correctly" {
   var rng = random.new(1), noticed = 0, restored = 0

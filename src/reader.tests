@@ -1,0 +1,204 @@
+// Reads the printed report as a volunteer would, and holds it against the model.
+import ./model { Disagreement, Printout, Spot, plain }
+import ./typist
+
+// A printed finding, with the lines under each of its headings.
+data Printed { verdict: Text, items: Map<Text, List<Text>> }
+
+fn Printed.under(self, heading: Str) -> List<Text> { @items.get(heading) else [] }
+
+fn read_finding(block: Str, number: Int) -> Printed {
+  lines = block.lines()
+  verdict = lines[0].strip_prefix("{number}. ") else panic("this isn't finding {number}: {block}")
+  var items = Map<Text, List<Text>>(), heading = ""
+  for line in lines[1..] {
+    if not line[..14].is_blank() { heading = line[..14].trim() }
+    items.get_or_insert(heading, []).push(line[14..])
+  }
+
+  Printed { verdict, items }
+}
+
+// The files have to be named listing and index.
+pub fn check_report(report: Str, printout: Printout) {
+  blocks = report.split_text("\n\n").list()
+  count = blocks.count(block => block[0].is_digit())
+  expect blocks[count..].join("\n\n") == lost_pages(printout) + summary(printout, count)
+
+  disagreements = printout.disagreements()
+  sentences = disagreements.map(each => sentence(each, printout))
+  var reported = List<Text>()
+  for at, block in blocks[..count] {
+    finding = read_finding(block, at + 1)
+    said = finding.under("Disagrees:").flat_map(each => line_by_line(each))
+    reported.extend(said)
+    own = disagreements.filter(each => said.has(sentence(each, printout)))
+    check_places(finding, own, printout)
+    check_suggestion(finding, printout)
+  }
+
+  // Every disagreement is printed once, and nothing else is.
+  expect reported.sorted() == sentences.sorted()
+}
+
+fn lost_pages(printout: Printout) -> Text {
+  var text = ""
+  by_page = printout.lost_references().group_by(each => printout.lost_page_of(each.number) else "")
+  for page, references in by_page {
+    text.add("Not checked, because listing page {page} is lost:\n")
+    for symbol, uses in references.group_by(each => each.symbol) {
+      text.add("   {symbol}: {uses.map(each => each.number).join(", ")}\n")
+    }
+
+    text.add("\n")
+  }
+
+  text
+}
+
+fn summary(printout: Printout, places: Int) -> Text {
+  lines = printout.spots(false, [:line]).size.with_noun("line", "lines")
+  entries = printout.spots(true, [:entry]).size.with_noun("index entry", "index entries")
+  outcome = match places {
+    0 => "no disagreements"
+    1 => "1 place to inspect"
+    else => "{places} places to inspect"
+  }
+
+  "Checked {lines} against {entries}: {outcome}.\n"
+}
+
+fn sentence(disagreement: Disagreement, printout: Printout) -> Text {
+  first = named(disagreement.first, printout)
+  second = named(disagreement.second, printout)
+  match disagreement.name.cut(' ').0 {
+    "used" => "The listing has {first} on line {second}, but the index doesn't."
+    "listed" => "The index has {first} on line {second}, but the listing doesn't."
+    "line_order" => "Line {second} follows line {first}."
+    "symbol_order" => "The index has {first} before {second}."
+    else => "The entry {printout.head_of(disagreement.first)} has {first} before {second}."
+  }
+}
+
+fn named(spot: Spot, printout: Printout) -> Text {
+  row = printout.rows(spot.is_index)[spot.row]
+  word = printout.word(spot)
+  if row.kind is :lost { "{word} (on lost page {row.words[0]})" } else { word }
+}
+
+// Splits a sentence about several lines into one for each.
+fn line_by_line(said: Str) -> List<Text> {
+  (start, some(rest)) = said.cut_text(" on lines ") else return ["{said}"]
+  (numbers, some(end)) = rest.cut_text(", but ") else panic("this has no ending: {said}")
+  expect numbers.contains(", ")
+  numbers.split_text(", ").map(number => "{start} on line {number}, but {end}")
+}
+
+// The row that's named at the end of this text, as in (listing:12).
+fn row_named(text: Str) -> Spot? {
+  inside = try text.cut_last('(').1
+  (file, some(row)) = inside.cut(')').0.cut(':') else return none
+  Spot { is_index: file == "index", row: (try row.to_int()) - 1 }
+}
+
+// What the report has to say of a row: where it's on paper and in its file, and what's typed there.
+fn description(spot: Spot, printout: Printout) -> List<Text> {
+  rows = printout.rows(spot.is_index)
+  row = rows[spot.row]
+  file = if spot.is_index { "index" } else { "listing" }
+  top = rows[..spot.row].find_last_where(each => each.kind is :page) else 0
+  position = rows[top..spot.row + 1].count(each => each.kind is not (:aside | :page | :lost))
+  on_paper = if row.kind is :lost {
+    "page {row.words[0]}, which is declared lost"
+  } else {
+    head = "{if spot.is_index { "entry" } else { "line" }} {printout.head_of(spot)}"
+    "page {rows[top].words[0]}, {head}, row {position} of the page"
+  }
+
+  ["{file} {on_paper} ({file}:{spot.row + 1})", "| {typist.row_text(row).trim_end()}"]
+}
+
+fn places(finding: Printed, heading: Str, printout: Printout) -> List<Spot> {
+  lines = finding.under(heading)
+  spots = lines.chunks(2).map(pair => row_named(pair[0]) else panic("no row in {pair[0]}"))
+  expect lines == spots.flat_map(spot => description(spot, printout))
+  spots
+}
+
+fn check_places(finding: Printed, own: [Disagreement], printout: Printout) {
+  inspected = places(finding, "Inspect:", printout)
+  expect not inspected.is_empty() and not own.is_empty() and not finding.under("Why:").is_empty()
+
+  // It sends the reader to the file that it blames.
+  files = Set.of(inspected.map(spot => spot.is_index))
+  expect match finding.verdict {
+    "The listing is more likely wrong." => files == Set.of([false])
+    "The index is more likely wrong." => files == Set.of([true])
+    "The listing and the index are both likely to be wrong." => files.size == 2
+    else => finding.verdict == "The listing and the index are equally likely to be wrong."
+  }
+
+  // And to a row that has to do with what disagrees.
+  shown = inspected + places(finding, "Or else:", printout)
+  expect shown.any(spot => own.any(each => concerns(each, spot, printout)))
+}
+
+fn concerns(disagreement: Disagreement, spot: Spot, printout: Printout) -> Bool {
+  if disagreement.is_on(spot) { return true }
+
+  // A use that the index lacks also concerns its symbol's entry, which may be mistyped.
+  if spot.is_index and disagreement.name.starts_with("used") {
+    entry = printout.head_of(spot)
+    return entry == printout.word(disagreement.first)
+      or printout.disagreements().any(each => each.name.starts_with("listed {entry} "))
+  }
+
+  // A reference that the listing lacks also concerns its line, which may be misnumbered, or the end
+  // that it's beyond.
+  if spot.is_index or not disagreement.name.starts_with("listed") { return false }
+  number = plain(printout.word(disagreement.second))
+  lines = printout.spots(false, [:line])
+  plain(printout.head_of(spot)) == number
+    or printout.line_breaks().any(each => each.is_on(spot))
+    or (number.to_int() is some(n)
+      and printout.head_of(spot).to_int() is some(here)
+      and ((spot == lines.first() and n < here) or (spot == lines.last() and n > here)))
+}
+
+// Makes the corrections as they're printed. If a row has the word twice, either may be meant.
+fn check_suggestion(finding: Printed, printout: Printout) {
+  suggested = finding.under("Suggested:")
+  if suggested.is_empty() { return }
+
+  inspected = places(finding, "Inspect:", printout)
+  var attempts: List<Printout> = [printout]
+  for correction in suggested {
+    ["Read", typed, "as", reading, ..] = correction.trim_suffix(".").words().list()[..]
+      else panic("this isn't a reading: {correction}")
+    row = row_named(correction) else inspected[0]
+    expect inspected.has(row) and not reading.has('?')
+    expect inspected.size == 1 or row_named(correction) is not none
+    attempts = attempts.flat_map(attempt => corrections(attempt, printout, row, typed, reading))
+  }
+
+  expect attempts.any(corrected => printout.is_improved_in(corrected))
+}
+
+fn corrections(
+  attempt: Printout,
+  as_typed: Printout,
+  row: Spot,
+  typed: Str,
+  reading: Str,
+) -> List<Printout> {
+  var found = List<Printout>()
+  for column, word in as_typed.rows(row.is_index)[row.row].words {
+    spot = Spot { ..row, column }
+    if word != typed or attempt.word(spot) != typed { continue }
+    var corrected = attempt
+    corrected.word(spot) = reading
+    found.push(corrected)
+  }
+
+  found
+}
