@@ -267,6 +267,15 @@ test "a joint suggestion says where each of its words is" {
   expect text.contains("Read C0UNT as COUNT (index:2).\n")
 }
 
+test "a suggestion says which of two equal numbers it's for" {
+  text = report_on(mistyped([("13 15", "18 18")]))
+  expect text.contains("Read the 1st 18 as 13") and text.contains("Read the 2nd 18 as 15")
+  expect report_on(mistyped([("13 15", "18\n  18")])).contains("Read 18 as 13")
+
+  typed = Typed { listing: wide_columns + "[page 1]\n0008  B", index: "[page 2]\nB B" }
+  expect report_on(typed).contains("Read the 2nd B as 8.")
+}
+
 test "the report says why the other file is cleared" {
   expect report_on(mistyped([("0011 START", "0011 XTART")]))
     .contains("Changing the index instead would break the alphabetical order.")

@@ -25,6 +25,12 @@ pub fn Printout.word(self, spot: Spot) -> edit Text {
   @rows(spot.is_index)[spot.row].words[spot.column]
 }
 
+pub fn Printout.with_word(self, spot: Spot, spelling: Str) -> Printout {
+  var changed = self
+  changed.word(spot) = spelling
+  changed
+}
+
 // The number of the word's line, or the symbol of its entry.
 pub fn Printout.head_of(self, spot: Spot) -> Text { @word(Spot { ..spot, column: 0 }) }
 

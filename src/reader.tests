@@ -165,7 +165,7 @@ fn concerns(disagreement: Disagreement, spot: Spot, printout: Printout) -> Bool 
       and ((spot == lines.first() and n < here) or (spot == lines.last() and n > here)))
 }
 
-// Makes the corrections as they're printed. If a row has the word twice, either may be meant.
+// Makes the corrections as they're printed. If a line has the word twice, either may be meant.
 fn check_suggestion(finding: Printed, printout: Printout) {
   suggested = finding.under("Suggested:")
   if suggested.is_empty() { return }
@@ -173,32 +173,29 @@ fn check_suggestion(finding: Printed, printout: Printout) {
   inspected = places(finding, "Inspect:", printout)
   var attempts: List<Printout> = [printout]
   for correction in suggested {
-    ["Read", typed, "as", reading, ..] = correction.trim_suffix(".").words().list()[..]
+    (wrong, some(rest)) = correction.trim_prefix("Read ").trim_suffix(".").cut_text(" as ")
       else panic("this isn't a reading: {correction}")
-    row = row_named(correction) else inspected[0]
+    reading = rest.cut(' ').0
+    row = row_named(rest) else inspected[0]
     expect inspected.has(row) and not reading.has('?')
-    expect inspected.size == 1 or row_named(correction) is not none
-    attempts = attempts.flat_map(attempt => corrections(attempt, printout, row, typed, reading))
+    expect inspected.size == 1 or row_named(rest) is not none
+
+    spots = words_meant(wrong, row, printout)
+    expect spots.size == 1 or not row.is_index
+    attempts = attempts.flat_map(attempt => spots.map(spot => attempt.with_word(spot, reading)))
   }
 
   expect attempts.any(corrected => printout.is_improved_in(corrected))
 }
 
-fn corrections(
-  attempt: Printout,
-  as_typed: Printout,
-  row: Spot,
-  typed: Str,
-  reading: Str,
-) -> List<Printout> {
-  var found = List<Printout>()
-  for column, word in as_typed.rows(row.is_index)[row.row].words {
-    spot = Spot { ..row, column }
-    if word != typed or attempt.word(spot) != typed { continue }
-    var corrected = attempt
-    corrected.word(spot) = reading
-    found.push(corrected)
+// `named_as` is a word, or something like "the 2nd 14".
+fn words_meant(named_as: Str, row: Spot, printout: Printout) -> List<Spot> {
+  parts = named_as.words().list()
+  var spots = List<Spot>()
+  for column, word in printout.rows(row.is_index)[row.row].words {
+    if word == parts[parts.size - 1] { spots.push(Spot { ..row, column }) }
   }
 
-  found
+  ["the", ordinal, _] = parts[..] else return spots
+  [spots[(ordinal[..ordinal.size - 2].to_int() else panic("this isn't an ordinal")) - 1]]
 }

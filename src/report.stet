@@ -59,8 +59,22 @@ fn Writer.suggestion(self, reading: Reading) -> List<Text> {
   reading.map((id, spelling) => {
     word = @typed.words[id]
     place = if reading.size > 1 { " ({@file_position(word.place)})" } else { "" }
-    "Read {word.text} as {spelling}{place}."
+    "Read {@word_name(id)} as {spelling}{place}."
   })
+}
+
+// Rereading the wrong one of two equal numbers could put their entry out of order.
+fn Writer.word_name(self, id: WordId) -> Text {
+  words = @typed.words
+  word = words[id]
+  if word.place.side is :listing { return word.text }
+
+  var start = id, end = id
+  while start > word.head and words[start - 1].place == word.place { start -= 1 }
+  while end < words.size and words[end].place == word.place { end += 1 }
+  if words[start..end].count(each => each.text == word.text) == 1 { return word.text }
+
+  "the {wording.ordinal(words[start..id + 1].count(each => each.text == word.text))} {word.text}"
 }
 
 // Says where each word's row is, on paper and in its file, and shows it.

@@ -119,3 +119,17 @@ fn disagreement(links: [Link], typed: Transcription) -> Text {
 fn line_name(word: Word) -> Text {
   if word.role is :lost_end { "{word.text} (on lost page {word.place.page})" } else { word.text }
 }
+
+pub fn ordinal(position: Int) -> Text {
+  ending = match position % 10 {
+    _ if position % 100 is 11..=13 => "th"
+    1 => "st"
+    2 => "nd"
+    3 => "rd"
+    else => "th"
+  }
+
+  "{position}{ending}"
+}
+
+expect [1, 2, 3, 4, 11, 21].map(n => ordinal(n)).join(" ") == "1st 2nd 3rd 4th 11th 21st"
