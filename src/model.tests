@@ -1,4 +1,5 @@
 // A slow and obvious model of the spec. It calls nothing of the checker's.
+import ./dialect { Dialect }
 
 // The comments say what a row of each kind has in `words`.
 pub type Kind =
@@ -12,7 +13,7 @@ pub type Kind =
 pub data Row { kind: Kind, words: List<Text>, comment: Text = "", style: Int = 0 }
 
 // The rows of the two files.
-pub data Printout { listing: List<Row>, index: List<Row> }
+pub data Printout { dialect: Dialect, listing: List<Row>, index: List<Row> }
 
 // A word of a row. Both count from 0.
 pub data Spot { is_index: Bool, row: Int, column: Int = 0 }
@@ -73,7 +74,7 @@ fn Printout.in_listing(self) -> List<Reference> {
   var found = List<Reference>()
   for line in @spots(false, [:line]) {
     for column, word in @listing[line.row].words {
-      if column > 0 and not word.is_empty() and not word[0].is_digit() {
+      if column > 0 and @dialect.is_symbol(word) {
         found.push(@reference(Spot { ..line, column }, line))
       }
     }
@@ -123,11 +124,18 @@ pub fn Printout.disagreements(self) -> List<Disagreement> {
     + @number_breaks()
 }
 
-// Whether `corrected` has lost a disagreement and gained none.
+// Whether each line's number and label can be typed in their columns.
+pub fn Printout.fits(self) -> Bool {
+  @listing.filter(row => row.kind is :line).all(line => {
+    line.words[0].size <= @dialect.number_width() and line.words[1].size <= @dialect.label_width()
+  })
+}
+
+// Whether `corrected` can be typed, and has lost a disagreement and gained none.
 pub fn Printout.is_improved_in(self, corrected: Printout) -> Bool {
   before = Set.of(@disagreements().map(each => each.identity()))
   after = Set.of(corrected.disagreements().map(each => each.identity()))
-  before.has_all(after) and after.size < before.size
+  corrected.fits() and before.has_all(after) and after.size < before.size
 }
 
 fn unmatched(kind: Str, references: [Reference], others: [Reference]) -> List<Disagreement> {
@@ -150,7 +158,9 @@ pub fn Printout.line_breaks(self) -> List<Disagreement> {
     (above, below) = (rows[at - 1], rows[at])
     first = Spot { ..above, column: if @listing[above.row].kind is :lost { 2 } else { 0 } }
     second = Spot { ..below, column: if @listing[below.row].kind is :lost { 1 } else { 0 } }
-    if not (@word(first).to_int() is some(a) and @word(second).to_int() == a + 1) {
+    if not (@word(first).to_int() is some(a)
+        and @word(second).to_int() is some(b)
+        and @dialect.follows(a, b)) {
       found.push(@break_at("line_order", first, second))
     }
   }
@@ -162,7 +172,7 @@ fn Printout.symbol_breaks(self) -> List<Disagreement> {
   var found = List<Disagreement>()
   entries = @spots(true, [:entry])
   for at in 1..entries.size {
-    if @word(entries[at - 1]) > @word(entries[at]) {
+    if @dialect.rank(@word(entries[at - 1])) > @dialect.rank(@word(entries[at])) {
       found.push(@break_at("symbol_order", entries[at - 1], entries[at]))
     }
   }

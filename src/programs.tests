@@ -1,5 +1,6 @@
 // Makes up programs for the model, and puts a typist's mistakes into them.
 import random { Rng }
+import ./dialect { Dialect, registers }
 import ./model { Printout, Row, Spot, plain }
 
 // These are so alike that a slip often makes another of them.
@@ -9,51 +10,79 @@ type SlipCount = Int where 0 <= it <= 12
 type LostSize = Int where 0 <= it <= 4
 
 // What a generated test draws.
-pub data Recipe { seed: u64, slips: SlipCount, lost: LostSize }
+pub data Recipe { seed: u64, dialect: Dialect, slips: SlipCount, lost: LostSize }
 
 pub fn Recipe.printout(self) -> Printout {
-  var rng = random.new(@seed)
-  var printout = generate(edit rng, close_symbols, 20, @lost)
-  expect printout.disagreements().is_empty()
-  for _ in 0..@slips {
-    spot = random_spot(printout, edit rng)
-    printout.word(spot) = slipped(printout.word(spot), edit rng)
-  }
+  var rng = random.new(@seed), symbols = close_symbols
+  if @dialect.has_digit_symbols { symbols.push("1ST") }
+  if @dialect.has_own_alphabet { symbols.extend(["$S", "B1"]) }
 
+  var printout = generate(edit rng, @dialect, symbols, 20, @lost)
+  expect printout.disagreements().is_empty()
+  for _ in 0..@slips { mistype(edit printout, edit rng) }
   printout
 }
 
-// A faithful transcription. Its lines are numbered from 1, and every comment names a symbol.
-pub fn generate(edit rng: Rng, symbols: [Text], size: Int, lost_size: Int) -> Printout {
-  var lines = List<Row>()
-  for number in 1..=size {
-    label = if number % 2 == 1 { symbols.get(number / 2) else "" } else { "" }
-    var words: List<Text> = [number.zero_pad(4), label]
-    for _ in 0..rng.below(3) {
-      words.push(if rng.below(8) == 0 { "10" } else { symbols[rng.below(symbols.size)] })
-    }
+// A slip that the columns have no room for isn't made.
+fn mistype(edit printout: Printout, edit rng: Rng) {
+  spot = random_spot(printout, edit rng)
+  word = printout.word(spot)
+  typed = if rng.below(10) == 0 { "?{word[1..]}" } else { slipped(word, edit rng) }
+  if printout.with_word(spot, typed).fits() { printout.word(spot) = typed }
+}
 
-    comment = symbols[rng.below(symbols.size)]
-    lines.push(Row { kind: :line, words, comment, style: number - 1 })
-  }
-
-  entries = symbols.sorted().map(symbol => {
+// A faithful transcription, in which every comment names a symbol.
+pub fn generate(
+  edit rng: Rng,
+  dialect: Dialect,
+  symbols: [Text],
+  size: Int,
+  lost_size: Int,
+) -> Printout {
+  var lines = generate_lines(edit rng, dialect, symbols, size)
+  entries = symbols.sorted_by(symbol => dialect.rank(symbol)).map(symbol => {
     numbers = lines.filter(line => line.words.has(symbol)).map(line => plain(line.words[0]))
     Row { kind: :entry, words: [symbol] + numbers }
   })
 
   if lost_size > 0 {
     at = size / 2
+    ends = [at, at + lost_size - 1].map(end => plain(lines[end].words[0]))
     lines.remove_range(at, at + lost_size)
-    lines.insert(at, Row { kind: :lost, words: ["2", "{at + 1}", "{at + lost_size}"] })
+    lines.insert(at, Row { kind: :lost, words: ["2", ends[0], ends[1]] })
     lines.insert(at + 1, page(3))
   }
 
-  columns = "[columns number 1-7 label 9-18 operation 20-22 operand 24-60]"
-  Printout {
-    listing: [Row { kind: :aside, words: [columns] }, page(1)] + lines,
-    index: [page(4)] + entries,
+  settings = dialect.settings().map(setting => Row { kind: :aside, words: [setting] })
+  Printout { dialect, listing: settings + [page(1)] + lines, index: [page(4)] + entries }
+}
+
+fn generate_lines(edit rng: Rng, dialect: Dialect, symbols: [Text], size: Int) -> List<Row> {
+  var others: List<Text> = ["10"]
+  if not dialect.has_digit_symbols { others.push("0FF") }
+  if dialect.has_registers { others.extend(registers) }
+
+  var lines = List<Row>(), number = if dialect.is_narrow { 9790 } else { 0 }
+  for at in 0..size {
+    number += match dialect.step {
+      :one => 1
+      :ten => 10
+      :uneven => rng.between(1, 9)
+    }
+
+    label = if at % 2 == 0 { symbols.get(at / 2) else "" } else { "" }
+    var words: List<Text> = [number.zero_pad(4), label]
+    for _ in 0..rng.below(3) {
+      is_symbol = rng.below(8) > 0
+      words.push(
+        if is_symbol { symbols[rng.below(symbols.size)] } else { others[at % others.size] }
+      )
+    }
+
+    lines.push(Row { kind: :line, words, comment: symbols[rng.below(symbols.size)], style: at })
   }
+
+  lines
 }
 
 fn page(number: Int) -> Row { Row { kind: :page, words: ["{number}"] } }

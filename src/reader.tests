@@ -115,7 +115,10 @@ fn description(spot: Spot, printout: Printout) -> List<Text> {
     "page {rows[top].words[0]}, {head}, row {position} of the page"
   }
 
-  ["{file} {on_paper} ({file}:{spot.row + 1})", "| {typist.row_text(row).trim_end()}"]
+  [
+    "{file} {on_paper} ({file}:{spot.row + 1})",
+    "| {typist.row_text(row, printout.dialect).trim_end()}",
+  ]
 }
 
 fn places(finding: Printed, heading: Str, printout: Printout) -> List<Spot> {

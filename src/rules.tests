@@ -1,6 +1,7 @@
 // The rules in NOTES.md, tried against the model on programs with planted slips.
 import random
 import ./comparison { Comparison }
+import ./dialect { Dialect }
 import ./findings
 import ./model { Printout, Spot }
 import ./programs { Recipe }
@@ -77,7 +78,7 @@ test "the rules hold whatever is mistyped" (recipe: Recipe) { check_rules(recipe
 test "a lone slip is pointed to, and nearly always read correctly" {
   var rng = random.new(1), noticed = 0, restored = 0
   for _ in 0..400 {
-    faithful = programs.generate(edit rng, usual_symbols, 70, 0)
+    faithful = programs.generate(edit rng, Dialect {}, usual_symbols, 70, 0)
     spot = programs.random_spot(faithful, edit rng)
     var printout = copy faithful
     printout.word(spot) = programs.slipped(faithful.word(spot), edit rng)

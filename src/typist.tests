@@ -1,36 +1,88 @@
 // Types the model's printouts into files.
+import ./dialect { Dialect, operand_width }
 import ./model { Printout, Row }
 import ./samples { Typed }
 
 pub fn files(printout: Printout) -> Typed {
   Typed {
-    listing: printout.listing.map(row => "{row_text(row)}\n").join(""),
-    index: printout.index.map(row => "{row_text(row)}\n").join(""),
+    listing: printout.listing.map(row => "{row_text(row, printout.dialect)}\n").join(""),
+    index: printout.index.map(row => "{row_text(row, printout.dialect)}\n").join(""),
   }
 }
 
-pub fn row_text(row: Row) -> Text {
+pub fn row_text(row: Row, dialect: Dialect) -> Text {
   words = row.words
   match row.kind {
     :aside => words[0]
     :page => "[page {words[0]}]"
     :lost => "[lost {words[0]} {words[1]}-{words[2]}]"
-    :line => {
-      operand = with_quotes(words[2..], row.style)
-      comment = if row.style % 2 == 0 { row.comment } else { "IT'S,{row.comment}" }
-      "{words[0].pad_end(8)}{words[1].pad_end(11)}ADD {operand} {comment}"
-    }
+    :line => line_text(row, dialect)
     :entry => words.join(" ")
   }
 }
 
+// Each piece is a column, and what's typed from there on.
+type Pieces = List<(Int, Text)>
+
+fn line_text(line: Row, dialect: Dialect) -> Text {
+  is_empty = line.words[1..].all(word => word.is_empty())
+  rest = if is_empty and line.style % 7 < 6 {
+    comment_line(line, dialect)
+  } else {
+    object_code(dialect) + [(dialect.margin.label_at, line.words[1])] + statement(line, dialect)
+  }
+
+  var text = ""
+  for (column, piece) in (rest + [(dialect.margin.number_at, line.words[0])]).sorted() {
+    expect text.size <= column
+    text = text.pad_end(column) + piece
+  }
+
+  text
+}
+
+fn object_code(dialect: Dialect) -> Pieces {
+  if dialect.margin is :indented { [(10, "7FA0*")] } else { [] }
+}
+
+// The mark is just before the label's columns, in the first of them, or further on.
+fn comment_line(line: Row, dialect: Dialect) -> Pieces {
+  column = dialect.margin.label_at + line.style % 3 - 1
+  text = "{line.comment},".repeat(6)
+  if dialect.has_comment_mark and line.style % 4 == 1 {
+    object_code(dialect) + [(column, ";{text}")]
+  } else {
+    [(column, "{if dialect.has_slash_lines { "/" } else { "*" }}{text}")]
+  }
+}
+
+fn statement(line: Row, dialect: Dialect) -> Pieces {
+  words = line.words[2..]
+  if dialect.has_prose and words.is_empty() {
+    operation = if line.style % 2 == 0 { "REM" } else { " ttl" }
+    return [(dialect.operation_at(), "{operation} {"{line.comment},".repeat(6)}")]
+  }
+
+  operand = with_quotes(words, if dialect.is_spaced { " + " } else { "," }, line.style)
+  remark = if line.style % 2 == 0 { line.comment } else { "IT'S,{line.comment}" }
+  text = if dialect.has_comment_mark and line.style % 3 > 0 {
+    "{operand};{remark}',{line.comment}"
+  } else if dialect.is_spaced {
+    operand.pad_end(operand_width) + remark
+  } else {
+    "{operand} {remark}"
+  }
+
+  [(dialect.operation_at(), "ADD"), (dialect.operand_at(), text)]
+}
+
 // An operand that uses just these words. Most lines have quotes too, lone or paired.
-fn with_quotes(words: [Text], style: Int) -> Text {
+fn with_quotes(words: [Text], separator: Str, style: Int) -> Text {
   match style % 5 {
-    0 => words.join(",")
-    1 => words.map(word => "L'{word}").join(",")
-    2 => "#'A,{words.join(",")}"
-    3 => "#\"AB,{words.join(",")}"
-    else => "{words.map(word => "L'{word}").join(",")},C'A B'"
+    0 => words.join(separator)
+    1 => words.map(word => "L'{word}").join(separator)
+    2 => "#'A,{words.join(separator)}"
+    3 => "#\"AB,{words.join(separator)}"
+    else => "{words.map(word => "L'{word}").join(separator)},C'A B'"
   }
 }
