@@ -24,6 +24,7 @@ SPEC.md is a short brief, so these were decided without the owner.
 - A quote that's listed in `[alphabet]` is a part of its word, as in `A'`. The rule for quotes still says where the operand ends.
 - Symbols match only if their case does, but the index's order ignores case. Leading zeros in numbers don't matter. In the listing, tabs stop every 8 columns, and any other kind of space, such as a no-break one, is a blank.
 - An entry or a number may be repeated in the index.
+- A definition is exempt from the order of its entry's numbers. A mark that stands alone is for the number before it on its row, or else the one after it.
 - Readings that only work together are one suggestion. If the two files are equally likely to be wrong, the report says so and gives both places.
 - If a row of the index has a word twice, a suggestion says which is meant, as in `Read the 2nd 18 as 15`.
 - A reading never contains `?`, never makes a symbol too long for its columns, and never moves a number into a lost page.

@@ -14,6 +14,9 @@ pub table Margin | number_at: Int | label_at: Int {
   number_last    | 80             | 1
 }
 
+// Where an entry has the line that defines its symbol.
+pub type Definitions = in_order | marked_in_order | marked_ahead | first | unlisted
+
 pub const registers: List<Text> = ["AC", "SP"]
 
 pub data Dialect {
@@ -27,6 +30,10 @@ pub data Dialect {
   has_registers: Bool = false,
   has_digit_symbols: Bool = false,
   has_own_alphabet: Bool = false,
+  definitions: Definitions = :in_order,
+  has_addresses: Bool = false,   // Each symbol in the index has one after it.
+  has_short_rows: Bool = false,  // An entry goes on in an indented row after two numbers.
+  has_padded_entries: Bool = false,
 }
 
 pub const operation_width = 6
@@ -58,6 +65,9 @@ pub fn Dialect.settings(self) -> List<Text> {
     (@has_registers, "[ignore AC SP]"),
     (@has_digit_symbols, "[constants digits-only]"),
     (@has_own_alphabet, "[alphabet $A-Z0-9]"),
+    (@definitions is :first, "[definitions first]"),
+    (@definitions is :unlisted, "[definitions unlisted]"),
+    (@has_addresses, "[skip 1]"),
   ]
 
   ["[columns number {number} label {label} operation {operation} operand {operand}]"]

@@ -59,10 +59,24 @@ fn Index.add_row(edit self, place: Place, typed: Str, layout: Layout) {
   }
 
   edit entry = @entries.last() else panic("an indented row follows an entry")
-  for word in words {
+  var is_mark_waiting = false
+  for at, word in words {
     text = word.trim_chars(definition_marks)
-    if text.is_empty() { continue }
-    is_definition = text != word or (layout.definitions is :first and entry.numbers.is_empty())
+
+    // A mark that stands alone is for the number before it on its row, or else the one after it.
+    if text.is_empty() {
+      if at == 0 or is_mark_waiting {
+        is_mark_waiting = true
+      } else {
+        entry.numbers[entry.numbers.size - 1].is_definition = true
+      }
+
+      continue
+    }
+
+    is_definition =
+      text != word or is_mark_waiting or (layout.definitions is :first and entry.numbers.is_empty())
+    is_mark_waiting = false
     entry.numbers.push(Number { place, text, is_definition })
   }
 }

@@ -15,6 +15,10 @@ test "an entry goes on in indented rows, even on the next page" {
     == Place { side: :index, page: "9", position: 1, row: 5 }
 }
 
+test "a definition's mark may stand apart from its number" {
+  expect summary("[page 8]\nA 9 * 2\nB # 9 2\nC 2\n * * 1 3\nD *") == "A=9* 2; B=9* 2; C=2 1* 3; D="
+}
+
 test "the layout says what stands between the symbol and its uses" {
   layout = Layout { definitions: :first, skipped_index_words: 1 }
   expect summary("[page 8]\nA 00777 9 2\n 3\nB", layout) == "A=9* 2 3; B="

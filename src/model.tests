@@ -3,14 +3,21 @@ import ./dialect { Dialect }
 
 // The comments say what a row of each kind has in `words`.
 pub type Kind =
-  | aside  // A setting, a note or nothing, as one word.
-  | page   // Its name.
-  | lost   // The page's name, and the two ends of its range.
-  | line   // Its number, its label or "", and the words of its operand.
-  | entry  // Its symbol, and then its numbers.
+  | aside      // A setting, a note or nothing, as one word.
+  | page       // Its name.
+  | lost       // The page's name, and the two ends of its range.
+  | line       // Its number, its label or "", and the words of its operand.
+  | entry      // Its symbol, and then its numbers.
+  | continued  // "", and then more numbers of the entry above.
 
-// `style` chooses how a line's operand and comment are typed.
-pub data Row { kind: Kind, words: List<Text>, comment: Text = "", style: Int = 0 }
+// `style` chooses among ways to type the row, and `marked` is the word with a definition's mark.
+pub data Row {
+  kind: Kind,
+  words: List<Text>,
+  comment: Text = "",
+  style: Int = 0,
+  marked: Int? = none,
+}
 
 // The rows of the two files.
 pub data Printout { dialect: Dialect, listing: List<Row>, index: List<Row> }
@@ -33,7 +40,13 @@ pub fn Printout.with_word(self, spot: Spot, spelling: Str) -> Printout {
 }
 
 // The number of the word's line, or the symbol of its entry.
-pub fn Printout.head_of(self, spot: Spot) -> Text { @word(Spot { ..spot, column: 0 }) }
+pub fn Printout.head_of(self, spot: Spot) -> Text { @word(@head_at(spot)) }
+
+fn Printout.head_at(self, spot: Spot) -> Spot {
+  var row = spot.row
+  while spot.is_index and @index[row].kind is not :entry { row -= 1 }
+  Spot { is_index: spot.is_index, row }
+}
 
 // Where each row of these kinds begins.
 pub fn Printout.spots(self, is_index: Bool, kinds: [Kind]) -> List<Spot> {
@@ -74,7 +87,8 @@ fn Printout.in_listing(self) -> List<Reference> {
   var found = List<Reference>()
   for line in @spots(false, [:line]) {
     for column, word in @listing[line.row].words {
-      if column > 0 and @dialect.is_symbol(word) {
+      first_listed = if @dialect.definitions is :unlisted { 2 } else { 1 }
+      if column >= first_listed and @dialect.is_symbol(word) {
         found.push(@reference(Spot { ..line, column }, line))
       }
     }
@@ -85,9 +99,9 @@ fn Printout.in_listing(self) -> List<Reference> {
 
 fn Printout.in_index(self) -> List<Reference> {
   var found = List<Reference>()
-  for entry in @spots(true, [:entry]) {
-    for column in 1..@index[entry.row].words.size {
-      found.push(@reference(entry, Spot { ..entry, column }))
+  for row in @spots(true, [:entry, :continued]) {
+    for column in 1..@index[row.row].words.size {
+      found.push(@reference(@head_at(row), Spot { ..row, column }))
     }
   }
 
@@ -180,9 +194,15 @@ fn Printout.symbol_breaks(self) -> List<Disagreement> {
   found
 }
 
+fn Printout.is_definition(self, listed: Reference) -> Bool {
+  if @index[listed.number_at.row].marked == listed.number_at.column { return true }
+  @dialect.definitions is :first
+    and @in_index().first_where(each => each.symbol_at == listed.symbol_at) == listed
+}
+
 fn Printout.number_breaks(self) -> List<Disagreement> {
   var found = List<Disagreement>()
-  listed = @checked_in_index()
+  listed = @checked_in_index().filter(each => not @is_definition(each))
   for at in 1..listed.size {
     (first, second) = (listed[at - 1], listed[at])
     if first.symbol_at != second.symbol_at { continue }

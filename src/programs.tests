@@ -40,10 +40,10 @@ pub fn generate(
   lost_size: Int,
 ) -> Printout {
   var lines = generate_lines(edit rng, dialect, symbols, size)
-  entries = symbols.sorted_by(symbol => dialect.rank(symbol)).map(symbol => {
-    numbers = lines.filter(line => line.words.has(symbol)).map(line => plain(line.words[0]))
-    Row { kind: :entry, words: [symbol] + numbers }
-  })
+  var entries = List<Row>()
+  for at, symbol in symbols.sorted_by(symbol => dialect.rank(symbol)) {
+    entries.append(entry_rows(symbol, lines, dialect, at))
+  }
 
   if lost_size > 0 {
     at = size / 2
@@ -85,13 +85,41 @@ fn generate_lines(edit rng: Rng, dialect: Dialect, symbols: [Text], size: Int) -
   lines
 }
 
+fn entry_rows(symbol: Text, lines: [Row], dialect: Dialect, style: Int) -> List<Row> {
+  definition = lines.first_where(line => line.words[1] == symbol)?.words[0]
+  uses = lines.filter(line => line.words[2..].has(symbol)).map(line => line.words[0])
+  defined = if definition is some(number) { [number].list() } else { List<Text>() }
+  numbers = match dialect.definitions {
+    :in_order | :marked_in_order => Set.of(defined + uses).keys().sorted()
+    :marked_ahead | :first => defined + uses
+    :unlisted => uses
+  }
+
+  var rows: List<Row> = [Row { kind: :entry, words: [symbol], style }]
+  var is_mark_due = dialect.definitions is :marked_in_order | :marked_ahead
+  for at, number in numbers {
+    if dialect.has_short_rows and at > 0 and at % 2 == 0 {
+      rows.push(Row { kind: :continued, words: [""], style })
+    }
+
+    edit row = rows[rows.size - 1]
+    row.words.push(if dialect.has_padded_entries { number } else { plain(number) })
+    if is_mark_due and number == definition {
+      row.marked = row.words.size - 1
+      is_mark_due = false
+    }
+  }
+
+  rows
+}
+
 fn page(number: Int) -> Row { Row { kind: :page, words: ["{number}"] } }
 
-// Any word of a line or an entry, but not an empty label.
+// Any word of a line or an entry, but not an empty one.
 pub fn random_spot(printout: Printout, edit rng: Rng) -> Spot {
   loop {
     is_index = rng.below(2) == 0
-    rows = printout.spots(is_index, [:line, :entry])
+    rows = printout.spots(is_index, [:line, :entry, :continued])
     row = rows[rng.below(rows.size)].row
     spot = Spot { is_index, row, column: rng.below(printout.rows(is_index)[row].words.size) }
     if not printout.word(spot).is_empty() { return spot }

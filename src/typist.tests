@@ -17,8 +17,22 @@ pub fn row_text(row: Row, dialect: Dialect) -> Text {
     :page => "[page {words[0]}]"
     :lost => "[lost {words[0]} {words[1]}-{words[2]}]"
     :line => line_text(row, dialect)
-    :entry => words.join(" ")
+    :entry | :continued => entry_text(row, dialect)
   }
+}
+
+fn entry_text(row: Row, dialect: Dialect) -> Text {
+  var words = row.words
+  if row.marked is some(at) {
+    words[at] = match row.style % 3 {
+      0 => "{words[at]}*"
+      1 => "#{words[at]}"
+      else => "{words[at]} *"
+    }
+  }
+
+  if dialect.has_addresses and row.kind is :entry { words.insert(1, "00017") }
+  words.join(if row.style % 2 == 0 { " " } else { ", " })
 }
 
 // Each piece is a column, and what's typed from there on.
