@@ -40,6 +40,16 @@ test "uses of the symbols on a lost page of the index are set aside" {
     == "0 TEMP1@0015/6 TEMP2@0017/6 TEMP2@0023/6"
 }
 
+test "a use is set aside if its entry may be lost, and its own reference is" {
+  typed = mistyped([("0019 OUT", "0018 OUT"), ("[page 5]", "[lost 6 OUT-START]\n[page 5]")])
+  aside = typed.without_page(2, "[lost 2 15-18]").transcription().set_aside
+  expect aside
+      .filter(each => each.symbol == "OUT")
+      .map(each => "{each.number}/{each.page}")
+      .join(" ")
+    == "0018/6 18/2"
+}
+
 test "a declaration that makes no sense is refused" {
   (page, declaration) = each(
     (2, "[lost]"),

@@ -3,12 +3,13 @@ import ./dialect { Dialect }
 
 // The comments say what a row of each kind has in `words`.
 pub type Kind =
-  | aside      // A setting, a note or nothing, as one word.
-  | page       // Its name.
-  | lost       // The page's name, and the two ends of its range.
-  | line       // Its number, its label or "", and the words of its operand.
-  | entry      // Its symbol, and then its numbers.
-  | continued  // "", and then more numbers of the entry above.
+  | aside       // A setting, a note or nothing, as one word.
+  | page        // Its name.
+  | lost        // The page's name, and the two ends of its range, where "" is open.
+  | line        // Its number, its label or "", and the words of its operand.
+  | unnumbered  // The same, with "" for a number.
+  | entry       // Its symbol, and then its numbers.
+  | continued   // "", and then more numbers of the entry above.
 
 // `style` chooses among ways to type the row, and `marked` is the word with a definition's mark.
 pub data Row {
@@ -65,10 +66,21 @@ pub fn plain(number: Str) -> Text {
 // The lost page of the listing that held this line.
 pub fn Printout.lost_page_of(self, number: Str) -> Text? {
   line = try number.to_int()
-  for row in @listing {
-    if row.kind is :lost and (try row.words[1].to_int()) <= line <= (try row.words[2].to_int()) {
+  for row in @listing.filter(row => row.kind is :lost) {
+    if (try row.words[1].to_int()) <= line <= (row.words[2].to_int() else line) {
       return row.words[0]
     }
+  }
+
+  none
+}
+
+// The lost page of the index that held this symbol's entry.
+fn Printout.lost_page_with(self, symbol: Str) -> Text? {
+  rank = @dialect.rank(symbol)
+  for row in @index.filter(row => row.kind is :lost) {
+    is_before_end = row.words[2].is_empty() or rank <= @dialect.rank(row.words[2])
+    if @dialect.rank(row.words[1]) <= rank and is_before_end { return row.words[0] }
   }
 
   none
@@ -112,8 +124,23 @@ fn Printout.checked_in_index(self) -> List<Reference> {
   @in_index().filter(each => @lost_page_of(each.number) is none)
 }
 
-pub fn Printout.lost_references(self) -> List<Reference> {
-  @in_index().filter(each => @lost_page_of(each.number) is not none)
+// A reference that can't be checked, and the lost page that would have borne it out.
+pub data Unchecked { file: Text, page: Text, symbol: Text, number: Text }
+
+pub fn Printout.lost_references(self) -> List<Unchecked> {
+  uses = unmatched(@in_listing(), @checked_in_index()).filter_map(each => Unchecked {
+    file: "index",
+    page: try @lost_page_with(each.symbol),
+    symbol: each.symbol,
+    number: each.number,
+  })
+
+  uses + @in_index().filter_map(each => Unchecked {
+    file: "listing",
+    page: try @lost_page_of(each.number),
+    symbol: each.symbol,
+    number: each.number,
+  })
 }
 
 // There's one for each pair of words that's at fault, so a name may come up twice.
@@ -131,8 +158,9 @@ pub fn Disagreement.identity(self) -> (Text, Spot?) {
 pub fn Printout.disagreements(self) -> List<Disagreement> {
   used = @in_listing()
   listed = @checked_in_index()
-  unmatched("used", used, listed)
-    + unmatched("listed", listed, used)
+  unlisted = unmatched(used, listed).filter(each => @lost_page_with(each.symbol) is none)
+  unlisted.map(each => each.disagreement("used"))
+    + unmatched(listed, used).map(each => each.disagreement("listed"))
     + @line_breaks()
     + @symbol_breaks()
     + @number_breaks()
@@ -152,13 +180,13 @@ pub fn Printout.is_improved_in(self, corrected: Printout) -> Bool {
   corrected.fits() and before.has_all(after) and after.size < before.size
 }
 
-fn unmatched(kind: Str, references: [Reference], others: [Reference]) -> List<Disagreement> {
+fn unmatched(references: [Reference], others: [Reference]) -> List<Reference> {
   matched = Set.of(others.map(each => each.name()))
-  references.filter(each => not matched.has(each.name())).map(each => Disagreement {
-    name: "{kind} {each.name()}",
-    first: each.symbol_at,
-    second: each.number_at,
-  })
+  references.filter(each => not matched.has(each.name()))
+}
+
+fn Reference.disagreement(self, kind: Str) -> Disagreement {
+  Disagreement { name: "{kind} {@name()}", first: @symbol_at, second: @number_at }
 }
 
 fn Printout.break_at(self, kind: Str, first: Spot, second: Spot) -> Disagreement {

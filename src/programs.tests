@@ -2,22 +2,34 @@
 import random { Rng }
 import ./dialect { Dialect, registers }
 import ./model { Printout, Row, Spot, plain }
+import ./pages { page }
 
 // These are so alike that a slip often makes another of them.
 const close_symbols: List<Text> = ["A", "AB", "B", "BO", "I", "LOOP", "LOOP1", "S", "SO"]
 
 type SlipCount = Int where 0 <= it <= 12
-type LostSize = Int where 0 <= it <= 4
+type Few = Int where 0 <= it <= 3
 
 // What a generated test draws.
-pub data Recipe { seed: u64, dialect: Dialect, slips: SlipCount, lost: LostSize }
+pub data Recipe {
+  seed: u64,
+  dialect: Dialect,
+  slips: SlipCount,
+  listing_losses: Few,
+  index_losses: Few,
+  fillers: Few,
+}
 
 pub fn Recipe.printout(self) -> Printout {
   var rng = random.new(@seed), symbols = close_symbols
   if @dialect.has_digit_symbols { symbols.push("1ST") }
   if @dialect.has_own_alphabet { symbols.extend(["$S", "B1"]) }
 
-  var printout = generate(edit rng, @dialect, symbols, 20, @lost)
+  var printout = generate(edit rng, @dialect, symbols, 20)
+  pages.divide(edit printout, edit rng)
+  for _ in 0..@listing_losses { pages.lose(edit printout, false, edit rng) }
+  for _ in 0..@index_losses { pages.lose(edit printout, true, edit rng) }
+  for _ in 0..@fillers { pages.add_filler(edit printout, edit rng) }
   expect printout.disagreements().is_empty()
   for _ in 0..@slips { mistype(edit printout, edit rng) }
   printout
@@ -32,29 +44,15 @@ fn mistype(edit printout: Printout, edit rng: Rng) {
 }
 
 // A faithful transcription, in which every comment names a symbol.
-pub fn generate(
-  edit rng: Rng,
-  dialect: Dialect,
-  symbols: [Text],
-  size: Int,
-  lost_size: Int,
-) -> Printout {
-  var lines = generate_lines(edit rng, dialect, symbols, size)
+pub fn generate(edit rng: Rng, dialect: Dialect, symbols: [Text], size: Int) -> Printout {
+  lines = generate_lines(edit rng, dialect, symbols, size)
   var entries = List<Row>()
   for at, symbol in symbols.sorted_by(symbol => dialect.rank(symbol)) {
     entries.append(entry_rows(symbol, lines, dialect, at))
   }
 
-  if lost_size > 0 {
-    at = size / 2
-    ends = [at, at + lost_size - 1].map(end => plain(lines[end].words[0]))
-    lines.remove_range(at, at + lost_size)
-    lines.insert(at, Row { kind: :lost, words: ["2", ends[0], ends[1]] })
-    lines.insert(at + 1, page(3))
-  }
-
   settings = dialect.settings().map(setting => Row { kind: :aside, words: [setting] })
-  Printout { dialect, listing: settings + [page(1)] + lines, index: [page(4)] + entries }
+  Printout { dialect, listing: settings + [page("1")] + lines, index: [page("1")] + entries }
 }
 
 fn generate_lines(edit rng: Rng, dialect: Dialect, symbols: [Text], size: Int) -> List<Row> {
@@ -112,8 +110,6 @@ fn entry_rows(symbol: Text, lines: [Row], dialect: Dialect, style: Int) -> List<
 
   rows
 }
-
-fn page(number: Int) -> Row { Row { kind: :page, words: ["{number}"] } }
 
 // Any word of a line or an entry, but not an empty one.
 pub fn random_spot(printout: Printout, edit rng: Rng) -> Spot {

@@ -43,9 +43,9 @@ pub fn check_report(report: Str, printout: Printout) {
 
 fn lost_pages(printout: Printout) -> Text {
   var text = ""
-  by_page = printout.lost_references().group_by(each => printout.lost_page_of(each.number) else "")
-  for page, references in by_page {
-    text.add("Not checked, because listing page {page} is lost:\n")
+  for (file, page), references in printout.lost_references()
+      .group_by(each => (each.file, each.page)) {
+    text.add("Not checked, because {file} page {page} is lost:\n")
     for symbol, uses in references.group_by(each => each.symbol) {
       text.add("   {symbol}: {uses.map(each => each.number).join(", ")}\n")
     }
@@ -65,7 +65,10 @@ fn summary(printout: Printout, places: Int) -> Text {
     else => "{places} places to inspect"
   }
 
-  "Checked {lines} against {entries}: {outcome}.\n"
+  checked = "Checked {lines} against {entries}: {outcome}.\n"
+  unnumbered = printout.spots(false, [:unnumbered]).size
+  if unnumbered == 0 { return checked }
+  "{checked}Passed over {unnumbered.with_noun("row", "rows")} with no line number.\n"
 }
 
 fn sentence(disagreement: Disagreement, printout: Printout) -> Text {
@@ -141,7 +144,11 @@ fn check_places(finding: Printed, own: [Disagreement], printout: Printout) {
     else => finding.verdict == "The listing and the index are equally likely to be wrong."
   }
 
-  // And to a row that has to do with what disagrees.
+  // The index isn't blamed for lacking a reference that it has, but that was set aside.
+  set_aside = printout.lost_references().map(each => "used {each.symbol} {plain(each.number)}")
+  expect files.has(false) or own.any(each => not set_aside.has(each.name))
+
+  // It shows a row that has to do with what disagrees.
   shown = inspected + places(finding, "Or else:", printout)
   expect shown.any(spot => own.any(each => concerns(each, spot, printout)))
 }
@@ -196,7 +203,8 @@ fn words_meant(named_as: Str, row: Spot, printout: Printout) -> List<Spot> {
   parts = named_as.words().list()
   var spots = List<Spot>()
   for column, word in printout.rows(row.is_index)[row.row].words {
-    if word == parts[parts.size - 1] { spots.push(Spot { ..row, column }) }
+    is_set_aside = row.is_index and column > 0 and printout.lost_page_of(word) is not none
+    if word == parts[parts.size - 1] and not is_set_aside { spots.push(Spot { ..row, column }) }
   }
 
   ["the", ordinal, _] = parts[..] else return spots

@@ -50,8 +50,8 @@ fn check_rules(printout: Printout) {
   expect Set.of(links).size == links.size
   expect links.map(link => in_model_words(link, typed)).sorted() == names_in(printout)
 
-  expect typed.set_aside.map(each => (each.symbol, each.number))
-    == printout.lost_references().map(each => (each.symbol, each.number))
+  expect typed.set_aside.map(each => ("{each.side.name}", each.page, each.symbol, each.number))
+    == printout.lost_references().map(each => (each.file, each.page, each.symbol, each.number))
 
   for finding in found {
     expect not finding.words.is_empty() and not finding.links.is_empty()
@@ -64,7 +64,8 @@ fn check_rules(printout: Printout) {
     var corrected = printout
     for id, spelling in reading { corrected.word(spot_of(id, typed, printout)) = spelling }
     expect printout.is_improved_in(corrected)
-    expect corrected.lost_references().size == typed.set_aside.size
+    expect corrected.lost_references().count(each => each.file == "listing")
+      == typed.set_aside.count(each => each.side is :listing)
 
     // The checker agrees, when it's run again on the corrected files.
     retyped = transcribe(corrected)
@@ -78,7 +79,7 @@ test "the rules hold whatever is mistyped" (recipe: Recipe) { check_rules(recipe
 test "a lone slip is pointed to, and nearly always read correctly" {
   var rng = random.new(1), noticed = 0, restored = 0
   for _ in 0..400 {
-    faithful = programs.generate(edit rng, Dialect {}, usual_symbols, 70, 0)
+    faithful = programs.generate(edit rng, Dialect {}, usual_symbols, 70)
     spot = programs.random_spot(faithful, edit rng)
     var printout = copy faithful
     printout.word(spot) = programs.slipped(faithful.word(spot), edit rng)

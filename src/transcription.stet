@@ -88,8 +88,11 @@ pub fn Transcription.new(listing: Listing, index: Index) -> Transcription {
 }
 
 fn Transcription.add_listing(edit self, lines: [Line], index: Index) {
+  // A reference that's set aside can't bear a use out.
   listed = Set.of(index.entries.flat_map(entry => {
-    entry.numbers.map(number => facts.reference(entry.symbol, number.text))
+    entry.numbers
+      .filter(number => @lost_page_of(number.text) is none)
+      .map(number => facts.reference(entry.symbol, number.text))
   }))
 
   var previous: WordId? = none

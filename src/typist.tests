@@ -16,7 +16,9 @@ pub fn row_text(row: Row, dialect: Dialect) -> Text {
     :aside => words[0]
     :page => "[page {words[0]}]"
     :lost => "[lost {words[0]} {words[1]}-{words[2]}]"
-    :line => line_text(row, dialect)
+    :unnumbered if row.style % 2 == 0 and dialect.margin is not :number_last =>
+      "{line_mark(dialect)} {"{row.comment},".repeat(20)}"
+    :line | :unnumbered => line_text(row, dialect)
     :entry | :continued => entry_text(row, dialect)
   }
 }
@@ -66,8 +68,12 @@ fn comment_line(line: Row, dialect: Dialect) -> Pieces {
   if dialect.has_comment_mark and line.style % 4 == 1 {
     object_code(dialect) + [(column, ";{text}")]
   } else {
-    [(column, "{if dialect.has_slash_lines { "/" } else { "*" }}{text}")]
+    [(column, "{line_mark(dialect)}{text}")]
   }
+}
+
+fn line_mark(dialect: Dialect) -> Str {
+  if dialect.has_slash_lines { "/" } else { "*" }
 }
 
 fn statement(line: Row, dialect: Dialect) -> Pieces {

@@ -1,0 +1,72 @@
+// Divides a faithful printout into pages, and loses some of them.
+import random { Rng }
+import ./model { Printout, Row, Spot, plain }
+
+pub fn page(name: Str) -> Row { Row { kind: :page, words: [name] } }
+
+fn is_typed(row: Row) -> Bool { row.kind is :line | :entry | :continued }
+
+// Both files number their pages from 1, so that a page's name doesn't tell which file it's in.
+pub fn divide(edit printout: Printout, edit rng: Rng) {
+  for is_index in [false, true] {
+    var rows = List<Row>(), pages = 1
+    for row in printout.rows(is_index) {
+      if is_typed(row) and is_typed(rows[rows.size - 1]) and rng.below(4) == 0 {
+        pages += 1
+        rows.push(page("{pages}"))
+      }
+
+      rows.push(row)
+    }
+
+    printout.rows(is_index) = rows
+  }
+}
+
+// Loses a page or a part of one, unless nothing would be left of the file.
+pub fn lose(edit printout: Printout, is_index: Bool, edit rng: Rng) {
+  rows = printout.rows(is_index)
+  typed = printout.spots(is_index, [:line, :entry, :continued])
+  is_whole = rng.below(3) > 0
+  var start = typed[rng.below(typed.size)].row, end = start + 1
+  while is_whole and is_typed(rows[start - 1]) { start -= 1 }
+  while end < rows.size and is_typed(rows[end]) and (is_whole or rng.below(2) == 0) { end += 1 }
+
+  above = typed.last_where(spot => spot.row < start)
+  below = typed.first_where(spot => spot.row >= end)
+  if above is none and below is none { return }
+
+  name = (rows[..start].last_where(row => row.kind is :page) else panic("no page")).words[0]
+  (first, last) = if is_index {
+    (symbol_at(above, printout), symbol_at(below, printout))
+  } else {
+    is_open = end == rows.size and rng.below(2) == 0
+    (plain(rows[start].words[0]), if is_open { "" } else { plain(rows[end - 1].words[0]) })
+  }
+
+  // If an entry began on the lost page, the typist gives its symbol again.
+  if below is some(spot) and rows[spot.row].kind is :continued {
+    printout.index[spot.row].kind = :entry
+    printout.word(spot) = last
+  }
+
+  ends_page = end == rows.size or rows[end].kind is :page
+  if ends_page and rows[start - 1].kind is :page { start -= 1 }
+  printout.rows(is_index).remove_range(start, end)
+  printout.rows(is_index).insert(start, Row { kind: :lost, words: [name, first, last] })
+}
+
+fn symbol_at(spot: Spot?, printout: Printout) -> Text { printout.head_of(spot else return "") }
+
+// Adds a note, a blank row or a row with no line number, which mustn't change what's found.
+pub fn add_filler(edit printout: Printout, edit rng: Rng) {
+  is_index = rng.below(2) == 0
+  typed = printout.spots(is_index, [:line, :entry, :continued])
+  filler = match rng.below(if is_index { 2 } else { 4 }) {
+    0 => Row { kind: :aside, words: ["[note LOOP 12 is faint]"] }
+    1 => Row { kind: :aside, words: [""] }
+    else => Row { kind: :unnumbered, words: ["", "", "LOOP"], comment: "AB", style: rng.below(30) }
+  }
+
+  printout.rows(is_index).insert(typed[rng.below(typed.size)].row + rng.below(2), filler)
+}
