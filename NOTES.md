@@ -27,7 +27,7 @@ SPEC.md is a short brief, so these were decided without the owner.
 - A definition is exempt from the order of its entry's numbers. A mark that stands alone is for the number before it on its row, or else the one after it.
 - Readings that only work together are one suggestion. If the two files are equally likely to be wrong, the report says so and gives both places.
 - If a row of the index has a word twice, a suggestion says which is meant, as in `Read the 2nd 18 as 15`.
-- A reading never contains `?`, never makes a symbol too long for its columns, and never moves a number into a lost page.
+- A reading never contains `?`, never makes a symbol or a line number too long for its columns, and never moves a number into a lost page.
 - A number that isn't all digits, such as `I4`, isn't a reference into a lost page, so it's reported.
 - References that are set aside don't affect the exit code. A part of a page may be declared lost, in the middle of that page.
 - A listing with no numbered line, or an index with no entry, is refused.

@@ -52,10 +52,10 @@ fn Proposer.add(edit self, take pairs: List<(WordId, Text)>) {
 
 fn Proposer.could_be_printed(self, id: WordId, spelling: Str) -> Bool {
   word = @typed.words[id]
+  if word.room is some(room) and spelling.char_count() > room { return false }
   match word.role {
     :label | :operand | :entry_symbol => {
       spelling.chars.all(c => c != illegible and @typed.layout.is_word_char(c))
-        and not (word.room is some(room) and spelling.char_count() > room)
     }
 
     // Moving a number into a lost page would only hide its disagreement.

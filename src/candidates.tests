@@ -22,6 +22,11 @@ test "nothing is proposed that couldn't have been printed" {
   expect proposals(mistyped([("13 15", "13 75")]).without_page(2, "[lost 2 15-18]")).is_empty()
 }
 
+test "a line number isn't made too long for its columns" {
+  slips = [("[page 1]", "[step any]\n[page 1]"), ("0023", "9884"), ("23*", "98844*")]
+  expect proposals(mistyped(slips)) == ["98844>9884"]
+}
+
 test "a number is proposed in the style of its file" {
   expect proposals(mistyped([("13 15", "18 15")])) == ["18>13", "0013>0018"]
 }

@@ -95,10 +95,11 @@ fn Transcription.add_listing(edit self, lines: [Line], index: Index) {
       .map(number => facts.reference(entry.symbol, number.text))
   }))
 
+  number_width = @layout.fields.map(fields => fields.number.end - fields.number.start)
   var previous: WordId? = none
   for at, line in lines {
     @add_lost_ends(at, edit previous)
-    head = @add_head(line.number, :line_number, line.place)
+    head = @add_head(line.number, :line_number, line.place, number_width)
     @chain(:line_order, edit previous, head)
     for word in line.words {
       if word.is_label and @layout.definitions is :unlisted { continue }
@@ -171,8 +172,14 @@ fn Transcription.add(edit self, take word: Word) -> WordId {
   @words.size - 1
 }
 
-fn Transcription.add_head(edit self, text: Str, role: Role, place: Place) -> WordId {
-  @add(Word { text, role, place, head: @words.size })
+fn Transcription.add_head(
+  edit self,
+  text: Str,
+  role: Role,
+  place: Place,
+  room: Int? = none,
+) -> WordId {
+  @add(Word { text, role, place, head: @words.size, room })
 }
 
 fn Transcription.chain(edit self, kind: LinkKind, edit previous: WordId?, next: WordId) {
