@@ -42,6 +42,11 @@ test "readings that work alone are suggested alone" {
     == "index 4:1 COUNT, index 4:2 LOOP"
 }
 
+test "a reference into a lost page isn't blamed when the search renumbers a line that has it" {
+  lost = ("0016        DIV  COUNT", "[lost 2 16-16]")
+  expect found([lost, ("0013", "0016"), ("13 15", "16 15")]) == "listing 1:4 none, listing 1:4 none"
+}
+
 test "a reading that would leave a new disagreement is withheld, but its place is still given" {
   expect found([("COUNT  20* 11 16", "C0UNT  20* 11 16 99")]) == "index 4:1 none, index 4:1 none"
 }

@@ -1,6 +1,7 @@
 // Guesses the cause of each disagreement that no reading explains, and gathers those that share
 // one.
 import ./comparison { Comparison }
+import ./facts
 import ./paper { Side }
 import ./survey { Mention, Survey }
 import ./transcription { LinkId, Transcription, WordId }
@@ -154,10 +155,20 @@ fn Sorter.suspect_of_unused(self, listed: Mention) -> Suspect {
 }
 
 fn Sorter.add_unlisted(edit self) {
+  set_aside = Set.of(
+    @typed.set_aside
+      .filter(each => each.side is :listing)
+      .map(each => facts.reference(each.symbol, each.number))
+  )
+
   for used in copy @survey.unlisted {
+    // The search may have renumbered the line, but the index isn't at fault if it agrees with
+    // what was typed, in a reference that's set aside.
+    as_typed =
+      facts.reference(@typed.words[used.symbol_word].text, @typed.words[used.number_word].text)
     is_lone_operand =
       @typed.words[used.symbol_word].role is :operand and @survey.use_count(used.symbol) == 1
-    if @misplaced.has(used.number_word) {
+    if @misplaced.has(used.number_word) or set_aside.has(as_typed) {
       @add(used.link, Suspect { cause: :numbering, word: used.number_word })
     } else if @entry_by_symbol.get(used.symbol) is some(word) {
       @add(used.link, Suspect { cause: :dropped_number, word }, used.symbol_word)

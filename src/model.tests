@@ -193,7 +193,7 @@ fn Printout.break_at(self, kind: Str, first: Spot, second: Spot) -> Disagreement
   Disagreement { name: "{kind} {@word(first)} {@word(second)}", first, second, is_break: true }
 }
 
-pub fn Printout.line_breaks(self) -> List<Disagreement> {
+fn Printout.line_breaks(self) -> List<Disagreement> {
   var found = List<Disagreement>()
   rows = @spots(false, [:line, :lost])
   for at in 1..rows.size {

@@ -169,7 +169,7 @@ fn concerns(disagreement: Disagreement, spot: Spot, printout: Printout) -> Bool 
   number = plain(printout.word(disagreement.second))
   lines = printout.spots(false, [:line])
   plain(printout.head_of(spot)) == number
-    or printout.line_breaks().any(each => each.is_on(spot))
+    or printout.disagreements().any(each => each.is_on(spot))
     or (number.to_int() is some(n)
       and printout.head_of(spot).to_int() is some(here)
       and ((spot == lines.first() and n < here) or (spot == lines.last() and n > here)))
