@@ -43,7 +43,7 @@ pub fn Printout.with_word(self, spot: Spot, spelling: Str) -> Printout {
 // The number of the word's line, or the symbol of its entry.
 pub fn Printout.head_of(self, spot: Spot) -> Text { @word(@head_at(spot)) }
 
-fn Printout.head_at(self, spot: Spot) -> Spot {
+pub fn Printout.head_at(self, spot: Spot) -> Spot {
   var row = spot.row
   while spot.is_index and @index[row].kind is not :entry { row -= 1 }
   Spot { is_index: spot.is_index, row }

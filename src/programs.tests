@@ -18,6 +18,7 @@ pub data Recipe {
   listing_losses: Few,
   index_losses: Few,
   fillers: Few,
+  miscopied_rows: Few,
 }
 
 pub fn Recipe.printout(self) -> Printout {
@@ -31,8 +32,30 @@ pub fn Recipe.printout(self) -> Printout {
   for _ in 0..@index_losses { pages.lose(edit printout, true, edit rng) }
   for _ in 0..@fillers { pages.add_filler(edit printout, edit rng) }
   expect printout.disagreements().is_empty()
+  for _ in 0..@miscopied_rows { _ = miscopy_row(edit printout, edit rng) }
   for _ in 0..@slips { mistype(edit printout, edit rng) }
   printout
+}
+
+// Drops or repeats a row, and returns where it was. The checker refuses a file that has no lines or
+// entries, or an indented row with no symbol above it, so a row that would leave one is repeated.
+pub fn miscopy_row(edit printout: Printout, edit rng: Rng) -> Spot {
+  spot = Spot { ..random_spot(printout, edit rng), column: 0 }
+  edit rows = printout.rows(spot.is_index)
+  row = copy rows[spot.row]
+  rows.remove(spot.row)
+  if rng.below(2) == 0 or not is_usable(rows) {
+    for _ in 0..2 { rows.insert(spot.row, row) }
+  }
+
+  spot
+}
+
+fn is_usable(rows: [Row]) -> Bool {
+  kinds = rows.map(row => row.kind).filter(kind => kind is :line | :entry | :continued | :lost)
+  kinds.any(kind => kind is :line | :entry)
+    and kinds.first() != :continued
+    and every at in 1..kinds.size { kinds[at] is not :continued or kinds[at - 1] is not :lost }
 }
 
 // A slip that the columns have no room for isn't made.

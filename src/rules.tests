@@ -103,3 +103,33 @@ test "a lone slip is pointed to, and nearly always read correctly" {
   // The rest are mostly symbols on just one line, where either spelling could be right.
   expect noticed > 350 and restored * 100 >= noticed * 95
 }
+
+// If symbols are alike, the use that a dropped row leaves over may just as well be a slip.
+const unlike_symbols: List<Text> = ["COUNT", "DONE", "ERROR", "FLAG", "LIMIT", "MASK", "OUT", "SUM"]
+
+test "a row that's dropped or repeated is pointed to, in its own file" (
+  seed: u64,
+  dialect: Dialect,
+) {
+  var rng = random.new(seed)
+  var printout = programs.generate(edit rng, dialect, unlike_symbols, 20)
+  spot = programs.miscopy_row(edit printout, edit rng)
+  disagreements = printout.disagreements()
+  if disagreements.is_empty() { return }
+
+  // A line that leaves no gap in the numbering looks just like a wrong number in the index.
+  if not spot.is_index and not disagreements.any(each => each.is_break) { return }
+
+  typed = transcribe(printout)
+  places = findings.find(typed, Comparison(typed))
+    .flat_map(finding => finding.words + finding.otherwise)
+    .map(id => spot_of(id, typed, printout))
+
+  // The place is on either side of where the row was, or at the top of an entry that is.
+  neighbors = [spot.row - 1, spot.row, spot.row + 1]
+    .map(row => Spot { ..spot, row })
+    .filter(each => printout.spots(spot.is_index, [:line, :entry, :continued]).has(each))
+  expect places.any(
+    place => neighbors.any(each => printout.head_at(each) == printout.head_at(place))
+  )
+}
