@@ -13,7 +13,20 @@ pub data Listing {
   unnumbered_rows: Int = 0,  // Headings and the like, which the index can't refer to.
 }
 
+// Whether each of the line's words is from the code, and not a comment, in its row of the file.
+spec fn has_only_code(line: Line, text: Str, layout: Layout) -> Bool {
+  fields = layout.fields else return false
+  row = paper.row_at(text, line.place.row) else return false
+  every word in line.words {
+    statement.is_from_code(word.text, statement.expand_tabs(row), fields, layout)
+  }
+}
+
 pub fn parse(text: Str) -> Listing {
+  claim if succeeds {
+    every line in result.lines { has_only_code(line, text, result.layout) }
+  }
+
   var listing = Listing {}
   for row in paper.rows(:listing, text) {
     match row {

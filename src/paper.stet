@@ -11,10 +11,19 @@ pub data Unusable { side: Side, row: Int?, message: Text }
 
 pub type Row = printed(Place, Str) | bracketed(row: Int, words: List<Str>)
 
+pub spec fn row_at(text: Str, row: Int) -> Str? { text.lines().get(row - 1) }
+
 // Returns all but the blank rows, the page breaks and the notes.
 pub fn rows(side: Side, text: Str) -> List<Row> {
+  // A printed row is the one that its place names in the file.
+  claim if succeeds {
+    every each in result {
+      if each is :printed(place, line) { place.side == side and row_at(text, place.row) == line }
+    }
+  }
+
   var found = List<Row>(), page: Str? = none, position = 0
-  for at, line in text.trim_prefix("\u{feff}").lines() {
+  for at, line in text.lines() {
     row = at + 1
     if line.is_blank() { continue }
     if line.strip_prefix("[") is some(opened) {

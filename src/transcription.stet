@@ -1,11 +1,12 @@
 // Both files as one list of typed words, with a link between each two that say something together.
 // A reading changes only how words are spelled, so the links stay as they are.
-import ./facts
+import ./facts { Reference }
 import ./index { Index, Number }
 import ./layout { Layout }
 import ./listing { Line, Listing }
-import ./lost { LostLines }
+import ./lost { LostLines, LostSymbols }
 import ./paper { Place, Side }
+import ./statement { CodeWord }
 
 // Positions in a Transcription's lists.
 pub type WordId = Size
@@ -68,6 +69,61 @@ spec fn sets_aside_lost(
   }
 }
 
+// Whether the page that it's listed under is a lost one that held it.
+spec fn is_under_its_page(each: SetAside, listing: Listing, index: Index) -> Bool {
+  match each.side {
+    :listing => any page in listing.lost {
+      page.place.page == each.page and is_lost(each.number, [page])
+    }
+    :index => any page in index.lost {
+      page.page == each.page and is_in_range(each.symbol, page, listing.layout)
+    }
+  }
+}
+
+spec fn is_in_range(symbol: Str, page: LostSymbols, layout: Layout) -> Bool {
+  layout.is_alphabetical(page.first, symbol)
+    and if page.last is some(last) { layout.is_alphabetical(symbol, last) }
+}
+
+// Whether the listing has this word in the code of the line at its place.
+spec fn is_in_code(word: Word, lines: [Line]) -> Bool {
+  any line in lines {
+    line.place == word.place and any each in line.words { each.text == word.text }
+  }
+}
+
+// Whether this is a use that only a lost page of the index could bear out.
+spec fn needs_lost_page(symbol: Str, number: Str, listing: Listing, index: Index) -> Bool {
+  listing.layout.is_symbol(symbol)
+    and (any page in index.lost { is_in_range(symbol, page, listing.layout) })
+    and not is_listed(facts.reference(symbol, number), index, listing.lost)
+}
+
+spec fn is_listed(reference: Reference, index: Index, pages: [LostLines]) -> Bool {
+  any entry in index.entries {
+    any number in entry.numbers {
+      not is_lost(number.text, pages) and facts.reference(entry.symbol, number.text) == reference
+    }
+  }
+}
+
+spec fn is_fair_use(link: Link, words: [Word], listing: Listing, index: Index) -> Bool {
+  word = words.get(link.first) else return false
+  number = words.get(link.second) else return false
+  is_in_code(word, listing.lines) and not needs_lost_page(word.text, number.text, listing, index)
+}
+
+spec fn has_only_fair_uses(links: [Link], words: [Word], listing: Listing, index: Index) -> Bool {
+  every link in links {
+    link.kind is not :used or is_fair_use(link, words, listing, index)
+  }
+}
+
+spec fn has_only_lost(set_aside: [SetAside], listing: Listing, index: Index) -> Bool {
+  every each in set_aside { is_under_its_page(each, listing, index) }
+}
+
 pub fn Transcription.new(listing: Listing, index: Index) -> Transcription {
   // Each reference into a lost page of the listing is set aside, and isn't among the words.
   claim every entry in index.entries {
@@ -76,55 +132,110 @@ pub fn Transcription.new(listing: Listing, index: Index) -> Transcription {
 
   claim has_no_lost_reference(result.words, listing.lost)
 
+  // Nothing is set aside but what a lost page held, since that would hide mistakes.
+  claim has_only_lost(result.set_aside, listing, index)
+
+  // Each use that's compared was read from its line's code, and needs no lost page of the index.
+  claim has_only_fair_uses(result.links, result.words, listing, index)
+
   var typed = Transcription {
     layout: listing.layout,
     lost_lines: listing.lost,
     unnumbered_rows: listing.unnumbered_rows,
   }
 
-  typed.add_listing(listing.lines, index)
-  typed.add_index(index)
+  typed.add_listing(listing, index)
+  typed.add_index(listing, index)
   typed
 }
 
-fn Transcription.add_listing(edit self, lines: [Line], index: Index) {
-  // A reference that's set aside can't bear a use out.
-  listed = Set.of(index.entries.flat_map(entry => {
-    entry.numbers
-      .filter(number => @lost_page_of(number.text) is none)
-      .map(number => facts.reference(entry.symbol, number.text))
-  }))
+// What every step of building a Transcription keeps true.
+spec fn Transcription.is_sound(self, listing: Listing, index: Index) -> Bool {
+  @layout == listing.layout
+    and @lost_lines == listing.lost
+    and has_no_lost_reference(@words, listing.lost)
+    and has_only_lost(@set_aside, listing, index)
+    and has_only_fair_uses(@links, @words, listing, index)
+}
 
+fn Transcription.add_listing(edit self, listing: Listing, index: Index) {
+  proved require @is_sound(listing, index)
+  claim @is_sound(listing, index)
+
+  listed = @listed_in(index)
   number_width = @layout.fields.map(fields => fields.number.end - fields.number.start)
   var previous: WordId? = none
-  for at, line in lines {
+  for at, line in listing.lines {
+    invariant @is_sound(listing, index)
+
     @add_lost_ends(at, edit previous)
     head = @add_head(line.number, :line_number, line.place, number_width)
     @chain(:line_order, edit previous, head)
     for word in line.words {
+      invariant @is_sound(listing, index)
+      invariant head < @words.size and @words[head].text == line.number
+
       if word.is_label and @layout.definitions is :unlisted { continue }
-
-      // An entry at either end of a lost range may have survived in part.
-      if @layout.is_symbol(word.text)
-          and index.lost.first_where(page => page.has(word.text, @layout)) is some(lost)
-          and not listed.has(facts.reference(word.text, line.number)) {
-        @set_aside.push(SetAside {
-          side: :index,
-          page: lost.page,
-          symbol: word.text,
-          number: line.number,
-        })
-
-        continue
-      }
-
-      role: Role = if word.is_label { :label } else { :operand }
-      id = @add(Word { text: word.text, role, place: line.place, head, room: word.room })
-      @links.push(Link { kind: :used, first: id, second: head })
+      @add_use(word, line, head, listed, listing, index)
     }
   }
 
-  @add_lost_ends(lines.size, edit previous)
+  @add_lost_ends(listing.lines.size, edit previous)
+}
+
+// A reference that's set aside can't bear a use out, so it's left out here.
+fn Transcription.listed_in(self, index: Index) -> Set<Reference> {
+  claim every reference: Reference {
+    result.has(reference) == is_listed(reference, index, @lost_lines)
+  }
+
+  var listed = Set<Reference>()
+  for entry in index.entries {
+    for number in entry.numbers {
+      if @lost_page_of(number.text) is none {
+        listed.put(facts.reference(entry.symbol, number.text))
+      }
+    }
+  }
+
+  listed
+}
+
+fn Transcription.add_use(
+  edit self,
+  word: CodeWord,
+  line: Line,
+  head: WordId,
+  listed: Set<Reference>,
+  listing: Listing,
+  index: Index,
+) {
+  proved require @is_sound(listing, index), listing.lines.has(line), line.words.has(word)
+  proved require head < @words.size and @words[head].text == line.number
+  proved require every reference: Reference {
+    listed.has(reference) == is_listed(reference, index, listing.lost)
+  }
+
+  claim @is_sound(listing, index)
+  claim head < @words.size and @words[head].text == line.number
+
+  // An entry at either end of a lost range may have survived in part.
+  if @layout.is_symbol(word.text)
+      and index.lost.first_where(page => page.has(word.text, @layout)) is some(lost)
+      and not listed.has(facts.reference(word.text, line.number)) {
+    @set_aside.push(SetAside {
+      side: :index,
+      page: lost.page,
+      symbol: word.text,
+      number: line.number,
+    })
+
+    return
+  }
+
+  role: Role = if word.is_label { :label } else { :operand }
+  id = @add(Word { text: word.text, role, place: line.place, head, room: word.room })
+  @links.push(Link { kind: :used, first: id, second: head })
 }
 
 // The numbering has to run up to a lost page, and go on from it.
@@ -136,7 +247,13 @@ fn Transcription.add_lost_ends(edit self, lines_before: Int, edit previous: Word
   }
 }
 
-fn Transcription.add_index(edit self, index: Index) {
+fn Transcription.add_index(edit self, listing: Listing, index: Index) {
+  proved require @is_sound(listing, index)
+  claim @is_sound(listing, index)
+  claim every entry in index.entries {
+    sets_aside_lost(entry.symbol, entry.numbers, listing.lost, @set_aside)
+  }
+
   var previous: WordId? = none
   for entry in index.entries {
     head = @add_head(entry.symbol, :entry_symbol, entry.place)
@@ -163,6 +280,9 @@ fn Transcription.add_index(edit self, index: Index) {
 
 pub fn Transcription.lost_page_of(self, number: Str) -> Text? {
   claim (result is not none) == is_lost(number, @lost_lines)
+  claim if result is some(name) {
+    any page in @lost_lines { page.place.page == name and is_lost(number, [page]) }
+  }
 
   @lost_lines.first_where(page => page.has(number))?.place.page
 }
