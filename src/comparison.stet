@@ -41,6 +41,11 @@ pub spec fn disagrees(stated: [Fact?], fact: Fact) -> Bool {
   }
 }
 
+// Whether the two files have no disagreement at all.
+pub spec fn Comparison.agrees(self) -> Bool {
+  every id in 0..@links.size { not (@facts[id] is some(fact) and disagrees(@facts, fact)) }
+}
+
 // All that the two files would state if they were compared afresh with this reading.
 pub spec fn Comparison.restated(self, reading: Reading) -> [Fact?] {
   @links.map(link => @fact_with(link, reading))
@@ -118,6 +123,11 @@ pub fn Comparison.is_broken(self, link: LinkId) -> Bool {
 
 // The links that state a disagreement.
 pub fn Comparison.broken_links(self) -> List<LinkId> {
+  claim every link in result { link < @links.size and @is_broken(link) }
+  claim every link in 0..@links.size {
+    if @is_broken(link) { result.has(link) }
+  }
+
   var broken = List<LinkId>()
   for link in 0..@links.size {
     if @is_broken(link) { broken.push(link) }

@@ -45,6 +45,8 @@ pub fn weigh(
   survey: Survey,
   holders: Holders,
 ) -> Weighed {
+  claim if comparison.agrees() { result.mended.is_empty() }
+
   change = comparison.change(reading)
   var mended = Set<LinkId>(), spoiled = List<LinkKind>()
   for link, after in change.facts {

@@ -30,6 +30,9 @@ spec fn keeps_the_rule(finding: Finding, as_typed: Comparison) -> Bool {
 pub fn find(typed: Transcription, as_typed: Comparison) -> List<Finding> {
   claim every finding in result { keeps_the_rule(finding, as_typed) }
 
+  // Files that disagree are never passed as clean, and files that agree get no complaint.
+  claim result.is_empty() == as_typed.agrees()
+
   searched = search.run(typed, as_typed)
   groups = entangled(searched.explanations, as_typed)
   explained = groups
@@ -41,6 +44,9 @@ pub fn find(typed: Transcription, as_typed: Comparison) -> List<Finding> {
 
 // Groups the explanations that touch or mend the same links, directly or through others.
 fn entangled(explanations: [Explanation], as_typed: Comparison) -> List<List<Explanation>> {
+  claim result.is_empty() == explanations.is_empty()
+  claim every group in result { not group.is_empty() }
+
   var sets = graph.UnionFind(), first_to_touch = Map<LinkId, Int>()
   for at, each in explanations {
     for link in as_typed.change(each.best.reading).facts.keys() + each.best.mended {
@@ -55,6 +61,8 @@ fn entangled(explanations: [Explanation], as_typed: Comparison) -> List<List<Exp
 
 // Readings are suggested one at a time, unless some only work together.
 fn batches(group: [Explanation], as_typed: Comparison) -> List<List<Explanation>> {
+  claim group.is_empty() or not result.is_empty()
+
   work_alone = group.all(each => as_typed.is_improved_by(each.best.reading))
   if not work_alone and as_typed.is_improved_by(joint_reading(group)) { return [group.list()] }
   group.map(each => [each])

@@ -39,6 +39,8 @@ type Sorter {
 }
 
 pub fn gather(typed: Transcription, comparison: Comparison) -> List<Leftover> {
+  claim result.is_empty() == comparison.agrees()
+
   var sorter = Sorter {
     typed,
     comparison,
@@ -95,7 +97,17 @@ fn Sorter.word_at_break(self, id: LinkId) -> WordId {
 }
 
 fn Sorter.add_order_breaks(edit self) {
-  for id in @comparison.broken_links() {
+  claim @leftovers.is_empty()
+    == ((old @leftovers).is_empty() and every id, link in @comparison.links {
+      link.kind is :used | :listed or not @comparison.is_broken(id)
+    })
+
+  broken = @comparison.broken_links()
+  for at, id in broken {
+    invariant @leftovers.is_empty()
+      == ((old @leftovers).is_empty()
+        and every done in broken[..at] { @comparison.links[done].kind is :used | :listed })
+
     link = @comparison.links[id]
     cause: Cause = match link.kind {
       :line_order => :numbering
@@ -110,6 +122,8 @@ fn Sorter.add_order_breaks(edit self) {
 }
 
 fn Sorter.add_unused(edit self) {
+  claim @leftovers.is_empty() == ((old @leftovers).is_empty() and @survey.unused.is_empty())
+
   suspects = @survey.unused.map(listed => @suspect_of_unused(listed))
   early = suspects.count(suspect => suspect.cause is :starts_late)
   late = suspects.count(suspect => suspect.cause is :ends_early)
@@ -155,6 +169,8 @@ fn Sorter.suspect_of_unused(self, listed: Mention) -> Suspect {
 }
 
 fn Sorter.add_unlisted(edit self) {
+  claim @leftovers.is_empty() == ((old @leftovers).is_empty() and @survey.unlisted.is_empty())
+
   set_aside = Set.of(
     @typed.set_aside
       .filter(each => each.side is :listing)

@@ -23,6 +23,9 @@ pub type Search {
 }
 
 pub fn run(typed: Transcription, as_typed: Comparison) -> Search {
+  claim if as_typed.agrees() { result.explanations.is_empty() }
+  claim if result.explanations.is_empty() { identical(result.corrected, as_typed) }
+
   var search = Search { corrected: as_typed, holders: Map() }
   search.record_holders(as_typed.broken_links())
 
@@ -42,6 +45,10 @@ fn Search.record_holders(edit self, links: [LinkId]) {
 }
 
 fn Search.take_best_readings(edit self, typed: Transcription) {
+  claim @explanations.size >= (old @explanations).size
+  claim if (old @corrected).agrees() { @explanations.size == (old @explanations).size }
+  claim if @explanations.size == (old @explanations).size { identical(@corrected, old @corrected) }
+
   survey = Survey(@corrected)
   var ranked = candidates.propose(typed, @corrected, survey)
     .map(reading => evidence.weigh(reading, typed, @corrected, survey, @holders))
@@ -53,6 +60,12 @@ fn Search.take_best_readings(edit self, typed: Transcription) {
   }
 
   for candidate in ranked {
+    invariant @explanations.size >= (old @explanations).size
+    invariant if (old @corrected).agrees() { @explanations.size == (old @explanations).size }
+    invariant if @explanations.size == (old @explanations).size {
+      identical(@corrected, old @corrected)
+    }
+
     if not candidate.spoiled.is_empty() { continue }
 
     // The readings before it may have mended the same links, or the other ends of its own.

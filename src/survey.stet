@@ -24,6 +24,11 @@ pub data Survey {
 }
 
 pub fn Survey.new(comparison: Comparison) -> Survey {
+  claim (result.unlisted.is_empty() and result.unused.is_empty())
+    == every id, link in comparison.links {
+      not (link.kind is :used | :listed and comparison.is_broken(id))
+    }
+
   var survey = Survey {}
   for id, link in comparison.links {
     if link.kind is :line_order { survey.add_line_link(comparison, id) }
