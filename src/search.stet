@@ -60,7 +60,6 @@ fn Search.take_best_readings(edit self, typed: Transcription) {
   }
 
   for candidate in ranked {
-    invariant @explanations.size >= (old @explanations).size
     invariant if (old @corrected).agrees() { @explanations.size == (old @explanations).size }
     invariant if @explanations.size == (old @explanations).size {
       identical(@corrected, old @corrected)

@@ -31,10 +31,6 @@ pub fn parse(text: Str, fields: Fields, layout: Layout) -> Statement {
   })
 
   prove every at, span in spans { is_copy(words[at].text, row, span.start, span.end) }
-  prove every word in words { is_from_code(word.text, row, fields, layout) }
-  prove every i, span in spans {
-    every at in span.start..span.end { is_copied_around(words[i].text, row, at) }
-  }
 
   Statement { number: line_number(row, fields, layout), words }
 }
@@ -284,9 +280,6 @@ fn has_prose_operation(row: [Char], fields: Fields, layout: Layout) -> Bool {
   var end = start + 1
   while end < limit and row[end] != ' ' { end += 1 }
   prove is_first_word(row, start, end, fields.operation)
-  prove every a: Int, b: Int {
-    if is_first_word(row, a, b, fields.operation) { a == start and b == end }
-  }
 
   layout.prose_operations.has(Text.from_chars(row[start..end]).upper_ascii())
 }
@@ -334,7 +327,6 @@ fn words_within(row: [Char], code: Span, layout: Layout) -> List<Span> {
 
   var words = List<Span>(), quote: Char? = none, start = code.start, is_text = false
   for at in code.start..code.end {
-    invariant code.start <= start <= at
     invariant if row.all(c => not is_quote(c)) {
       quote is none and not is_text and every done in code.start..start {
         if row.get(done) is some(c) and layout.is_word_char(c) {

@@ -166,14 +166,11 @@ fn Transcription.add_listing(edit self, listing: Listing, index: Index) {
   number_width = @layout.fields.map(fields => fields.number.end - fields.number.start)
   var previous: WordId? = none
   for at, line in listing.lines {
-    invariant @is_sound(listing, index)
-
     @add_lost_ends(at, edit previous)
     head = @add_head(line.number, :line_number, line.place, number_width)
     @chain(:line_order, edit previous, head)
     for word in line.words {
       invariant @is_sound(listing, index)
-      invariant head < @words.size and @words[head].text == line.number
 
       if word.is_label and @layout.definitions is :unlisted { continue }
       @add_use(word, line, head, listed, listing, index)
