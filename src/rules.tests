@@ -18,11 +18,13 @@ fn spot_of(id: WordId, typed: Transcription, printout: Printout) -> Spot {
   word = typed.words[id]
   head = Spot { is_index: word.place.side is :index, row: word.place.row - 1 }
   if id == word.head { return head }
+  if word.role is :label { return Spot { ..head, column: 1 } }
+  first_column = if head.is_index { 1 } else { 2 }
   var repeats = typed.words[word.head + 1..id].count(
-    earlier => earlier.text == word.text and earlier.place == word.place
+    earlier => (earlier.text, earlier.place, earlier.role) == (word.text, word.place, word.role)
   )
   for column, text in printout.rows(head.is_index)[head.row].words {
-    if column == 0 or text != word.text { continue }
+    if column < first_column or text != word.text { continue }
     if repeats == 0 { return Spot { ..head, column } }
     repeats -= 1
   }
