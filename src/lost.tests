@@ -54,9 +54,11 @@ test "a declaration that makes no sense is refused" {
   (page, declaration) = each(
     (2, "[lost]"),
     (2, "[lost 2]"),
+    (2, "[lost 2 15]"),
     (2, "[lost 2 18-15]"),
     (2, "[lost 2 15-1B]"),
     (2, "[lost 2 15-17]\n0018        TRA  OUT"),
+    (5, "[lost 5 OUT]"),
     (5, "[lost 5 Z-A]"),
     (5, "[lost 5 OUT-]\n[page 6]\n  17"),
   )

@@ -51,6 +51,11 @@ test "a file that can't be used exits with 2, and is named" with scenarios {
   })
 }
 
+test "a listing with no lines is named, without a row" with scenarios {
+  stderr = "proofread: listing: no row has a line number in its columns\n"
+  expect_result(Typed { listing: "" }, CommandResult { exit_code: 2, stderr })
+}
+
 test "a reader that goes away ends the tool with 141" with scenarios {
   with_files(Typed {}, () => {
     process = start_command("listing index")

@@ -29,8 +29,15 @@ expect_exit 0 "$PROGRAM" listing index
 expect_text out agree
 
 printf '[page 2]\nL0OP 1 2\n' > index
+before=$(cksum listing index)
 expect_exit 1 "$PROGRAM" listing index
 expect_text out L0OP
+[ "$(cksum listing index)" = "$before" ] || { echo "a file was changed"; exit 1; }
+
+if [ -w /dev/full ]; then
+  expect_exit 3 sh -c '"$PROGRAM" listing index > /dev/full'
+  expect_text err 'the report is incomplete'
+fi
 
 expect_exit 2 "$PROGRAM" listing missing
 expect_text err 'no such file or folder'
