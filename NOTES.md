@@ -8,6 +8,7 @@ SPEC.md is a short brief, so these were decided without the owner.
 - **Is a disagreement that changes its wording a new one?** Yes, which is the stricter choice. If reading the entry `C0UNT` as `COUNT` leaves its `77` unmatched, that reading isn't suggested unless the `77` can be mended along with it. The place is still reported.
 - **How is a lost page declared?** With the lines that it held. Inferring them from the neighboring pages would let one mistyped number turn lost references into blame.
 - **Should a lone quote protect the character after it?** It opens nothing, so no. In `#' ,CHAR` the blank ends the operand, and in `#';,CHAR` a `;` that's a comment mark does, so `CHAR` is missed. In `#"+A`, `A` is a use. Those faithful lines get a complaint.
+- **Does a `[comment]` mark count to the left of the label?** Yes, since README.md says anywhere. So a listing whose addresses or object code contain that character, as in `0200/`, has those rows read as comments.
 - **Does a correction move the comment?** A reading is judged as if the rest of its row kept its meaning, which it does if the comment stays in its columns. If a longer or shorter word shifts the quote of a comment's `USER'S` into the operand's very last column, a lone quote before it pairs with it, which is the limit on quotes in README.md.
 
 ## Rules that must always hold
@@ -20,14 +21,17 @@ SPEC.md is a short brief, so these were decided without the owner.
 
 ## Other rules that a user would notice
 - A row with no line number is passed over, and the report counts such rows. So an unnumbered continuation's symbols aren't read.
-- Symbols aren't read from the operation's columns.
+- Symbols aren't read from the operation's columns. The operation is the first word in them, so `REM THE TOTAL` is prose even if `THE` begins there.
+- A comment line's mark is the first thing in its row, after a number on the left, or from the label's columns on. If the comment runs over the number's columns, the row is passed over.
 - A quote that's listed in `[alphabet]` is a part of its word, as in `A'`. The rule for quotes still says where the operand ends.
 - Symbols match only if their case does, but the index's order ignores case. Leading zeros in numbers don't matter. In the listing, tabs stop every 8 columns, and any other kind of space, such as a no-break one, is a blank.
 - An entry or a number may be repeated in the index.
 - A definition is exempt from the order of its entry's numbers. A mark that stands alone is for the number before it on its row, or else the one after it.
 - Readings that only work together are one suggestion. If the two files are equally likely to be wrong, the report says so and gives both places.
-- If a row of the index has a word twice, a suggestion says which is meant, as in `Read the 2nd 18 as 15`.
+- If a row of the index has a word twice, a suggestion says which is meant, as in `Read the 2nd 18 as 15`. In a line of the listing, it doesn't.
 - A reading never contains `?`, never makes a symbol or a line number too long for its columns, and never moves a number into a lost page.
 - A number that isn't all digits, such as `I4`, isn't a reference into a lost page, so it's reported.
+- A use that's set aside isn't evidence for a reading. So if an entry next to a lost page of the index is mistyped, the listing may be blamed, with that entry as the other place to look.
+- If the numbering breaks between two lost pages, the place to inspect is a `[lost]` line.
 - References that are set aside don't affect the exit code. A part of a page may be declared lost, in the middle of that page.
 - A listing with no numbered line, or an index with no entry, is refused.
