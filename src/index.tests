@@ -19,6 +19,10 @@ test "a definition's mark may stand apart from its number" {
   expect summary("[page 8]\nA 9 * 2\nB # 9 2\nC 2\n * * 1 3\nD *") == "A=9* 2; B=9* 2; C=2 1* 3; D="
 }
 
+test "a no-break space separates and indents as a blank does" {
+  expect summary("[page 8]\nA\u{a0} 9*\u{a0}2\n\u{a0}\u{a0}3") == "A=9* 2 3"
+}
+
 test "the layout says what stands between the symbol and its uses" {
   layout = Layout { definitions: :first, skipped_index_words: 1 }
   expect summary("[page 8]\nA 00777 9 2\n 3\nB", layout) == "A=9* 2 3; B="

@@ -22,6 +22,11 @@ test "a line knows its page, and unnumbered rows are only counted" {
   expect listing.unnumbered_rows == 2
 }
 
+test "a no-break space separates the words of a setting" {
+  listing = parse(columns + "[prose REM\u{a0}HLT]\n[page 1]\n0001        HLT  ALL DONE")
+  expect listing.lines[0].words.is_empty()
+}
+
 test "a listing that can't be checked is refused, with the row at fault" {
   expect parse("") fails Unusable { row: none, .. }
   expect parse(columns + "0001") fails Unusable { row: some(2), .. }
