@@ -265,6 +265,17 @@ test "the report says what the model does, whatever is mistyped" (recipe: Recipe
   reader.check_report(outcome.report, printout)
 }
 
+test "it makes no difference what kind of space is typed" (recipe: Recipe) {
+  typed = typist.files(recipe.printout())
+  space = each("\u{a0}", "\u{2007}", "\u{3000}")
+  respaced = Typed {
+    listing: typed.listing.replace(" ", space),
+    index: typed.index.replace(" ", space),
+  }
+
+  expect report_on(respaced) == report_on(typed)
+}
+
 test "a joint suggestion says where each of its words is" {
   text = report_on(mistyped([("COUNT  20*", "C0UNT  20*"), ("DIV  COUNT", "DIV  COUNY")]))
   expect text.starts_with("1. The listing and the index are both likely to be wrong.")
