@@ -1,10 +1,10 @@
 // Reads the typed index. An entry is a symbol at the margin and then its line numbers, which may go
 // on in indented rows.
+import unicode
 import ./layout { Layout }
 import ./lost { LostSymbols }
 import ./paper { Place, Unusable }
 
-const separators = ascii_set(" \t,")
 const definition_marks = ascii_set("*#")
 
 // A definition may be printed ahead of the other numbers, so it's exempt from their order.
@@ -38,7 +38,9 @@ pub fn parse(text: Str, layout: Layout) -> Index {
   index
 }
 
-fn is_indented(typed: Str) -> Bool { separators.has(typed[0]) }
+fn is_separator(c: Char) -> Bool { c == ',' or c.is_space() }
+
+fn is_indented(typed: Str) -> Bool { typed.chars.first() is some(c) and is_separator(c) }
 
 fn Index.add_lost(edit self, row: Int, words: [Str], layout: Layout) {
   if words.first() != "lost" {
@@ -52,7 +54,7 @@ fn Index.add_lost(edit self, row: Int, words: [Str], layout: Layout) {
 }
 
 fn Index.add_row(edit self, place: Place, typed: Str, layout: Layout) {
-  var words = typed.split_in(separators).filter(word => not word.is_empty())
+  var words = unicode.split_where(typed, c => is_separator(c)).filter(word => not word.is_empty())
   if not is_indented(typed) {
     @entries.push(Entry { place, symbol: words.remove(0), numbers: [] })
     words.remove_range(0, min(layout.skipped_index_words, words.size))

@@ -1,5 +1,6 @@
 // What the two typed files have in common: pages, places on them, and the typist's own lines,
 // which are in square brackets.
+import unicode
 
 pub type Side = listing | index
 
@@ -27,9 +28,10 @@ pub fn rows(side: Side, text: Str) -> List<Row> {
     row = at + 1
     if line.is_blank() { continue }
     if line.strip_prefix("[") is some(opened) {
-      inside = opened.trim_end().strip_suffix("]")
+      inside = unicode.trim(opened).strip_suffix("]")
         else fail Unusable { side, row, message: "this [ has no ] at the end of its line" }
-      match inside.words().list()[..] {
+      words = unicode.words(inside)
+      match words[..] {
         ["page", name] => {
           page = name
           position = 0
@@ -38,9 +40,9 @@ pub fn rows(side: Side, text: Str) -> List<Row> {
         ["note", ..] => {}
         ["lost", name, ..] if page != name => {
           page = none  // Unless just a part of this page is lost, the next one has to be named.
-          found.push(:bracketed(row, inside.words().list()))
+          found.push(:bracketed(row, words))
         }
-        else => found.push(:bracketed(row, inside.words().list()))
+        else => found.push(:bracketed(row, words))
       }
     } else {
       name = page
