@@ -276,6 +276,13 @@ test "it makes no difference what kind of space is typed" (recipe: Recipe) {
   expect report_on(respaced) == report_on(typed)
 }
 
+test "an indented page break or lost page still counts" {
+  expect report_on(mistyped([("[page 2]", "     [page 2]"), ("DIV  COUNT", "DIV  C0UNT")]))
+    .contains("listing page 2, line 0016, row 2 of the page")
+  expect outcome_of(Typed {}.without_page(2, "     [lost 2 15-18]")).is_clean
+  expect outcome_of(mistyped([("[page 5]", " [page 5]")])).is_clean
+}
+
 test "a joint suggestion says where each of its words is" {
   text = report_on(mistyped([("COUNT  20*", "C0UNT  20*"), ("DIV  COUNT", "DIV  COUNY")]))
   expect text.starts_with("1. The listing and the index are both likely to be wrong.")
