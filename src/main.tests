@@ -283,6 +283,22 @@ test "an indented page break or lost page still counts" {
   expect outcome_of(mistyped([("[page 5]", " [page 5]")])).is_clean
 }
 
+test "it makes no difference how far a page, a loss or a note is indented" (
+  recipe: Recipe,
+  width: u8,
+) {
+  typed = typist.files(recipe.printout())
+  indent = " ".repeat(width)
+  var indented = copy typed
+  for start in ["[page ", "[lost ", "[note "] {
+    indented.listing = indented.listing.replace(start, indent + start)
+    indented.index = indented.index.replace(start, indent + start)
+  }
+
+  // The report may quote a [lost] line.
+  expect report_on(indented).replace("| {indent}[lost ", "| [lost ") == report_on(typed)
+}
+
 test "a joint suggestion says where each of its words is" {
   text = report_on(mistyped([("COUNT  20*", "C0UNT  20*"), ("DIV  COUNT", "DIV  COUNY")]))
   expect text.starts_with("1. The listing and the index are both likely to be wrong.")
