@@ -21,6 +21,7 @@ SPEC.md is a short brief, so these were decided without the owner.
 
 ## Other rules that a user would notice
 - A row with no line number is passed over, and the report counts such rows. So an unnumbered continuation's symbols aren't read.
+- A `[page]`, `[lost]` or `[note]` line may be indented. Any other indented row is the paper's, even in brackets.
 - Symbols aren't read from the operation's columns. The operation is the first word in them, so `REM THE TOTAL` is prose even if `THE` begins there.
 - A comment line's mark is the first thing in its row, after a number on the left, or from the label's columns on. If the comment runs over the number's columns, the row is passed over.
 - A quote that's listed in `[alphabet]` is a part of its word, as in `A'`. The rule for quotes still says where the operand ends.

@@ -27,6 +27,10 @@ test "a no-break space separates the words of a setting" {
   expect listing.lines[0].words.is_empty()
 }
 
+test "an indented literal in brackets isn't the typist's own line" {
+  expect parse(columns + "[page 1]\n0001\n                 [XWD 1,2]").unnumbered_rows == 1
+}
+
 test "a listing that can't be checked is refused, with the row at fault" {
   expect parse("") fails Unusable { row: none, .. }
   expect parse(columns + "0001") fails Unusable { row: some(2), .. }

@@ -27,8 +27,8 @@ pub fn rows(side: Side, text: Str) -> List<Row> {
   for at, line in text.lines() {
     row = at + 1
     if line.is_blank() { continue }
-    if line.strip_prefix("[") is some(opened) {
-      inside = unicode.trim(opened).strip_suffix("]")
+    if after_bracket(line) is some(opened) {
+      inside = opened.strip_suffix("]")
         else fail Unusable { side, row, message: "this [ has no ] at the end of its line" }
       words = unicode.words(inside)
       match words[..] {
@@ -53,4 +53,12 @@ pub fn rows(side: Side, text: Str) -> List<Row> {
   }
 
   found
+}
+
+// What follows the [ of a typist's own line. Code may have a literal in brackets, so an indented
+// row only counts if it's one of the lines that are typed among the paper's.
+fn after_bracket(line: Str) -> Str? {
+  opened = try unicode.trim(line).strip_prefix("[")
+  is_own = line.starts_with("[") or unicode.words(opened).first() is some("page" | "lost" | "note")
+  if is_own { opened } else { none }
 }
