@@ -50,6 +50,12 @@ test "a use is set aside if its entry may be lost, and its own reference is" {
     == "0018/6 18/2"
 }
 
+test "a range isn't split at a hyphen inside one of its symbols" {
+  typed = mistyped([("[page 1]", "[alphabet -A-Z0-9]\n[page 1]")])
+  expect outcome(typed.without_page(4, "[lost 4 ADD-UP-START]")) fails Unusable { .. }
+  expect outcome(typed.without_page(4, "[lost 4 ADD-UP - START]")).starts_with("0 COUNT@0011/4")
+}
+
 test "a declaration that makes no sense is refused" {
   (page, declaration) = each(
     (2, "[lost]"),
