@@ -56,6 +56,24 @@ test "a range isn't split at a hyphen inside one of its symbols" {
   expect outcome(typed.without_page(4, "[lost 4 ADD-UP - START]")).starts_with("0 COUNT@0011/4")
 }
 
+type Part = add | end | job
+
+test "a range is read with the ends that were typed, or else refused" (
+  first_parts: List<Part>,
+  last_parts: List<Part>,
+  is_spaced: Bool,
+) {
+  [first, last] = [first_parts, last_parts].map(parts => parts.map(part => part.name).join("-"))[..]
+    else panic("there are two ends")
+  range = if is_spaced { "{first} - {last}" } else { "{first}-{last}" }
+  if parse_symbols("9 {range}".words().list(), Layout {}) is some(lost) {
+    expect (lost.first, lost.last else "") == (first, last)
+  } else {
+    is_backward = not last.is_empty() and not Layout {}.is_alphabetical(first, last)
+    expect is_backward or (not is_spaced and range.count("-") > 1)
+  }
+}
+
 test "a declaration that makes no sense is refused" {
   (page, declaration) = each(
     (2, "[lost]"),
