@@ -48,8 +48,11 @@ fn Index.add_lost(edit self, row: Int, words: [Str], layout: Layout) {
   }
 
   @lost.push(
-    lost.parse_symbols(words[1..], layout)
-      else fail unusable(row, "expected a page and its range of symbols, as in [lost 9 COUNT-LOOP]")
+    lost.parse_symbols(words[1..], layout) else fail unusable(
+      row,
+      "expected a page and its range of symbols, as in [lost 9 COUNT-LOOP] or "
+        + "[lost 9 END-JOB - LOOP]",
+    )
   )
 }
 

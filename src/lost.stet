@@ -19,10 +19,21 @@ pub fn parse_lines(words: [Str], row: Int, lines_before: Int) -> LostLines? {
 }
 
 pub fn parse_symbols(words: [Str], layout: Layout) -> LostSymbols? {
-  [page, range] = words else return none
-  (first, some(last)) = range.cut('-') else return none
+  page = try words.first()
+  (first, last) = try symbol_ends(words[1..])
   if last.is_empty() { return LostSymbols { page, first, last: none } }
   if layout.is_alphabetical(first, last) { LostSymbols { page, first, last } } else { none }
+}
+
+// If a symbol has a hyphen of its own, only blanks can show which one divides the range.
+fn symbol_ends(range: [Str]) -> (Str, Str)? {
+  match range {
+    [first, "-", last] => (first, last)
+    [first, "-"] => (first, "")
+    ["-", last] => ("", last)
+    [joined] if joined.split('-').list()[..] is [first, last] => (first, last)
+    else => none
+  }
 }
 
 pub fn LostLines.has(self, number: Str) -> Bool {
