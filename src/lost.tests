@@ -25,6 +25,13 @@ test "a reference into a lost page isn't blamed for being out of order" {
   expect outcome(mistyped([("13 15", "15 13")]).without_page(2, "[lost 2 15-18]")).starts_with("0 ")
 }
 
+test "a reference into a lost page isn't blamed for a digit that can't be made out" {
+  expect outcome(mistyped([("13 15", "13 1?")]).without_page(2, "[lost 2 15-18]"))
+    == "0 COUNT@16/2 OUT@18/2 TEMP1@1?/2 TEMP2@17/2"
+  expect outcome(mistyped([("13 15", "13 2?")]).without_page(2, "[lost 2 15-18]"))
+    == "1 COUNT@16/2 OUT@18/2 TEMP2@17/2"
+}
+
 test "the numbering has to meet both ends of a lost page" {
   expect outcome(Typed {}.without_page(2, "[lost 2 16-17]")) == "4 COUNT@16/2 TEMP2@17/2"
 }
