@@ -63,13 +63,18 @@ pub fn plain(number: Str) -> Text {
   if number.to_int() is some(n) { "{n}" } else { number }
 }
 
-// The lost page of the listing that held this line.
+// Each line that this could be, with any digit for each that can't be made out.
+fn possible_lines(number: Str) -> List<Int> {
+  (start, some(rest)) = number.cut('?') else return [number].filter_map(each => each.to_int())
+  "0123456789".char_list().flat_map(digit => possible_lines("{start}{digit}{rest}"))
+}
+
+// The first lost page of the listing that may have held this line.
 pub fn Printout.lost_page_of(self, number: Str) -> Text? {
-  line = try number.to_int()
+  lines = possible_lines(number)
   for row in @listing.filter(row => row.kind is :lost) {
-    if (try row.words[1].to_int()) <= line <= (row.words[2].to_int() else line) {
-      return row.words[0]
-    }
+    first = try row.words[1].to_int()
+    if lines.any(line => first <= line <= (row.words[2].to_int() else line)) { return row.words[0] }
   }
 
   none
@@ -109,7 +114,7 @@ fn Printout.in_listing(self) -> List<Reference> {
   found
 }
 
-fn Printout.in_index(self) -> List<Reference> {
+pub fn Printout.in_index(self) -> List<Reference> {
   var found = List<Reference>()
   for row in @spots(true, [:entry, :continued]) {
     for column in 1..@index[row.row].words.size {

@@ -78,6 +78,18 @@ fn check_rules(printout: Printout) {
 
 test "the rules hold whatever is mistyped" (recipe: Recipe) { check_rules(recipe.printout()) }
 
+test "references into lost pages get no complaint, however faded they are" (recipe: Recipe) {
+  var printout = Recipe { ..recipe, slips: 0, miscopied_rows: 0 }.printout()
+  var rng = random.new(recipe.seed)
+  for lost in printout.in_index().filter(each => printout.lost_page_of(each.number) is not none) {
+    faded = lost.number.char_list().map(digit => if rng.below(2) == 0 { '?' } else { digit })
+    printout.word(lost.number_at) = Text.from_chars(faded)
+  }
+
+  typed = transcribe(printout)
+  expect findings.find(typed, Comparison(typed)).is_empty()
+}
+
 test "a lone slip is pointed to, and nearly always read correctly" {
   var rng = random.new(1), noticed = 0, restored = 0
   for _ in 0..400 {
