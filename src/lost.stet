@@ -36,10 +36,26 @@ fn symbol_ends(range: [Str]) -> (Str, Str)? {
   }
 }
 
+// A number with a digit that can't be made out counts if it could be one of these lines.
 pub fn LostLines.has(self, number: Str) -> Bool {
-  line = number.parse_digits(10) else return false
+  line = number.parse_digits(10) else fill_in(number, @first) else return false
   @first <= line and not (@last is some(last) and last < line)
 }
+
+// Gives each ? the lowest digit that lets the number reach `first`.
+pub fn fill_in(number: Str, first: Int) -> Int? {
+  var filled = "{number}"
+  while filled.cut('?') is (start, some(rest)) {
+    digit = try "0123456789".chars.first_where(
+      each => highest_line("{start}{each}{rest}") is some(highest) and highest >= first
+    )
+    filled = "{start}{digit}{rest}"
+  }
+
+  filled.parse_digits(10)
+}
+
+fn highest_line(number: Str) -> Int? { number.replace("?", "9").parse_digits(10) }
 
 pub fn LostSymbols.has(self, symbol: Str, layout: Layout) -> Bool {
   if @last is some(last) and not layout.is_alphabetical(symbol, last) { return false }

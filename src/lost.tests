@@ -32,6 +32,17 @@ test "a reference into a lost page isn't blamed for a digit that can't be made o
     == "1 COUNT@16/2 OUT@18/2 TEMP2@17/2"
 }
 
+test "a number with a ? is lost just if some digit would put it on the page" (first: u8, more: u8) {
+  page = parse_lines(["2", "{first}-{Int(first) + more}"], 1, 0) else panic("the range is in order")
+  number = each("?", "1?", "?7", "?0?", "2?5", "0??", "???")
+  expect page.has(number) == (any line in Int(first)..=Int(first) + more {
+    digits = line.zero_pad(number.size)
+    digits.size == number.size and every at, c in number.bytes { c == '?' or c == digits[at] }
+  })
+
+  expect not page.has("I?") and not page.has("?".repeat(100))
+}
+
 test "the numbering has to meet both ends of a lost page" {
   expect outcome(Typed {}.without_page(2, "[lost 2 16-17]")) == "4 COUNT@16/2 TEMP2@17/2"
 }

@@ -42,8 +42,10 @@ pub data Transcription {
 }
 
 spec fn is_lost(number: Str, pages: [LostLines]) -> Bool {
-  line = number.parse_digits(10) else return false
-  any page in pages { page.first <= line <= (page.last else line) }
+  any page in pages {
+    (number.parse_digits(10) else lost.fill_in(number, page.first)) is some(line)
+      and page.first <= line <= (page.last else line)
+  }
 }
 
 spec fn has_no_lost_reference(words: [Word], pages: [LostLines]) -> Bool {
