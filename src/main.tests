@@ -315,6 +315,27 @@ test "a suggestion says which of two equal numbers it's for" {
   expect report_on(typed).contains("Read the 2nd B as 8.")
 }
 
+test "a suggestion says which of two equal words in a row it's for" {
+  listing_text = """
+    [definitions unlisted]
+    [page 1]
+    0001  LOOP1    TRA   LOOP1
+    0002  LOOP2    TRA   LOOP1
+       8           BSS   8
+    0004           TRA   LOOP2
+    """
+  text =
+    report_on(Typed { listing: wide_columns + listing_text, index: "[page 2]\nLOOP1 2\nLOOP2 1 4" })
+  expect text.contains("Read the 2nd LOOP1 as LOOP2.") and text.contains("Read the 1st 8 as 0003.")
+
+  typed = Typed {
+    listing: wide_columns + "[skip 1]\n[page 1]\n0013  B",
+    index: "[page 2]\nB 18 18",
+  }
+
+  expect report_on(typed).contains("Read the 2nd 18 as 13.")
+}
+
 test "the report says why the other file is cleared" {
   expect report_on(mistyped([("0011 START", "0011 XTART")]))
     .contains("Changing the index instead would break the alphabetical order.")
