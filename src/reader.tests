@@ -175,13 +175,13 @@ fn concerns(disagreement: Disagreement, spot: Spot, printout: Printout) -> Bool 
       and ((spot == lines.first() and n < here) or (spot == lines.last() and n > here)))
 }
 
-// Makes the corrections as they're printed. If a line has the word twice, either may be meant.
+// Makes the corrections as they're printed.
 fn check_suggestion(finding: Printed, printout: Printout) {
   suggested = finding.under("Suggested:")
   if suggested.is_empty() { return }
 
   inspected = places(finding, "Inspect:", printout)
-  var attempts: List<Printout> = [printout]
+  var corrected = copy printout
   for correction in suggested {
     (wrong, some(rest)) = correction.trim_prefix("Read ").trim_suffix(".").cut_text(" as ")
       else panic("this isn't a reading: {correction}")
@@ -190,23 +190,34 @@ fn check_suggestion(finding: Printed, printout: Printout) {
     expect inspected.has(row) and not reading.has('?')
     expect inspected.size == 1 or row_named(rest) is not none
 
-    spots = words_meant(wrong, row, printout)
-    expect spots.size == 1 or not row.is_index
-    attempts = attempts.flat_map(attempt => spots.map(spot => attempt.with_word(spot, reading)))
+    corrected.word(word_meant(wrong, row, printout)) = reading
   }
 
-  expect attempts.any(corrected => printout.is_improved_in(corrected))
+  expect printout.is_improved_in(corrected)
 }
 
-// `named_as` is a word, or something like "the 2nd 14".
-fn words_meant(named_as: Str, row: Spot, printout: Printout) -> List<Spot> {
+const word_chars = ascii_set_where(c => c is 'A'..='Z' | '0'..='9' | '?' | '$')
+
+// `named_as` is like "the 2nd 14", or else a word that's only once in the row, comment and all.
+fn word_meant(named_as: Str, row: Spot, printout: Printout) -> Spot {
   parts = named_as.words().list()
-  var spots = List<Spot>()
-  for column, word in printout.rows(row.is_index)[row.row].words {
-    is_set_aside = row.is_index and column > 0 and printout.lost_page_of(word) is not none
-    if word == parts[parts.size - 1] and not is_set_aside { spots.push(Spot { ..row, column }) }
+  word = parts[parts.size - 1]
+  typed = printout.rows(row.is_index)[row.row]
+  count = times_in(typist.row_text(typed, printout.dialect), word)
+  expect count > 0 and (count == 1) == (parts.size == 1)
+
+  position = if parts[..] is ["the", ordinal, _] { ordinal[..ordinal.size - 2].to_int() } else { 1 }
+  for column, each in typed.words {
+    if each != word { continue }
+    var marked = copy typed
+    marked.words[column] = "@".repeat(word.size)
+    ahead = typist.row_text(marked, printout.dialect).cut('@').0
+    if times_in(ahead, word) + 1 == position { return Spot { ..row, column } }
   }
 
-  ["the", ordinal, _] = parts[..] else return spots
-  [spots[(ordinal[..ordinal.size - 2].to_int() else panic("this isn't an ordinal")) - 1]]
+  panic("{named_as} is neither code nor a reference")
+}
+
+fn times_in(text: Str, word: Str) -> Int {
+  text.bytes.split_where(c => not word_chars.has(c)).count(each => each == word.bytes)
 }
