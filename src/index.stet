@@ -1,14 +1,15 @@
 // Reads the typed index. An entry is a symbol at the margin and then its line numbers, which may go
 // on in indented rows.
-import unicode
 import ./layout { Layout }
 import ./lost { LostSymbols }
 import ./paper { Place, Unusable }
+import ./statement
 
+const separators = ascii_set(" ,")
 const definition_marks = ascii_set("*#")
 
 // A definition may be printed ahead of the other numbers, so it's exempt from their order.
-pub data Number { place: Place, text: Text, is_definition: Bool }
+pub data Number { place: Place, column: Int, text: Text, is_definition: Bool }
 
 pub data Entry { place: Place, symbol: Text, numbers: List<Number> }
 
@@ -22,7 +23,8 @@ pub fn parse(text: Str, layout: Layout) -> Index {
         index.add_lost(number, words, layout)
         is_in_entry = false
       }
-      :printed(place, typed) => {
+      :printed(place, with_tabs) => {
+        typed = Text.from_chars(statement.expand_tabs(with_tabs))
         if is_indented(typed) and not is_in_entry {
           fail unusable(place.row, "this row is indented, but there's no symbol above it")
         }
@@ -38,9 +40,18 @@ pub fn parse(text: Str, layout: Layout) -> Index {
   index
 }
 
-fn is_separator(c: Char) -> Bool { c == ',' or c.is_space() }
+fn is_indented(typed: Str) -> Bool { separators.has(typed[0]) }
 
-fn is_indented(typed: Str) -> Bool { typed.chars.first() is some(c) and is_separator(c) }
+// Each word, and the column where it begins.
+fn words_of(typed: Str) -> List<(Int, Str)> {
+  var words = List<(Int, Str)>(), column = 0
+  for part in typed.split_in(separators) {
+    if not part.is_empty() { words.push((column, part)) }
+    column += part.char_count() + 1
+  }
+
+  words
+}
 
 fn Index.add_lost(edit self, row: Int, words: [Str], layout: Layout) {
   if words.first() != "lost" {
@@ -57,15 +68,15 @@ fn Index.add_lost(edit self, row: Int, words: [Str], layout: Layout) {
 }
 
 fn Index.add_row(edit self, place: Place, typed: Str, layout: Layout) {
-  var words = unicode.split_where(typed, c => is_separator(c)).filter(word => not word.is_empty())
+  var words = words_of(typed)
   if not is_indented(typed) {
-    @entries.push(Entry { place, symbol: words.remove(0), numbers: [] })
+    @entries.push(Entry { place, symbol: words.remove(0).1, numbers: [] })
     words.remove_range(0, min(layout.skipped_index_words, words.size))
   }
 
   edit entry = @entries.last() else panic("an indented row follows an entry")
   var is_mark_waiting = false
-  for at, word in words {
+  for at, (start, word) in words {
     text = word.trim_chars(definition_marks)
 
     // A mark that stands alone is for the number before it on its row, or else the one after it.
@@ -82,7 +93,8 @@ fn Index.add_row(edit self, place: Place, typed: Str, layout: Layout) {
     is_definition =
       text != word or is_mark_waiting or (layout.definitions is :first and entry.numbers.is_empty())
     is_mark_waiting = false
-    entry.numbers.push(Number { place, text, is_definition })
+    column = start + word.skip(0, definition_marks)
+    entry.numbers.push(Number { place, column, text, is_definition })
   }
 }
 

@@ -4,7 +4,7 @@ import ./lost { LostLines }
 import ./paper { Place, Unusable }
 import ./statement { CodeWord }
 
-pub data Line { place: Place, number: Text, words: List<CodeWord> }
+pub data Line { place: Place, number: Text, number_column: Int, words: List<CodeWord> }
 
 pub data Listing {
   layout: Layout = Layout {},
@@ -63,7 +63,12 @@ fn Listing.add_row(edit self, place: Place, typed: Str) {
   if found.number.is_empty() {
     @unnumbered_rows += 1
   } else {
-    @lines.push(Line { place, number: found.number, words: found.words })
+    @lines.push(Line {
+      place,
+      number: found.number,
+      number_column: found.number_column,
+      words: found.words,
+    })
   }
 }
 

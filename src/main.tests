@@ -334,6 +334,13 @@ test "a suggestion says which of two equal words in a row it's for" {
   }
 
   expect report_on(typed).contains("Read the 2nd 18 as 13.")
+
+  marked = Typed {
+    listing: wide_columns + "[alphabet #A-Z0-9]\n[page 1]\n0013  B\n0014           TRA   B",
+    index: "[page 2]\nB\t#18 18",
+  }
+
+  expect report_on(marked).contains("Read the 1st 18 as 13")
 }
 
 test "the report says why the other file is cleared" {

@@ -2,7 +2,7 @@
 import printf
 import ./comparison { Reading }
 import ./findings { Finding }
-import ./paper { Place }
+import ./paper { Place, Side }
 import ./statement
 import ./transcription { Transcription, WordId }
 import ./wording
@@ -63,18 +63,33 @@ fn Writer.suggestion(self, reading: Reading) -> List<Text> {
   })
 }
 
-// Rereading the wrong one of two equal numbers could put their entry out of order.
+// Rereading the wrong one of two equal words would make a new mistake. They're counted in the whole
+// row, as the volunteer sees it.
 fn Writer.word_name(self, id: WordId) -> Text {
-  words = @typed.words
-  word = words[id]
-  if word.place.side is :listing { return word.text }
+  word = @typed.words[id]
+  row = @row_at(word.place)
+  spelling = word.text.char_list()
+  var ahead = 0, others = 0
+  for start in 0..=row.size - spelling.size {
+    end = start + spelling.size
+    if start == word.column or row[start..end] != spelling { continue }
+    if [row.get(start - 1), row.get(end)].any(c => @continues_word(c, word.place.side)) { continue }
+    others += 1
+    if start < word.column { ahead += 1 }
+  }
 
-  var start = id, end = id
-  while start > word.head and words[start - 1].place == word.place { start -= 1 }
-  while end < words.size and words[end].place == word.place { end += 1 }
-  if words[start..end].count(each => each.text == word.text) == 1 { return word.text }
+  if others == 0 { word.text } else { "the {wording.ordinal(ahead + 1)} {word.text}" }
+}
 
-  "the {wording.ordinal(words[start..id + 1].count(each => each.text == word.text))} {word.text}"
+// The alphabet may have a character that marks a definition in the index.
+fn Writer.continues_word(self, neighbor: Char?, side: Side) -> Bool {
+  c = neighbor else return false
+  @typed.layout.is_word_char(c) and not (side is :index and c is '*' | '#')
+}
+
+fn Writer.row_at(self, place: Place) -> List<Char> {
+  rows = if place.side is :listing { @listing_rows[..] } else { @index_rows[..] }
+  statement.expand_tabs(rows[place.row - 1].trim_end())
 }
 
 // Says where each word's row is, on paper and in its file, and shows it.
@@ -83,9 +98,8 @@ fn Writer.quoted(self, words: [WordId]) -> List<Text> {
   for id in words {
     place = @typed.words[id].place
     if not seen.add(place) { continue }
-    rows = if place.side is :listing { @listing_rows[..] } else { @index_rows[..] }
     lines.push("{@paper_position(id)} ({@file_position(place)})")
-    lines.push("| {Text.from_chars(statement.expand_tabs(rows[place.row - 1].trim_end()))}")
+    lines.push("| {Text.from_chars(@row_at(place))}")
   }
 
   lines

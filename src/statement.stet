@@ -4,9 +4,9 @@ import ./layout { Columns, Fields, Layout }
 const tab_width = 8
 
 // A word in the label or the operand. `room` is the longest spelling that would fit in its place.
-pub data CodeWord { text: Text, is_label: Bool, room: Int }
+pub data CodeWord { text: Text, column: Int, is_label: Bool, room: Int }
 
-pub data Statement { number: Text, words: List<CodeWord> }
+pub data Statement { number: Text, number_column: Int, words: List<CodeWord> }
 
 // The columns from `start` up to but not including `end`, which may be empty.
 data Span { start: Int, end: Int }
@@ -26,13 +26,19 @@ pub fn parse(text: Str, fields: Fields, layout: Layout) -> Statement {
   spans = word_spans(row, fields, layout)
   words = spans.map(span => CodeWord {
     text: Text.from_chars(row[span.start..span.end]),
+    column: span.start,
     is_label: span.start < fields.label.end,
     room: room_at(span, row, fields, layout),
   })
 
   prove every at, span in spans { is_copy(words[at].text, row, span.start, span.end) }
 
-  Statement { number: line_number(row, fields, layout), words }
+  Statement {
+    number: line_number(row, fields, layout),
+    number_column: first_nonblank(row, fields.number.start, fields.number.end)
+      else fields.number.start,
+    words,
+  }
 }
 
 fn room_at(word: Span, row: [Char], fields: Fields, layout: Layout) -> Int {

@@ -12,15 +12,16 @@ fn words_of(row: Str, settings: [Str] = []) -> Text {
 test "the label and the operand are read from their columns" {
   expect parse_with("0012 LOOP   ADD  TABLE+1,X2", []) == Statement {
     number: "0012",
+    number_column: 0,
     words: [
-      CodeWord { text: "LOOP", is_label: true, room: 6 },
-      CodeWord { text: "TABLE", is_label: false, room: 18 },
-      CodeWord { text: "1", is_label: false, room: 14 },
-      CodeWord { text: "X2", is_label: false, room: 15 },
+      CodeWord { text: "LOOP", column: 5, is_label: true, room: 6 },
+      CodeWord { text: "TABLE", column: 17, is_label: false, room: 18 },
+      CodeWord { text: "1", column: 23, is_label: false, room: 14 },
+      CodeWord { text: "X2", column: 25, is_label: false, room: 15 },
     ],
   }
 
-  expect parse_with("", []) == Statement { number: "", words: [] }
+  expect parse_with("", []) == Statement { number: "", number_column: 0, words: [] }
   expect words_of("0012 L?OP:  ADD  TØP") == "L?OP TØP"
   expect words_of("0012 LOOP\t TOP") == "LOOP TOP"
 }
@@ -65,14 +66,16 @@ test "a comment mark counts anywhere to the left of the label" {
 }
 
 test "a comment line may begin to the left of the number's columns" {
-  expect parse_with("* KEEP A RUNNING TOTAL", [wide_margins]) == Statement { number: "", words: [] }
+  expect parse_with("* KEEP A RUNNING TOTAL", [wide_margins])
+    == Statement { number: "", number_column: 2, words: [] }
   expect parse_with("* 0012       KEEP A TOTAL", [wide_margins])
-    == Statement { number: "0012", words: [] }
+    == Statement { number: "0012", number_column: 2, words: [] }
 }
 
 test "a comment line keeps a number that's on its right, even a mistyped one" {
   columns = "columns number 20-23 label 3-8 operation 10-12 operand 14-18"
-  expect parse_with("* KEEP THE TOTAL   00I2", [columns]) == Statement { number: "00I2", words: [] }
+  expect parse_with("* KEEP THE TOTAL   00I2", [columns])
+    == Statement { number: "00I2", number_column: 19, words: [] }
 }
 
 test "a star doesn't always begin a comment" {
@@ -124,7 +127,7 @@ test "a quote that's in the alphabet is part of a symbol" {
 
 test "a word after a lone quote has the room that the operand leaves" {
   expect parse_with("0012        LA   L'NAME  THE USER'S NAME", []).words
-    == [CodeWord { text: "NAME", is_label: false, room: 21 }]
+    == [CodeWord { text: "NAME", column: 19, is_label: false, room: 21 }]
 }
 
 // Each part of an operand, and the symbols that it uses. The test tries both kinds of quote.

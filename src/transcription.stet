@@ -19,6 +19,7 @@ pub data Word {
   text: Text,
   role: Role,
   place: Place,
+  column: Int,        // Where it begins in its row, from 0 and with tabs expanded.
   head: WordId,       // The number of the word's line, or the symbol of its entry.
   room: Int? = none,  // The longest spelling that fits its columns.
 }
@@ -169,7 +170,7 @@ fn Transcription.add_listing(edit self, listing: Listing, index: Index) {
   var previous: WordId? = none
   for at, line in listing.lines {
     @add_lost_ends(at, edit previous)
-    head = @add_head(line.number, :line_number, line.place, number_width)
+    head = @add_head(line.number, :line_number, line.place, line.number_column, number_width)
     @chain(:line_order, edit previous, head)
     for word in line.words {
       invariant @is_sound(listing, index)
@@ -233,7 +234,15 @@ fn Transcription.add_use(
   }
 
   role: Role = if word.is_label { :label } else { :operand }
-  id = @add(Word { text: word.text, role, place: line.place, head, room: word.room })
+  id = @add(Word {
+    text: word.text,
+    role,
+    place: line.place,
+    column: word.column,
+    head,
+    room: word.room,
+  })
+
   @links.push(Link { kind: :used, first: id, second: head })
 }
 
@@ -270,7 +279,14 @@ fn Transcription.add_index(edit self, listing: Listing, index: Index) {
         continue
       }
 
-      id = @add(Word { text: number.text, role: :entry_number, place: number.place, head })
+      id = @add(Word {
+        text: number.text,
+        role: :entry_number,
+        place: number.place,
+        column: number.column,
+        head,
+      })
+
       @links.push(Link { kind: :listed, first: head, second: id })
       if not number.is_definition { @chain(:number_order, edit previous_number, id) }
     }
@@ -296,9 +312,10 @@ fn Transcription.add_head(
   text: Str,
   role: Role,
   place: Place,
+  column: Int = 0,
   room: Int? = none,
 ) -> WordId {
-  @add(Word { text, role, place, head: @words.size, room })
+  @add(Word { text, role, place, column, head: @words.size, room })
 }
 
 fn Transcription.chain(edit self, kind: LinkKind, edit previous: WordId?, next: WordId) {
