@@ -37,6 +37,12 @@ test "readings that only work together are suggested together" {
     == "both 2:2 COUNT+COUNT"
 }
 
+test "readings that don't fit their columns together aren't suggested together" {
+  slips = [("0016        DIV  COUNT", "0076        DIV  COUN,TABL"), ("21* 12", "21* 12 16")]
+  expect found(slips.list() + [("18-40", "18-28")]) == "listing 2:2 0016+COUNT+TABLE"
+  expect not found(slips.list() + [("18-40", "18-27")]).contains("COUNT+TABLE")
+}
+
 test "readings that work alone are suggested alone" {
   expect found([("COUNT  20*", "C0UNT  20*"), ("LOOP   12*", "L0OP   12*")])
     == "index 4:1 COUNT, index 4:2 LOOP"
