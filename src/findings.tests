@@ -43,6 +43,38 @@ test "readings that don't fit their columns together aren't suggested together" 
   expect not found(slips.list() + [("18-40", "18-27")]).contains("COUNT+TABLE")
 }
 
+type Few = Int where 0 <= it <= 2
+
+test "a suggestion fits a crowded operand, however many of its words were cut short" (
+  missing: [Few; 3],
+  spare: Few,
+  is_misnumbered: Bool,
+) {
+  var words = List<Text>()
+  for at, symbol in ["COUNT", "TABLE", "TEMP2"] { words.push(symbol[..5 - missing[at]]) }
+  width = words.join(",").size + spare
+  typed = mistyped([
+    ("18-40", "18-{17 + width}"),
+    (
+      "0016        DIV  COUNT",
+      "{if is_misnumbered { "0076" } else { "0016" }}        DIV  {words.join(",")}",
+    ),
+    ("21* 12", "21* 12 16"),
+    ("23* 17", "23* 16 17"),
+  ]).transcription()
+
+  for reading in find(typed, Comparison(typed)).filter_map(finding => finding.suggestion) {
+    var operand = List<Text>()
+    for id, word in typed.words {
+      if word.role is :operand and word.place.row == 10 {
+        operand.push(reading.get(id) else word.text)
+      }
+    }
+
+    expect operand.size == 3 and operand.join(",").size <= width
+  }
+}
+
 test "readings that work alone are suggested alone" {
   expect found([("COUNT  20*", "C0UNT  20*"), ("LOOP   12*", "L0OP   12*")])
     == "index 4:1 COUNT, index 4:2 LOOP"
