@@ -45,15 +45,12 @@ fn padded_width(typed: Transcription, role: Role) -> Int {
 
 fn Proposer.add(edit self, take pairs: List<(WordId, Text)>) {
   pairs.retain(((word, spelling)) => spelling != @comparison.spellings[word])
-  if not pairs.is_empty() and pairs.all(((word, spelling)) => @could_be_printed(word, spelling)) {
-    @proposed.put(pairs)
-  }
+  if pairs.is_empty() or not @typed.has_room_for(pairs) { return }
+  if pairs.all(((word, spelling)) => @could_be_printed(word, spelling)) { @proposed.put(pairs) }
 }
 
 fn Proposer.could_be_printed(self, id: WordId, spelling: Str) -> Bool {
-  word = @typed.words[id]
-  if word.room is some(room) and spelling.char_count() > room { return false }
-  match word.role {
+  match @typed.words[id].role {
     :label | :operand | :entry_symbol => {
       spelling.chars.all(c => c != illegible and @typed.layout.is_word_char(c))
     }

@@ -36,8 +36,8 @@ pub fn find(typed: Transcription, as_typed: Comparison) -> List<Finding> {
   searched = search.run(typed, as_typed)
   groups = entangled(searched.explanations, as_typed)
   explained = groups
-    .flat_map(group => batches(group, as_typed))
-    .map(batch => from_explanations(batch, as_typed))
+    .flat_map(group => batches(group, typed, as_typed))
+    .map(batch => from_explanations(batch, typed, as_typed))
   unexplained = leftovers.gather(typed, searched.corrected).map(leftover => from_leftover(leftover))
   (explained + unexplained).sorted_by(finding => finding.words[0])
 }
@@ -60,19 +60,27 @@ fn entangled(explanations: [Explanation], as_typed: Comparison) -> List<List<Exp
 }
 
 // Readings are suggested one at a time, unless some only work together.
-fn batches(group: [Explanation], as_typed: Comparison) -> List<List<Explanation>> {
+fn batches(
+  group: [Explanation],
+  typed: Transcription,
+  as_typed: Comparison,
+) -> List<List<Explanation>> {
   claim group.is_empty() or not result.is_empty()
 
-  work_alone = group.all(each => as_typed.is_improved_by(each.best.reading))
-  if not work_alone and as_typed.is_improved_by(joint_reading(group)) { return [group.list()] }
+  work_alone = group.all(each => can_suggest(each.best.reading, typed, as_typed))
+  if not work_alone and can_suggest(joint_reading(group), typed, as_typed) { return [group.list()] }
   group.map(each => [each])
+}
+
+fn can_suggest(reading: Reading, typed: Transcription, as_typed: Comparison) -> Bool {
+  typed.has_room_for(reading.into_list()) and as_typed.is_improved_by(reading)
 }
 
 fn joint_reading(batch: [Explanation]) -> Reading {
   Map.of_pairs(batch.flat_map(each => each.best.reading.into_list()).sorted())
 }
 
-fn from_explanations(batch: [Explanation], as_typed: Comparison) -> Finding {
+fn from_explanations(batch: [Explanation], typed: Transcription, as_typed: Comparison) -> Finding {
   claim keeps_the_rule(result, as_typed)
 
   reading = joint_reading(batch)
@@ -89,7 +97,7 @@ fn from_explanations(batch: [Explanation], as_typed: Comparison) -> Finding {
     otherwise: batch.filter_map(each => each.possible_rival()?.word),
     basis: :explained(batch.list()),
     links: batch.flat_map(each => each.best.mended).sorted(),
-    suggestion: if as_typed.is_improved_by(reading) { reading } else { none },
+    suggestion: if can_suggest(reading, typed, as_typed) { reading } else { none },
   }
 }
 

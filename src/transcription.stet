@@ -302,6 +302,18 @@ pub fn Transcription.lost_page_of(self, number: Str) -> Text? {
   @lost_lines.first_where(page => page.has(number))?.place.page
 }
 
+// Whether these spellings fit their columns all at once. A field's words share what it has to
+// spare.
+pub fn Transcription.has_room_for(self, spellings: [(WordId, Text)]) -> Bool {
+  by_field = spellings.group_by(((id, _)) => (@words[id].place.row, @words[id].role))
+  by_field.all((_, field) => {
+    first = @words[field[0].0]
+    room = first.room else return true
+    growth = field.sum(((id, spelling)) => spelling.char_count() - @words[id].text.char_count())
+    growth <= room - first.text.char_count()
+  })
+}
+
 fn Transcription.add(edit self, take word: Word) -> WordId {
   @words.push(word)
   @words.size - 1
