@@ -21,6 +21,12 @@ test "a line that's both typed and declared lost isn't the index's fault" {
   expect causes(Typed {}.without_page(2, "[lost 2 15-19]")) == "numbering 0019 2"
 }
 
+test "with any step, lines that are only in the index were probably skipped in the listing" {
+  any_step = ("[page 1]", "[step any]\n[page 1]")
+  expect causes(mistyped([any_step, ("0016        DIV  COUNT\n", "")])) == "dropped_line 0017 1"
+  expect causes(mistyped([any_step]).without_page(2, "")) == "dropped_line 0019 4"
+}
+
 test "several references past an end of the listing mean that it's incomplete" {
   expect causes(Typed {}.without_page(3, "")) == "ends_early 0018 5"
   expect causes(Typed {}.without_page(1, "")) == "starts_late 0015 6"
