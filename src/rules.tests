@@ -128,11 +128,7 @@ test "a row that's dropped or repeated is pointed to, in its own file" (
   var rng = random.new(seed)
   var printout = programs.generate(edit rng, dialect, unlike_symbols, 20)
   spot = programs.miscopy_row(edit printout, edit rng)
-  disagreements = printout.disagreements()
-  if disagreements.is_empty() { return }
-
-  // A line that leaves no gap in the numbering looks just like a wrong number in the index.
-  if not spot.is_index and not disagreements.any(each => each.is_break) { return }
+  if printout.disagreements().is_empty() { return }
 
   typed = transcribe(printout)
   places = findings.find(typed, Comparison(typed))
