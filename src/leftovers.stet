@@ -11,6 +11,7 @@ pub table Cause  | side: Side {
   numbering      | :listing
   starts_late    | :listing
   ends_early     | :listing
+  dropped_line   | :listing
   dropped_use    | :listing
   stray_word     | :listing
   dropped_number | :index
@@ -127,18 +128,20 @@ fn Sorter.add_unused(edit self) {
   suspects = @survey.unused.map(listed => @suspect_of_unused(listed))
   early = suspects.count(suspect => suspect.cause is :starts_late)
   late = suspects.count(suspect => suspect.cause is :ends_early)
+  unlisted = Set.of(@survey.unlisted.map(used => used.symbol))
   for at, listed in copy @survey.unused {
-    // A single number that's out of range is likelier to be a slip in the index.
-    is_alone = (suspects[at].cause is :starts_late and early == 1)
-      or (suspects[at].cause is :ends_early and late == 1)
-    if is_alone {
-      @add(listed.link, Suspect { cause: :no_such_line, word: listed.number_word })
+    suspect = suspects[at]
+
+    // A single number that's out of range is likelier to be a slip in the index, and so is one
+    // that could be meant for a use that the index lacks.
+    is_slip = (suspect.cause is :starts_late and early == 1)
+      or (suspect.cause is :ends_early and late == 1)
+      or (suspect.cause is :dropped_line and unlisted.has(listed.symbol))
+    if is_slip {
+      @add(listed.link, Suspect { cause: :no_such_line, word: listed.number_word }, suspect.word)
     } else {
-      @add(
-        listed.link,
-        suspects[at],
-        if suspects[at].cause is :dropped_use { listed.number_word } else { none },
-      )
+      is_in_doubt = suspect.cause is :dropped_use | :dropped_line
+      @add(listed.link, suspect, if is_in_doubt { listed.number_word } else { none })
     }
   }
 }
@@ -162,6 +165,11 @@ fn Sorter.suspect_of_unused(self, listed: Mention) -> Suspect {
 
     if @comparison.number_of(last) is some(end) and number > end {
       return Suspect { cause: :ends_early, word: last }
+    }
+
+    // With no fixed step, a skipped line leaves the numbering whole.
+    if @typed.layout.step is none and @survey.link_below(number) is some(link) {
+      return Suspect { cause: :dropped_line, word: @word_at_break(link) }
     }
   }
 

@@ -25,6 +25,8 @@ test "with any step, lines that are only in the index were probably skipped in t
   any_step = ("[page 1]", "[step any]\n[page 1]")
   expect causes(mistyped([any_step, ("0016        DIV  COUNT\n", "")])) == "dropped_line 0017 1"
   expect causes(mistyped([any_step]).without_page(2, "")) == "dropped_line 0019 4"
+  expect causes(mistyped([any_step, ("0023", "0029")]))
+    == "no_such_line 23 1, dropped_number TEMP2 1"
 }
 
 test "several references past an end of the listing mean that it's incomplete" {

@@ -79,12 +79,17 @@ fn Survey.add_line_link(edit self, comparison: Comparison, id: LinkId) {
 
 pub fn Survey.use_count(self, symbol: Str) -> Int { @uses_per_symbol.get(symbol) else 0 }
 
-// The break in the numbering where this line would be, if the listing doesn't have it.
-pub fn Survey.gap_at(self, comparison: Comparison, line: Str) -> LinkId? {
-  number = try line.parse_digits(10)
+// The link from the nearest lower line, if the listing doesn't have this one.
+pub fn Survey.link_below(self, number: Int) -> LinkId? {
   if @line_numbers.has(number) { return none }
   lower = @line_links.partition_point(((start, _)) => start < number)
   (_, link) = try @line_links[..lower].last()
+  link
+}
+
+// The break in the numbering where this line would be, if the listing doesn't have it.
+pub fn Survey.gap_at(self, comparison: Comparison, line: Str) -> LinkId? {
+  link = try @link_below(try line.parse_digits(10))
   if comparison.is_broken(link) { link } else { none }
 }
 

@@ -28,6 +28,7 @@ table cause_reason(cause: Cause) -> Str {
   :numbering      => "A line may have been skipped, repeated or misnumbered here."
   :starts_late    => "The index refers to earlier lines, so the listing's start may be missing."
   :ends_early     => "The index refers to later lines, so the listing's end may be missing."
+  :dropped_line   => "The index refers to lines that would be here, so they may have been skipped."
   :dropped_use    => "A symbol may be missing here, or typed outside its columns or in a comment."
   :stray_word     => "This word is on no other line, and has no entry in the index."
   :dropped_number => "A number may have been left out of this entry."
