@@ -75,6 +75,12 @@ test "a suggestion fits a crowded operand, however many of its words were cut sh
   }
 }
 
+test "a word that's typed out of its columns isn't taken for a misspelling" {
+  expect found([("DIV  COUNT", "DIV COUNT")]) == "listing 2:2 none"
+  expect found([("0011 START  LXA", "0011   STARTLXA")]) == "listing 1:2 none"
+  expect found([("0016 ", " 0016 ")]) == "listing 2:2 none"
+}
+
 test "readings that work alone are suggested alone" {
   expect found([("COUNT  20*", "C0UNT  20*"), ("LOOP   12*", "L0OP   12*")])
     == "index 4:1 COUNT, index 4:2 LOOP"
