@@ -143,3 +143,35 @@ test "a row that's dropped or repeated is pointed to, in its own file" (
     place => neighbors.any(each => printout.head_at(each) == printout.head_at(place))
   )
 }
+
+test "a blank too many or too few is never taken for a misspelling, or blamed on the index" (
+  seed: u64,
+  dialect: Dialect,
+  is_extra: Bool,
+) {
+  var rng = random.new(seed)
+  printout = programs.generate(edit rng, dialect, unlike_symbols, 20)
+  lines = printout.spots(false, [:line])
+  shifted = lines[rng.below(lines.size)].row
+  row = typist.row_text(printout.listing[shifted], dialect)
+
+  // A blank that's alone stays, since dropping it would join two words.
+  var at = rng.below(row.size)
+  while not (row[at..].starts_with("  ") or (is_extra and at == 0)) { at = rng.below(row.size) }
+
+  var files = typist.files(printout)
+  files.listing = files.listing.replace(
+    row,
+    if is_extra { "{row[..at]} {row[at..]}" } else { "{row[..at]}{row[at + 1..]}" },
+  )
+
+  typed = files.transcription()
+  found = findings.find(typed, Comparison(typed))
+  expect found.all(finding => finding.suggestion is none and finding.verdict == :one(:listing))
+  expect found.is_empty()
+    or found.any(
+      finding => (finding.words + finding.otherwise).any(
+        id => typed.words[id].place.row == shifted + 1
+      )
+    )
+}
