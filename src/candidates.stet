@@ -13,6 +13,7 @@ type Proposer {
   typed: read Transcription,
   comparison: read Comparison,
   survey: read Survey,
+  unlisted: List<Mention>,  // Those on a misaligned line are no evidence for a reading.
   line_width: Int,
   reference_width: Int,
   proposed: Set<List<(WordId, Text)>> = Set(),
@@ -23,6 +24,7 @@ pub fn propose(typed: Transcription, comparison: Comparison, survey: Survey) -> 
     typed,
     comparison,
     survey,
+    unlisted: survey.unlisted.filter(used => not typed.is_misaligned(used.symbol_word)),
     line_width: padded_width(typed, :line_number),
     reference_width: padded_width(typed, :entry_number),
   }
@@ -46,10 +48,11 @@ fn padded_width(typed: Transcription, role: Role) -> Int {
 fn Proposer.add(edit self, take pairs: List<(WordId, Text)>) {
   pairs.retain(((word, spelling)) => spelling != @comparison.spellings[word])
   if pairs.is_empty() or not @typed.has_room_for(pairs) { return }
-  if pairs.all(((word, spelling)) => @could_be_printed(word, spelling)) { @proposed.put(pairs) }
+  if pairs.all(((word, spelling)) => @may_reread(word, spelling)) { @proposed.put(pairs) }
 }
 
-fn Proposer.could_be_printed(self, id: WordId, spelling: Str) -> Bool {
+fn Proposer.may_reread(self, id: WordId, spelling: Str) -> Bool {
+  if @typed.is_misaligned(id) { return false }
   match @typed.words[id].role {
     :label | :operand | :entry_symbol => {
       spelling.chars.all(c => c != illegible and @typed.layout.is_word_char(c))
@@ -69,7 +72,7 @@ fn Proposer.add_if_alike(edit self, word: WordId, spelling: Str) {
 
 // A word in the listing may be a symbol that the index has on that line, a register or a constant.
 fn Proposer.respell_uses(edit self) {
-  for used in @survey.unlisted {
+  for used in copy @unlisted {
     for listed in @survey.listed_on_line.get(used.line) else [] {
       // With no other suspect on the line, even an unlike word may have been typed in its place.
       if @survey.unlisted_per_line[used.line] == 1 and @comparison.is_broken(listed.link) {
@@ -103,7 +106,7 @@ fn Proposer.respell_constants(edit self) {
 
 // An entry may be for another symbol, if that one is unlisted on at least half of its lines.
 fn Proposer.respell_entries(edit self) {
-  unlisted_on_line = @survey.unlisted.group_by(used => used.line)
+  unlisted_on_line = @unlisted.group_by(used => used.line)
   var votes = Map<(WordId, Text), Int>()
   for listed in @survey.unused {
     for used in unlisted_on_line.get(listed.line) else [] {
@@ -118,7 +121,7 @@ fn Proposer.respell_entries(edit self) {
 
 // Where the two files have a symbol on different lines, either number may be the wrong one.
 fn Proposer.renumber_references(edit self) {
-  unlisted_by_symbol = @survey.unlisted.group_by(used => used.symbol)
+  unlisted_by_symbol = @unlisted.group_by(used => used.symbol)
   unused_by_symbol = @survey.unused.group_by(listed => listed.symbol)
   for listed in @survey.unused {
     for used in unlisted_by_symbol.get(listed.symbol) else [] {
@@ -144,6 +147,7 @@ fn Proposer.renumber_lines(edit self) {
   first_link = @comparison.links.find_where(link => link.kind is :line_order)
   for id, link in @comparison.links {
     if link.kind is not :line_order or not @comparison.is_broken(id) { continue }
+    if @typed.is_misaligned(link.first) or @typed.is_misaligned(link.second) { continue }
     for word in [link.first, link.second] {
       if slips.as_digits(@comparison.spellings[word]) is some(digits) { @add([(word, digits)]) }
     }

@@ -9,6 +9,7 @@ import ./transcription { LinkId, Transcription, WordId }
 // `side` is the file that's more likely wrong.
 pub table Cause  | side: Side {
   numbering      | :listing
+  misaligned     | :listing
   starts_late    | :listing
   ends_early     | :listing
   dropped_line   | :listing
@@ -58,6 +59,7 @@ pub fn gather(typed: Transcription, comparison: Comparison) -> List<Leftover> {
 }
 
 fn Sorter.fill_lookups(edit self) {
+  @misplaced.add_all(@typed.misaligned_lines)
   for line in @lines {
     // The index's references to such a line are set aside, so it mustn't be blamed for lacking
     // them.
@@ -81,7 +83,14 @@ fn Sorter.fill_lookups(edit self) {
   }
 }
 
-fn Sorter.add(edit self, link: LinkId, suspect: Suspect, other: WordId? = none) {
+fn Sorter.add(edit self, link: LinkId, guess: Suspect, other: WordId? = none) {
+  // A line that strays from its columns accounts for whatever is wrong with it.
+  suspect = if @typed.is_misaligned(guess.word) {
+    Suspect { cause: :misaligned, word: @typed.words[guess.word].head }
+  } else {
+    guess
+  }
+
   edit leftover = @leftovers.get_or_insert(suspect, Leftover { suspect, others: [], links: [] })
   leftover.links.push(link)
   if other is some(word) and word != suspect.word { leftover.others.push(word) }
@@ -128,7 +137,11 @@ fn Sorter.add_unused(edit self) {
   suspects = @survey.unused.map(listed => @suspect_of_unused(listed))
   early = suspects.count(suspect => suspect.cause is :starts_late)
   late = suspects.count(suspect => suspect.cause is :ends_early)
-  unlisted = Set.of(@survey.unlisted.map(used => used.symbol))
+  unlisted = Set.of(
+    @survey.unlisted
+      .filter(used => not @typed.is_misaligned(used.symbol_word))
+      .map(used => used.symbol)
+  )
   for at, listed in copy @survey.unused {
     suspect = suspects[at]
 
@@ -137,7 +150,7 @@ fn Sorter.add_unused(edit self) {
     is_slip = (suspect.cause is :starts_late and early == 1)
       or (suspect.cause is :ends_early and late == 1)
       or (suspect.cause is :dropped_line and unlisted.has(listed.symbol))
-    if is_slip {
+    if is_slip and not @typed.is_misaligned(suspect.word) {
       @add(listed.link, Suspect { cause: :no_such_line, word: listed.number_word }, suspect.word)
     } else {
       is_in_doubt = suspect.cause is :dropped_use | :dropped_line

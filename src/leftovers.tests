@@ -49,3 +49,9 @@ test "the index's order is the index's fault" {
   expect causes(mistyped([("[page 5]", "[page 5]\nBEGIN")])) == "entry_order BEGIN 1"
   expect causes(mistyped([("13 15", "13 17 15")])) == "number_order 17 2"
 }
+
+test "a number that's cut by its columns isn't the index's fault, even if it's in order" {
+  slips = [("[page 1]", "[step any]\n[page 1]"), ("0010 * ADD UP A TABLE, AND KEEP A COUNT\n", "")]
+  expect causes(mistyped(slips.list() + [("0011 START  LXA", " 0011 START LXA")]))
+    == "misaligned 001 4"
+}

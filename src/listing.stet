@@ -4,7 +4,13 @@ import ./lost { LostLines }
 import ./paper { Place, Unusable }
 import ./statement { CodeWord }
 
-pub data Line { place: Place, number: Text, number_column: Int, words: List<CodeWord> }
+pub data Line {
+  place: Place,
+  number: Text,
+  number_column: Int,
+  words: List<CodeWord>,
+  is_misaligned: Bool,
+}
 
 pub data Listing {
   layout: Layout = Layout {},
@@ -68,6 +74,7 @@ fn Listing.add_row(edit self, place: Place, typed: Str) {
       number: found.number,
       number_column: found.number_column,
       words: found.words,
+      is_misaligned: found.is_misaligned,
     })
   }
 }

@@ -167,7 +167,11 @@ test "a blank too many or too few is never taken for a misspelling, or blamed on
 
   typed = files.transcription()
   found = findings.find(typed, Comparison(typed))
-  expect found.all(finding => finding.suggestion is none and finding.verdict == :one(:listing))
+
+  // A remark that moves into an empty operand's first column looks just like an operand.
+  may_be_operand = not is_extra and printout.listing[shifted].words.size == 2
+  expect may_be_operand
+    or found.all(finding => finding.suggestion is none and finding.verdict == :one(:listing))
   expect found.is_empty()
     or found.any(
       finding => (finding.words + finding.otherwise).any(

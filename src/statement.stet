@@ -6,7 +6,12 @@ const tab_width = 8
 // A word in the label or the operand. `room` is the longest spelling that would fit in its place.
 pub data CodeWord { text: Text, column: Int, is_label: Bool, room: Int }
 
-pub data Statement { number: Text, number_column: Int, words: List<CodeWord> }
+pub data Statement {
+  number: Text,
+  number_column: Int,
+  words: List<CodeWord>,
+  is_misaligned: Bool = false,  // The number or a word is cut by the edge of its columns.
+}
 
 // The columns from `start` up to but not including `end`, which may be empty.
 data Span { start: Int, end: Int }
@@ -38,7 +43,27 @@ pub fn parse(text: Str, fields: Fields, layout: Layout) -> Statement {
     number_column: first_nonblank(row, fields.number.start, fields.number.end)
       else fields.number.start,
     words,
+    is_misaligned: is_number_cut(row, fields)
+      or spans.any(span => is_word_cut(span, row, fields, layout)),
   }
+}
+
+// Only a digit counts, since a card's number may follow the name of its deck, as in PAY00120.
+fn is_number_cut(row: [Char], fields: Fields) -> Bool {
+  Columns { start, end } = fields.number
+  [(start, start - 1), (end - 1, end)].any(((inside, outside)) => {
+    (row.get(inside) else ' ') != ' ' and between_fields(row, outside, fields).is_digit()
+  })
+}
+
+fn is_word_cut(word: Span, row: [Char], fields: Fields, layout: Layout) -> Bool {
+  [word.start - 1, word.end].any(at => layout.is_word_char(between_fields(row, at, fields)))
+}
+
+// What's typed in this column, or a blank if it's a field's, since two fields may touch.
+fn between_fields(row: [Char], at: Int, fields: Fields) -> Char {
+  all = [fields.number, fields.label, fields.operation, fields.operand]
+  if all.any(columns => columns.start <= at < columns.end) { ' ' } else { row.get(at) else ' ' }
 }
 
 fn room_at(word: Span, row: [Char], fields: Fields, layout: Layout) -> Int {

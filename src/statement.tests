@@ -78,6 +78,17 @@ test "a comment line keeps a number that's on its right, even a mistyped one" {
     == Statement { number: "00I2", number_column: 19, words: [] }
 }
 
+test "a row is misaligned if its number or a word runs into a column that's no field's" {
+  expect parse_with("0012        ADD TOTAL", []).is_misaligned
+  expect parse_with("0012  BUFFER BSS 1", []).is_misaligned
+  expect parse_with(" 0012", []).is_misaligned
+  expect not parse_with("0012 BUFFER:BSS  1", []).is_misaligned
+  expect not parse_with("0012 * A COMMENT RUNS OVER EVERY EDGE OF THE COLUMNS", []).is_misaligned
+
+  touching = "columns number 4-7 label 8-11 operation 12-14 operand 15-20"
+  expect not parse_with("PAY0012LOOPADDTOTAL", [touching]).is_misaligned
+}
+
 test "a star doesn't always begin a comment" {
   expect words_of("0012*LOOP   ADD  TOTAL", ["comment-line /"]) == "LOOP TOTAL"
   expect words_of("0012        TRA  *+SIZE*TWO") == "SIZE TWO"

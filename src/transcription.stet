@@ -40,6 +40,7 @@ pub data Transcription {
   words: List<Word> = [],
   links: List<Link> = [],
   set_aside: List<SetAside> = [],
+  misaligned_lines: Set<WordId> = Set(),
 }
 
 spec fn is_lost(number: Str, pages: [LostLines]) -> Bool {
@@ -172,6 +173,7 @@ fn Transcription.add_listing(edit self, listing: Listing, index: Index) {
     @add_lost_ends(at, edit previous)
     head = @add_head(line.number, :line_number, line.place, line.number_column, number_width)
     @chain(:line_order, edit previous, head)
+    if line.is_misaligned { @misaligned_lines.put(head) }
     for word in line.words {
       invariant @is_sound(listing, index)
 
@@ -300,6 +302,11 @@ pub fn Transcription.lost_page_of(self, number: Str) -> Text? {
   }
 
   @lost_lines.first_where(page => page.has(number))?.place.page
+}
+
+// Whether the word is on a line that strays from its columns, and so may be just a part of a word.
+pub fn Transcription.is_misaligned(self, word: WordId) -> Bool {
+  @misaligned_lines.has(@words[word].head)
 }
 
 // Whether these spellings fit their columns all at once. A field's words share what it has to

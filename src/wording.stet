@@ -26,6 +26,7 @@ pub fn reasons(finding: Finding, typed: Transcription) -> List<Text> {
 
 table cause_reason(cause: Cause) -> Str {
   :numbering      => "A line may have been skipped, repeated or misnumbered here."
+  :misaligned     => "A word or the number runs outside its columns, so only a part of it was read."
   :starts_late    => "The index refers to earlier lines, so the listing's start may be missing."
   :ends_early     => "The index refers to later lines, so the listing's end may be missing."
   :dropped_line   => "The index refers to lines that would be here, so they may have been skipped."
