@@ -81,6 +81,18 @@ test "a word that's typed out of its columns isn't taken for a misspelling" {
   expect found([("0016 ", " 0016 ")]) == "listing 2:2 none"
 }
 
+test "a mistyped entry next to a lost page of the index isn't blamed on the listing" {
+  lost = ("LOOP   12* 14", "[lost 4 COUNT-OUT]")
+  expect found([lost, ("COUNT  20*", "C0UNT  20*")]) == "index 4:1 none"
+
+  // On just one line, either spelling could be the slip.
+  expect found([("OUT    19* 18", "[lost 4 LOOP-START]"), ("START  11", "STARY  11")])
+    == "either 5:1 none"
+
+  // An entry that's further off can't be meant for a symbol in the lost range.
+  expect found([lost, ("0011 START", "0011 MTART")]) == "listing 1:2 none"
+}
+
 test "readings that work alone are suggested alone" {
   expect found([("COUNT  20*", "C0UNT  20*"), ("LOOP   12*", "L0OP   12*")])
     == "index 4:1 COUNT, index 4:2 LOOP"
