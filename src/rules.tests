@@ -4,6 +4,7 @@ import ./comparison { Comparison }
 import ./dialect { Dialect }
 import ./findings
 import ./model { Printout, Spot }
+import ./pages
 import ./programs { Recipe }
 import ./transcription { LinkId, Transcription, WordId }
 import ./typist
@@ -120,6 +121,20 @@ test "a lone slip is pointed to, and nearly always read correctly" {
 
 // If symbols are alike, the use that a dropped row leaves over may just as well be a slip.
 const unlike_symbols: List<Text> = ["COUNT", "DONE", "ERROR", "FLAG", "LIMIT", "MASK", "OUT", "SUM"]
+
+test "a mistyped entry isn't blamed on the listing because a page of the index is lost" (
+  seed: u64,
+  dialect: Dialect,
+) {
+  var rng = random.new(seed)
+  var printout = programs.generate(edit rng, dialect, unlike_symbols, 20)
+  pages.divide(edit printout, edit rng)
+  for _ in 0..2 { pages.lose(edit printout, true, edit rng) }
+  for entry in printout.spots(true, [:entry]) {
+    typed = transcribe(printout.with_word(entry, programs.slipped(printout.word(entry), edit rng)))
+    expect findings.find(typed, Comparison(typed)).all(finding => finding.verdict != :one(:listing))
+  }
+}
 
 test "a row that's dropped or repeated is pointed to, in its own file" (
   seed: u64,
