@@ -33,7 +33,7 @@ SPEC.md is a short brief, so these were decided without the owner.
 - If a line's number or one of its words runs on into a column that's no field's, the line gets no reading, and its disagreements are put down to that. For the number, only a digit counts.
 - A reading never contains `?`, never makes a symbol or a line number too long for its columns, and never moves a number into a lost page.
 - A number such as `4?` is set aside if some digit would put it on a lost page. If it's really for a typed line, its entry is reported for lacking that line. One with a letter, such as `I4`, is always reported.
-- A use that's set aside isn't evidence for a reading. So if an entry next to a lost page of the index is mistyped, the listing may be blamed, with that entry as the other place to look.
+- A use that's set aside isn't evidence for a reading. So a mistyped entry next to a lost page of the index is pointed to, but gets no suggestion. Nor does a word of the listing that's mistyped into a lost range.
 - If the numbering breaks between two lost pages, the place to inspect is a `[lost]` line.
 - References that are set aside don't affect the exit code. A part of a page may be declared lost, in the middle of that page.
 - A listing with no numbered line, or an index with no entry, is refused.

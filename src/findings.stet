@@ -109,7 +109,7 @@ fn verdict_on(explanation: Explanation) -> Verdict {
 
 fn from_leftover(leftover: Leftover) -> Finding {
   Finding {
-    verdict: :one(leftover.suspect.cause.side),
+    verdict: if leftover.suspect.cause.side is some(side) { :one(side) } else { :either },
     words: [leftover.suspect.word],
     otherwise: leftover.others,
     basis: :unexplained(leftover.suspect.cause),

@@ -89,6 +89,10 @@ test "a mistyped entry next to a lost page of the index isn't blamed on the list
   expect found([("OUT    19* 18", "[lost 4 LOOP-START]"), ("START  11", "STARY  11")])
     == "either 5:1 none"
 
+  // Here the entry's first part has the line too, so its use isn't set aside.
+  expect found([("OUT    19* 18", "OUT    19* 18\n[lost 4 OUT-OUT]\nOUU    19")])
+    == "either 4:4 none"
+
   // An entry that's further off can't be meant for a symbol in the lost range.
   expect found([lost, ("0011 START", "0011 MTART")]) == "listing 1:2 none"
 }

@@ -1,13 +1,14 @@
 // Guesses the cause of each disagreement that no reading explains, and gathers those that share
 // one.
 import ./comparison { Comparison }
-import ./facts
+import ./facts { Reference }
 import ./paper { Side }
+import ./slips
 import ./survey { Mention, Survey }
 import ./transcription { LinkId, Transcription, WordId }
 
-// `side` is the file that's more likely wrong.
-pub table Cause  | side: Side {
+// `side` is the file that's more likely wrong, if either is.
+pub table Cause  | side: Side? {
   numbering      | :listing
   misaligned     | :listing
   starts_late    | :listing
@@ -15,6 +16,8 @@ pub table Cause  | side: Side {
   dropped_line   | :listing
   dropped_use    | :listing
   stray_word     | :listing
+  entry_or_use   | none
+  mistyped_entry | :index
   dropped_number | :index
   dropped_entry  | :index
   no_such_line   | :index
@@ -134,7 +137,10 @@ fn Sorter.add_order_breaks(edit self) {
 fn Sorter.add_unused(edit self) {
   claim @leftovers.is_empty() == ((old @leftovers).is_empty() and @survey.unused.is_empty())
 
-  suspects = @survey.unused.map(listed => @suspect_of_unused(listed))
+  beside_lost = @entries_beside_lost()
+  suspects = @survey.unused.map(
+    listed => beside_lost.get(listed.symbol_word) else @suspect_of_unused(listed)
+  )
   early = suspects.count(suspect => suspect.cause is :starts_late)
   late = suspects.count(suspect => suspect.cause is :ends_early)
   unlisted = Set.of(
@@ -153,10 +159,64 @@ fn Sorter.add_unused(edit self) {
     if is_slip and not @typed.is_misaligned(suspect.word) {
       @add(listed.link, Suspect { cause: :no_such_line, word: listed.number_word }, suspect.word)
     } else {
-      is_in_doubt = suspect.cause is :dropped_use | :dropped_line
-      @add(listed.link, suspect, if is_in_doubt { listed.number_word } else { none })
+      other: WordId? = match suspect.cause {
+        :dropped_use | :dropped_line => listed.number_word
+        :mistyped_entry | :entry_or_use => @line_of(listed)
+        else => none
+      }
+
+      @add(listed.link, suspect, other)
     }
   }
+}
+
+fn Sorter.line_of(self, listed: Mention) -> WordId? {
+  @line_by_number.get(try listed.line.parse_digits(10))
+}
+
+// The index isn't expected to list the uses of a symbol in a lost range. So if that symbol's entry
+// survived and is mistyped, nothing bears it out, and no use is left over to suggest a reading.
+fn Sorter.entries_beside_lost(self) -> Map<WordId, Suspect> {
+  unused_per_entry = @survey.unused.group_by(listed => listed.symbol_word)
+  excused_on_line = @uses_in_lost_ranges().group_by(used => used.line)
+  var suspects = Map<WordId, Suspect>()
+  for at, entry in @entries {
+    unused = unused_per_entry.get(entry) else continue
+    if unused.size < @survey.references_per_entry[entry] { continue }
+    for used in unused.flat_map(listed => excused_on_line.get(listed.line) else []) {
+      is_alike = slips.between(@comparison.spellings[entry], used.symbol) is not :unlike
+      if is_alike and @is_in_order_at(at, used.symbol) {
+        cause: Cause = if unused.size > 1 { :mistyped_entry } else { :entry_or_use }
+        suspects[entry] = Suspect { cause, word: entry }
+      }
+    }
+  }
+
+  suspects
+}
+
+// Those that were set aside, and those that a surviving part of their entry has.
+fn Sorter.uses_in_lost_ranges(self) -> List<Reference> {
+  var uses = @typed.set_aside
+    .filter(each => each.side is :index)
+    .map(each => facts.reference(each.symbol, each.number))
+  for fact in @comparison.facts {
+    if fact is some(:used(used))
+        and @typed.lost_symbols.any(page => page.has(used.symbol, @typed.layout)) {
+      uses.push(used)
+    }
+  }
+
+  uses
+}
+
+// Whether the symbol could take the place of the entry at this position.
+fn Sorter.is_in_order_at(self, at: Int, symbol: Str) -> Bool {
+  layout = @typed.layout
+  spellings = @comparison.spellings
+  not (@entries.get(at - 1) is some(above) and not layout.is_alphabetical(spellings[above], symbol))
+    and not (@entries.get(at + 1) is some(below)
+      and not layout.is_alphabetical(symbol, spellings[below]))
 }
 
 fn Sorter.suspect_of_unused(self, listed: Mention) -> Suspect {

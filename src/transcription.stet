@@ -36,6 +36,7 @@ pub data SetAside { side: Side, page: Text, symbol: Text, number: Text }
 pub data Transcription {
   layout: Layout,
   lost_lines: List<LostLines>,
+  lost_symbols: List<LostSymbols>,
   unnumbered_rows: Int,
   words: List<Word> = [],
   links: List<Link> = [],
@@ -145,6 +146,7 @@ pub fn Transcription.new(listing: Listing, index: Index) -> Transcription {
   var typed = Transcription {
     layout: listing.layout,
     lost_lines: listing.lost,
+    lost_symbols: index.lost,
     unnumbered_rows: listing.unnumbered_rows,
   }
 

@@ -32,6 +32,8 @@ table cause_reason(cause: Cause) -> Str {
   :dropped_line   => "The index refers to lines that would be here, so they may have been skipped."
   :dropped_use    => "A symbol may be missing here, or typed outside its columns or in a comment."
   :stray_word     => "This word is on no other line, and has no entry in the index."
+  :entry_or_use   => "The listing has a similar symbol on this line, in a lost page's range."
+  :mistyped_entry => "The listing has a similar symbol on its lines, in a lost page's range."
   :dropped_number => "A number may have been left out of this entry."
   :dropped_entry  => "An entry may be missing near here. If the paper has none, [ignore] the name."
   :no_such_line   => "The listing has no such line."
