@@ -1,0 +1,23 @@
+#!/bin/sh
+set -eu
+# Checks files that disagree almost everywhere. Each takes seconds, unless the search compares every
+# disagreement with every other.
+
+# Checks 50,000 lines. The arguments are awk expressions, for the number and the symbol of the nth
+# line as the listing has them, and then as the index does.
+check() {
+  awk 'BEGIN {
+    print "[columns number 1-6 label 8-15 operation 17-20 operand 22-50]\n[page 1]" > "listing"
+    print "[page 2]" > "index"
+    for (n = 1; n <= 50000; n++) {
+      printf "%06d          ADD  %s\n", '"$1, $2"' > "listing"
+      print '"$4, $3"' > "index"
+    }
+  }'
+  code=0
+  timeout 60 "$PROGRAM" listing index > out || code=$?
+  [ "$code" = 1 ] || { echo "$*: expected exit code 1 within a minute, but got $code"; exit 1; }
+}
+
+# One symbol is on every line, and the index is one line out.
+check 'n * 2' '"R1"' 'n * 2 + 1' '"R1"'
