@@ -9,6 +9,10 @@ import ./transcription { Role, Transcription, WordId }
 // A typist who loses count soon notices, and looking further ahead from every break would be slow.
 const longest_misnumbered_run = 20
 
+// How many disagreements of the same line or symbol each one is tried with. Only files that are
+// hopelessly apart have more, and trying every pair would take minutes.
+const max_partners = 40
+
 type Proposer {
   typed: read Transcription,
   comparison: read Comparison,
@@ -73,7 +77,7 @@ fn Proposer.add_if_alike(edit self, word: WordId, spelling: Str) {
 // A word in the listing may be a symbol that the index has on that line, a register or a constant.
 fn Proposer.respell_uses(edit self) {
   for used in copy @unlisted {
-    for listed in @survey.listed_on_line.get(used.line) else [] {
+    for listed in (@survey.listed_on_line.get(used.line) else []).first_items(max_partners) {
       // With no other suspect on the line, even an unlike word may have been typed in its place.
       if @survey.unlisted_per_line[used.line] == 1 and @comparison.is_broken(listed.link) {
         @add([(used.symbol_word, listed.symbol)])
@@ -96,7 +100,7 @@ fn Proposer.respell_constants(edit self) {
     if link.kind is not :used or @comparison.facts[id] is not none { continue }
     constant =
       facts.reference(@comparison.spellings[link.first], @comparison.spellings[link.second])
-    for listed in unused_on_line.get(constant.line) else [] {
+    for listed in (unused_on_line.get(constant.line) else []).first_items(max_partners) {
       if slips.between(constant.symbol, listed.symbol) is :lookalikes(_) {
         @add([(link.first, listed.symbol)])
       }
@@ -109,7 +113,7 @@ fn Proposer.respell_entries(edit self) {
   unlisted_on_line = @unlisted.group_by(used => used.line)
   var votes = Map<(WordId, Text), Int>()
   for listed in @survey.unused {
-    for used in unlisted_on_line.get(listed.line) else [] {
+    for used in (unlisted_on_line.get(listed.line) else []).first_items(max_partners) {
       votes.increment((listed.symbol_word, used.symbol))
     }
   }
@@ -123,13 +127,22 @@ fn Proposer.respell_entries(edit self) {
 fn Proposer.renumber_references(edit self) {
   unlisted_by_symbol = @unlisted.group_by(used => used.symbol)
   unused_by_symbol = @survey.unused.group_by(listed => listed.symbol)
+  var passed = Map<Text, Int>()
   for listed in @survey.unused {
-    for used in unlisted_by_symbol.get(listed.symbol) else [] {
+    unlisted = unlisted_by_symbol.get(listed.symbol) else continue
+    unused_count = unused_by_symbol[listed.symbol].size
+
+    // Both files have a symbol's lines in order, so the use is about as far along as the reference.
+    edit position = passed.get_or_insert(listed.symbol, 0)
+    middle = position * unlisted.size / unused_count
+    position += 1
+    start = (middle - max_partners / 2).clamp(0, max(unlisted.size - max_partners, 0))
+    for used in unlisted[start..].first_items(max_partners) {
       if used.line.parse_digits(10) is some(line) {
         spelling = line.zero_pad(@reference_width)
 
         // With no other suspect for the symbol, the two numbers needn't be alike.
-        if unlisted_by_symbol[used.symbol].size == 1 and unused_by_symbol[used.symbol].size == 1 {
+        if unlisted.size == 1 and unused_count == 1 {
           @add([(listed.number_word, spelling)])
         } else {
           @add_if_alike(listed.number_word, spelling)

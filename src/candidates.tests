@@ -36,3 +36,18 @@ test "lines are renumbered from their neighbors" {
   expect proposals(mistyped([("0023 TEMP2", "9999 TEMP2")])).has("9999>0023")
   expect proposals(mistyped([("0015", "0045"), ("0016", "0046")])).has("0045>0015 0046>0016")
 }
+
+test "each of a symbol's many mistyped numbers is still tried with its own line" {
+  var typed = Typed {
+    listing: "[columns number 1-4 label 6-11 operation 13-16 operand 18-40]\n[page 1]",
+    index: "[page 2]\nA",
+  }
+
+  for line in 1000..1500 {
+    typed.listing.add("\n{line}        ADD  A")
+    typed.index.add(" I{"{line}"[1..]}")
+  }
+
+  proposed = Set.of(proposals(typed))
+  expect every line in 1000..1500 { proposed.has("I{"{line}"[1..]}>{line}") }
+}
