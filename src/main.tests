@@ -276,6 +276,11 @@ test "it makes no difference what kind of space is typed" (recipe: Recipe) {
   expect report_on(respaced) == report_on(typed)
 }
 
+test "a form feed at the top of a page takes up no column" {
+  expect outcome_of(mistyped([("START  11*", "\u{c}START  11*")])).is_clean
+  expect outcome_of(mistyped([("0015", "\u{c}0015")])).is_clean
+}
+
 test "an indented page break or lost page still counts" {
   expect report_on(mistyped([("[page 2]", "     [page 2]"), ("DIV  COUNT", "DIV  C0UNT")]))
     .contains("listing page 2, line 0016, row 2 of the page")
