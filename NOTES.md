@@ -25,7 +25,7 @@ SPEC.md is a short brief, so these were decided without the owner.
 - Symbols aren't read from the operation's columns. The operation is the first word in them, so `REM THE TOTAL` is prose even if `THE` begins there.
 - A comment line's mark is the first thing in its row, after a number on the left, or from the label's columns on. If the comment runs over the number's columns, the row is passed over.
 - A quote that's listed in `[alphabet]` is a part of its word, as in `A'`. The rule for quotes still says where the operand ends.
-- Symbols match only if their case does, but the index's order ignores case. Leading zeros in numbers don't matter. In the listing, tabs stop every 8 columns. In both files, any other kind of space, such as a no-break one, is a blank.
+- Symbols match only if their case does, but the index's order ignores case. Leading zeros in numbers don't matter. In the listing, tabs stop every 8 columns. In both files, a form feed is left out, and any other kind of space, such as a no-break one, is a blank.
 - An entry or a number may be repeated in the index.
 - A definition is exempt from the order of its entry's numbers. A mark that stands alone is for the number before it on its row, or else the one after it.
 - Readings that only work together are one suggestion. If the two files are equally likely to be wrong, the report says so and gives both places.
