@@ -172,13 +172,16 @@ fn Transcription.add_listing(edit self, listing: Listing, index: Index) {
   number_width = @layout.fields.map(fields => fields.number.end - fields.number.start)
   var previous: WordId? = none
   for at, line in listing.lines {
+    invariant @is_sound(listing, index)
+
     @add_lost_ends(at, edit previous)
+    prove @is_sound(listing, index)
     head = @add_head(line.number, :line_number, line.place, line.number_column, number_width)
+    prove @is_sound(listing, index)
     @chain(:line_order, edit previous, head)
+    prove @is_sound(listing, index)
     if line.is_misaligned { @misaligned_lines.put(head) }
     for word in line.words {
-      invariant @is_sound(listing, index)
-
       if word.is_label and @layout.definitions is :unlisted { continue }
       @add_use(word, line, head, listed, listing, index)
     }
