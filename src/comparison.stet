@@ -60,6 +60,7 @@ pub spec fn is_improvement(before: [Fact?], after: [Fact?]) -> Bool {
 
 pub fn Comparison.new(typed: Transcription) -> Comparison {
   claim result.links == typed.links and result.spellings == typed.words.map(word => word.text)
+  claim result.layout == typed.layout
 
   spellings = typed.words.map(word => word.text)
   facts = typed.links.map(link => {

@@ -91,10 +91,12 @@ spec fn is_in_range(symbol: Str, page: LostSymbols, layout: Layout) -> Bool {
     and if page.last is some(last) { layout.is_alphabetical(symbol, last) }
 }
 
-// Whether the listing has this word in the code of the line at its place.
-spec fn is_in_code(word: Word, lines: [Line]) -> Bool {
+// Whether the listing has this word in the code of the line at its place, which has this number.
+spec fn is_in_code(word: Word, number: Str, lines: [Line]) -> Bool {
   any line in lines {
-    line.place == word.place and any each in line.words { each.text == word.text }
+    line.place == word.place
+      and line.number == number
+      and any each in line.words { each.text == word.text }
   }
 }
 
@@ -116,7 +118,8 @@ spec fn is_listed(reference: Reference, index: Index, pages: [LostLines]) -> Boo
 spec fn is_fair_use(link: Link, words: [Word], listing: Listing, index: Index) -> Bool {
   word = words.get(link.first) else return false
   number = words.get(link.second) else return false
-  is_in_code(word, listing.lines) and not needs_lost_page(word.text, number.text, listing, index)
+  is_in_code(word, number.text, listing.lines)
+    and not needs_lost_page(word.text, number.text, listing, index)
 }
 
 spec fn has_only_fair_uses(links: [Link], words: [Word], listing: Listing, index: Index) -> Bool {
@@ -140,7 +143,8 @@ pub fn Transcription.new(listing: Listing, index: Index) -> Transcription {
   // Nothing is set aside but what a lost page held, since that would hide mistakes.
   claim has_only_lost(result.set_aside, listing, index)
 
-  // Each use that's compared was read from its line's code, and needs no lost page of the index.
+  // Each use that's compared was read from the code of the line whose number it's given, and needs
+  // no lost page of the index.
   claim has_only_fair_uses(result.links, result.words, listing, index)
 
   var typed = Transcription {
