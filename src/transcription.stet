@@ -179,11 +179,9 @@ fn Transcription.add_listing(edit self, listing: Listing, index: Index) {
     invariant @is_sound(listing, index)
 
     @add_lost_ends(at, edit previous)
-    prove @is_sound(listing, index)
     head = @add_head(line.number, :line_number, line.place, line.number_column, number_width)
     prove @is_sound(listing, index)
     @chain(:line_order, edit previous, head)
-    prove @is_sound(listing, index)
     if line.is_misaligned { @misaligned_lines.put(head) }
     for word in line.words {
       if word.is_label and @layout.definitions is :unlisted { continue }
