@@ -9,6 +9,10 @@ SPEC.md is a short brief, so these were decided without the owner.
 - **How is a lost page declared?** With the lines that it held. Inferring them from the neighboring pages would let one mistyped number turn lost references into blame.
 - **Should a lone quote protect the character after it?** It opens nothing, so no. In `#' ,CHAR` the blank ends the operand, and in `#';,CHAR` a `;` that's a comment mark does, so `CHAR` is missed. In `#"+A`, `A` is a use. Those faithful lines get a complaint.
 - **Does a `[comment]` mark count to the left of the label?** Yes, since README.md says anywhere. So a listing whose addresses or object code contain that character, as in `0200/`, has those rows read as comments.
+- **Is a word that runs outside its columns a mistake in itself?** No, since some assemblers cut long names short. So `BUFFERR` in a label of 6 columns passes as `BUFFER`. The alternative is to report every such line.
+- **Should an unnumbered continuation row count for the line above?** It doesn't, since it can't be told from a heading or a line that lost its number. Its symbols aren't read, so a faithful one gets a complaint.
+- **Is `*-TABLE` with no label or operation a comment line?** Yes, since the mark is the first thing after the number. A faithful line like that gets a complaint. The alternative is to allow the mark only up to the label's first column.
+- **Is a faded symbol such as `?OUNT` a reference into a lost page of the index?** Only if it sorts into the lost range with `?` after the alphabet. Otherwise it's reported, since nearly any symbol could be on a lost page if its first letter is unknown.
 - **Does a correction move the comment?** A reading is judged as if the rest of its row kept its meaning, which it does if the comment stays in its columns. If a longer or shorter word shifts the quote of a comment's `USER'S` into the operand's very last column, a lone quote before it pairs with it, which is the limit on quotes in README.md.
 
 ## Rules that must always hold
@@ -20,10 +24,10 @@ SPEC.md is a short brief, so these were decided without the owner.
 6. The volunteers' files are never changed.
 
 ## Other rules that a user would notice
-- A row with no line number is passed over, and the report counts such rows. So an unnumbered continuation's symbols aren't read.
+- A row with no line number is passed over, and the report counts such rows.
 - A `[page]`, `[lost]` or `[note]` line may be indented. Any other indented row is the paper's, even in brackets.
 - Symbols aren't read from the operation's columns. The operation is the first word in them, so `REM THE TOTAL` is prose even if `THE` begins there.
-- A comment line's mark is the first thing in its row, after a number on the left, or from the label's columns on. If the comment runs over the number's columns, the row is passed over.
+- A comment line's mark is the first thing in its row, after a number on the left, or from the label's columns on. If the comment runs over a number's columns on the left, the row is passed over. On the right, what's in them is taken for its number.
 - A quote that's listed in `[alphabet]` is a part of its word, as in `A'`. The rule for quotes still says where the operand ends.
 - Symbols match only if their case does, but the index's order ignores case. Leading zeros in numbers don't matter. In the listing, tabs stop every 8 columns. In both files, a form feed is left out, and any other kind of space, such as a no-break one, is a blank.
 - An entry or a number may be repeated in the index.
@@ -34,6 +38,8 @@ SPEC.md is a short brief, so these were decided without the owner.
 - A reading never contains `?`, never makes a symbol or a line number too long for its columns, and never moves a number into a lost page.
 - A number such as `4?` is set aside if some digit would put it on a lost page. If it's really for a typed line, its entry is reported for lacking that line. One with a letter, such as `I4`, is always reported.
 - A use that's set aside isn't evidence for a reading. So a mistyped entry next to a lost page of the index is pointed to, but gets no suggestion. Nor does a word of the listing that's mistyped into a lost range.
+- With `[step any]`, a reference to a line that isn't there is put down to a skipped line, unless its symbol has a use that the index lacks.
+- If a line or a symbol has over 40 disagreements, some of their readings may be missed.
 - If the numbering breaks between two lost pages, the place to inspect is a `[lost]` line.
 - References that are set aside don't affect the exit code. A part of a page may be declared lost, in the middle of that page.
 - A listing with no numbered line, or an index with no entry, is refused.
