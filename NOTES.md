@@ -1,29 +1,25 @@
 # Notes
 
 ## Open questions
-SPEC.md is a short brief, so these were decided without the owner.
-
-- **Which printout?** None is named. The checker assumes an assembler listing in fixed columns, whose line numbers run on from page to page. A few settings describe the dialect. Numbers that start again on each page aren't supported.
-- **What is a disagreement?** A use that the index lacks, a reference that the listing lacks, and also a break in the line numbering, in the index's alphabetical order or in the order of an entry's numbers.
-- **Is a disagreement that changes its wording a new one?** Yes, which is the stricter choice. If reading the entry `C0UNT` as `COUNT` leaves its `77` unmatched, that reading isn't suggested unless the `77` can be mended along with it. The place is still reported.
-- **How is a lost page declared?** With the lines that it held. Inferring them from the neighboring pages would let one mistyped number turn lost references into blame.
-- **Should a lone quote protect the character after it?** It opens nothing, so no. In `#' ,CHAR` the blank ends the operand, and in `#';,CHAR` a `;` that's a comment mark does, so `CHAR` is missed. In `#"+A`, `A` is a use. Those faithful lines get a complaint.
-- **Does a `[comment]` mark count to the left of the label?** Yes, since README.md says anywhere. So a listing whose addresses or object code contain that character, as in `0200/`, has those rows read as comments.
-- **Is a word that runs outside its columns a mistake in itself?** No, since some assemblers cut long names short. So `BUFFERR` in a label of 6 columns passes as `BUFFER`. The alternative is to report every such line.
-- **Should an unnumbered continuation row count for the line above?** It doesn't, since it can't be told from a heading or a line that lost its number. Its symbols aren't read, so a faithful one gets a complaint.
-- **Is `*-TABLE` with no label or operation a comment line?** Yes, since the mark is the first thing after the number. A faithful line like that gets a complaint. The alternative is to allow the mark only up to the label's first column.
-- **Is a faded symbol such as `?OUNT` a reference into a lost page of the index?** Only if it sorts into the lost range with `?` after the alphabet. Otherwise it's reported, since nearly any symbol could be on a lost page if its first letter is unknown.
-- **Does a correction move the comment?** A reading is judged as if the rest of its row kept its meaning, which it does if the comment stays in its columns. If a longer or shorter word shifts the quote of a comment's `USER'S` into the operand's very last column, a lone quote before it pairs with it, which is the limit on quotes in README.md.
+None.
 
 ## Rules that must always hold
 1. A suggested reading removes at least one disagreement, and creates no other.
 2. Words in comments never count as symbol uses, within README.md's limit on quotes.
 3. References into a page declared lost are listed separately, and never blamed on a typist.
-4. No disagreement goes unreported, and a faithful transcription gets no complaint, within that same limit.
+4. No disagreement goes unreported. A faithful transcription gets no complaint, within README.md's limits: those on quotes, unnumbered continuation rows, `*-TABLE` with no label or operation, a `[comment]` mark in object code, and line numbers that start again on each page.
 5. Every finding names a page and a line to inspect.
 6. The volunteers' files are never changed.
 
 ## Other rules that a user would notice
+- The printout is an assembler listing in fixed columns, whose line numbers run on from page to page. The settings describe its dialect.
+- A disagreement is a use that the index lacks, a reference that the listing lacks, or a break in the line numbering, in the index's alphabetical order or in the order of an entry's numbers.
+- A disagreement that changes its wording is a new one. If reading the entry `C0UNT` as `COUNT` leaves its `77` unmatched, that reading isn't suggested unless the `77` can be mended along with it. The place is still reported.
+- A lost page is declared with the lines that it held. They're never inferred from its neighbors, since one mistyped number could then turn lost references into blame.
+- The rule for quotes is final, and a lone quote doesn't protect the character after it. In `#' ,CHAR` the blank ends the operand, and in `#';,CHAR` a `;` that's a comment mark does, so `CHAR` is missed. In `#"+A`, `A` is a use.
+- A word that runs outside its columns isn't a mistake in itself, since some assemblers cut long names short. So `BUFFERR` in a label of 6 columns passes as `BUFFER`.
+- A faded symbol such as `?OUNT` is reported, unless it sorts into a lost range of the index with `?` after the alphabet.
+- A reading is judged as if the rest of its row kept its meaning, which it does if the comment stays in its columns. If a longer or shorter word shifts the quote of a comment's `USER'S` into the operand's very last column, a lone quote before it pairs with it.
 - A row with no line number is passed over, and the report counts such rows.
 - A `[page]`, `[lost]` or `[note]` line may be indented. Any other indented row is the paper's, even in brackets.
 - Symbols aren't read from the operation's columns. The operation is the first word in them, so `REM THE TOTAL` is prose even if `THE` begins there.
