@@ -1,6 +1,9 @@
 // These tests run the real main on a simulated machine.
+import random
 import tasks
 import server/scenarios { CommandResult, run_command, start_command }
+import ./model { Contradiction, Printout, Spot }
+import ./pages
 import ./programs { Recipe }
 import ./reader
 import ./samples { Typed, mistyped }
@@ -404,8 +407,59 @@ fn outcome_of(typed: Typed) -> Outcome {
 
 fn report_on(typed: Typed) -> Text { outcome_of(typed).report }
 
+// The report, or else why there's none.
+fn answer_to(typed: Typed) -> Text {
+  report_on(typed) catch Unusable(problem) { "{problem}" }
+}
+
+// The files have to be refused just if the model finds a contradiction.
+fn check_refusal(printout: Printout) {
+  _ = outcome_of(typist.files(printout)) catch Unusable(problem) {
+    Contradiction { lost, typing } = printout.contradiction() else panic("refused: {problem}")
+    expect (problem.side is :index) == lost.is_index and problem.row == lost.row + 1
+    named = problem.message.split_in(ascii_set(" ,")).list()
+    expect typing.any(spot => named.has(printout.word(spot)))
+    return
+  }
+
+  expect printout.contradiction() is none
+}
+
+test "a [lost] line is refused by its row just if the typed pages contradict it" (recipe: Recipe) {
+  var printout = recipe.printout(), rng = random.new(recipe.seed)
+  for is_index in each([false].list(), [true].list(), [false, false, true, true].list()) {
+    pages.misdeclare(edit printout, is_index, edit rng)
+  }
+
+  check_refusal(printout)
+}
+
+test "a right [lost] line isn't refused, even if two of its neighbors are mistyped into it" (
+  recipe: Recipe,
+) {
+  faithful = Recipe { ..recipe, slips: 0, miscopied_rows: 0 }.printout()
+  for lost in faithful.spots(false, [:lost]) + faithful.spots(true, [:lost]) {
+    first = faithful.word(Spot { ..lost, column: 1 })
+    lowest = if faithful.dialect.has_own_alphabet { "$" } else { "0" }
+    inside = if lost.is_index { "{first}{lowest}" } else { first }
+    typed = faithful.spots(lost.is_index, [:line, :entry])
+    above = typed.filter(spot => spot.row < lost.row).last_items(2)
+    below = typed.filter(spot => spot.row > lost.row).first_items(2)
+    for side in [above, below] {
+      var printout = copy faithful
+      for spot in side { printout.word(spot) = inside }
+      _ = typist.files(printout).transcription()
+    }
+  }
+}
+
 test "the report says what the model does, whatever is mistyped" (recipe: Recipe) {
   printout = recipe.printout()
+  if printout.contradiction() is not none {
+    check_refusal(printout)
+    return
+  }
+
   outcome = outcome_of(typist.files(printout))
   expect outcome.is_clean == printout.disagreements().is_empty()
   reader.check_report(outcome.report, printout)
@@ -419,7 +473,7 @@ test "it makes no difference what kind of space is typed" (recipe: Recipe) {
     index: typed.index.replace(" ", space),
   }
 
-  expect report_on(respaced) == report_on(typed)
+  expect answer_to(respaced) == answer_to(typed)
 }
 
 test "a form feed at the top of a page takes up no column" {
@@ -447,7 +501,7 @@ test "it makes no difference how far a page, a loss or a note is indented" (
   }
 
   // The report may quote a [lost] line.
-  expect report_on(indented).replace("| {indent}[lost ", "| [lost ") == report_on(typed)
+  expect answer_to(indented).replace("| {indent}[lost ", "| [lost ") == answer_to(typed)
 }
 
 test "a joint suggestion says where each of its words is" {

@@ -91,6 +91,44 @@ fn Printout.lost_page_with(self, symbol: Str) -> Text? {
   none
 }
 
+// A [lost] line, and all the lines or entries that contradict it.
+pub data Contradiction { lost: Spot, typing: List<Spot> }
+
+// The listing's first, or else the index's.
+pub fn Printout.contradiction(self) -> Contradiction? {
+  (@spots(false, [:lost]) + @spots(true, [:lost]))
+    .map(lost => Contradiction { lost, typing: @typing_against(lost) })
+    .first_where(each => not each.typing.is_empty())
+}
+
+fn Printout.typing_against(self, lost: Spot) -> List<Spot> {
+  typed = @spots(lost.is_index, [:line, :entry])
+  above = typed.filter(spot => spot.row < lost.row).reversed()
+  below = typed.filter(spot => spot.row > lost.row)
+  var found = List<Spot>()
+  for (column, side) in [(1, above), (2, below)] {
+    if @word(Spot { ..lost, column }).is_empty() { found.extend(side) }
+    if side.size >= 3 and side[..3].all(spot => @is_inside(@word(spot), lost)) {
+      found.extend(side[..3])
+    }
+  }
+
+  found
+}
+
+// Whether this line number or symbol is inside the range of that [lost] line.
+pub fn Printout.is_inside(self, word: Str, lost: Spot) -> Bool {
+  [_, first, last] = @rows(lost.is_index)[lost.row].words[..] else panic("this isn't a [lost] line")
+  if lost.is_index {
+    rank = @dialect.rank(word)
+    return (first.is_empty() or @dialect.rank(first) < rank)
+      and (last.is_empty() or rank < @dialect.rank(last))
+  }
+
+  line = word.to_int() else return false
+  first.to_int() is some(start) and start <= line <= (last.to_int() else line)
+}
+
 // A symbol and a line number that one of the files puts together.
 pub data Reference { symbol: Text, number: Text, symbol_at: Spot, number_at: Spot }
 

@@ -58,6 +58,30 @@ pub fn lose(edit printout: Printout, is_index: Bool, edit rng: Rng) {
 
 fn symbol_at(spot: Spot?, printout: Printout) -> Text { printout.head_of(spot else return "") }
 
+// Adds a [lost] line anywhere, with ends that are typed nearby or left open.
+pub fn misdeclare(edit printout: Printout, is_index: Bool, edit rng: Rng) {
+  rows = printout.rows(is_index)
+  typed = printout.spots(is_index, [:line, :entry])
+  before = rng.below(typed.size + 1)
+  at = typed.get(before)?.row else rows.size
+  nearby = typed[max(before - 5, 0)..min(before + 5, typed.size)]
+    .map(spot => printout.word(spot))
+    .filter(word => is_index or word.to_int() is not none)
+    .sorted_by(word => if is_index {
+      printout.dialect.rank(word)
+    } else {
+      [word].filter_map(each => each.to_int())
+    })
+
+  if nearby.is_empty() { return }
+
+  start = rng.below(nearby.size)
+  first = if is_index and rng.below(6) == 0 { "" } else { nearby[start] }
+  last = if rng.below(6) == 0 { "" } else { nearby[rng.between(start, nearby.size - 1)] }
+  name = rows[..at].last_where(row => row.kind is :page)?.words[0] else "1"
+  printout.rows(is_index).insert(at, Row { kind: :lost, words: [name, first, last] })
+}
+
 // Adds a note, a blank row or a row with no line number, which mustn't change what's found.
 pub fn add_filler(edit printout: Printout, edit rng: Rng) {
   is_index = rng.below(2) == 0

@@ -5,6 +5,7 @@ import ./dialect { Dialect }
 import ./findings
 import ./model { Printout, Spot }
 import ./pages
+import ./paper { Unusable }
 import ./programs { Recipe }
 import ./transcription { LinkId, Transcription, WordId }
 import ./typist
@@ -45,6 +46,11 @@ fn names_in(printout: Printout) -> List<Text> {
 }
 
 fn check_rules(printout: Printout) {
+  if printout.contradiction() is not none {
+    expect transcribe(printout) fails Unusable { .. }
+    return
+  }
+
   typed = transcribe(printout)
   found = findings.find(typed, Comparison(typed))
 
