@@ -10,6 +10,8 @@ None.
 4. No disagreement goes unreported. A faithful transcription gets no complaint, within README.md's limits: those on quotes, unnumbered continuation rows, `*-TABLE` with no label or operation, a `[comment]` mark in object code, and line numbers that start again on each page.
 5. Every finding names a page and a line to inspect.
 6. The volunteers' files are never changed.
+7. A `[lost]` line that the typed pages contradict is refused by its row, and no typist is blamed for it.
+8. A right `[lost]` line, in its right place, is never refused because one or two words are mistyped.
 
 ## Other rules that a user would notice
 - The printout is an assembler listing in fixed columns, whose line numbers run on from page to page. The settings describe its dialect.
@@ -38,4 +40,6 @@ None.
 - If a line or a symbol has over 40 disagreements, some of their readings may be missed.
 - If the numbering breaks between two lost pages, the place to inspect is a `[lost]` line.
 - References that are set aside don't affect the exit code. A part of a page may be declared lost, in the middle of that page.
+- A row counts as a numbered line whatever is in its number's columns. So a heading that's typed there contradicts an open `[lost]` line above it.
+- A file's other faults are named ahead of a `[lost]` line that it contradicts, and all of the listing's ahead of the index's.
 - A listing with no numbered line, or an index with no entry, is refused.

@@ -37,7 +37,40 @@ pub fn parse(text: Str, layout: Layout) -> Index {
 
   if index.entries.is_empty() { fail unusable(none, "there are no entries to compare with") }
 
+  for page in index.lost { check_lost(page, index.entries, layout) }
+
   index
+}
+
+// Refuses a [lost] line that the typed entries contradict.
+fn check_lost(page: LostSymbols, entries: [Entry], layout: Layout) {
+  if page.first.is_empty() and entries.get(page.entries_before - 1) is some(entry) {
+    fail beyond_open_end(page, entry, "before")
+  }
+
+  if page.last is none and entries.get(page.entries_before) is some(entry) {
+    fail beyond_open_end(page, entry, "after")
+  }
+
+  inside = lost.neighbors_inside(
+    entries,
+    page.entries_before,
+    entry => page.is_around(entry.symbol, layout),
+  ) else return
+  fail unusable(
+    page.row,
+    "this range takes in the typed entries {inside.map(entry => entry.symbol).join(", ")}. "
+      + "Give the entries just before and after the lost page",
+  )
+}
+
+fn beyond_open_end(page: LostSymbols, entry: Entry, side: Str) -> Unusable {
+  unusable(
+    page.row,
+    "this range is left open, but the entry {entry.symbol} comes {side} it, "
+      + "in row {entry.place.row}. Give the entry just {side} the lost page, "
+      + "or move this to where the page would be",
+  )
 }
 
 fn is_indented(typed: Str) -> Bool { separators.has(typed[0]) }
@@ -59,7 +92,7 @@ fn Index.add_lost(edit self, row: Int, words: [Str], layout: Layout) {
   }
 
   @lost.push(
-    lost.parse_symbols(words[1..], layout) else fail unusable(
+    lost.parse_symbols(words[1..], row, @entries.size, layout) else fail unusable(
       row,
       "expected a page and its range of symbols, as in [lost 9 COUNT-LOOP] or "
         + "[lost 9 END-JOB - LOOP]",

@@ -46,7 +46,29 @@ pub fn parse(text: Str) -> Listing {
     fail unusable(none, "no row has a line number in its columns")
   }
 
+  for page in listing.lost { check_lost(page, listing.lines) }
+
   listing
+}
+
+// Refuses a [lost] line that the typed lines contradict.
+fn check_lost(page: LostLines, lines: [Line]) {
+  if page.last is none and lines.get(page.lines_before) is some(line) {
+    fail unusable(
+      page.place.row,
+      "this range runs to the end, but line {line.number} comes after it, "
+        + "in row {line.place.row}. Give the lost page's last line, "
+        + "or move this to where the page would be",
+    )
+  }
+
+  inside =
+    lost.neighbors_inside(lines, page.lines_before, line => page.is_around(line.number)) else return
+  fail unusable(
+    page.place.row,
+    "this range takes in the typed lines {inside.map(line => line.number).join(", ")}. "
+      + "Give just the lost page's first and last line",
+  )
 }
 
 fn Listing.apply_setting(edit self, row: Int, words: [Str]) {

@@ -6,7 +6,11 @@ import ./paper { Place }
 // `lines_before` is how many typed lines come before the page.
 pub data LostLines { place: Place, first: Int, last: Int?, lines_before: Int }
 
-pub data LostSymbols { page: Text, first: Text, last: Text? }
+// `first` is empty if that end is open.
+pub data LostSymbols { page: Text, row: Int, first: Text, last: Text?, entries_before: Int }
+
+// It takes this many neighbors to contradict a range, since one or two may be mistyped themselves.
+const witnesses = 3
 
 // `words` are those that follow "lost".
 pub fn parse_lines(words: [Str], row: Int, lines_before: Int) -> LostLines? {
@@ -18,11 +22,18 @@ pub fn parse_lines(words: [Str], row: Int, lines_before: Int) -> LostLines? {
   LostLines { place: Place { side: :listing, page, position: 0, row }, first, last, lines_before }
 }
 
-pub fn parse_symbols(words: [Str], layout: Layout) -> LostSymbols? {
+pub fn parse_symbols(words: [Str], row: Int, entries_before: Int, layout: Layout) -> LostSymbols? {
   page = try words.first()
   (first, last) = try symbol_ends(words[1..])
-  if last.is_empty() { return LostSymbols { page, first, last: none } }
-  if layout.is_alphabetical(first, last) { LostSymbols { page, first, last } } else { none }
+  if last.is_empty() {
+    return LostSymbols { page, row, first, last: none, entries_before }
+  }
+
+  if layout.is_alphabetical(first, last) {
+    LostSymbols { page, row, first, last, entries_before }
+  } else {
+    none
+  }
 }
 
 // If a symbol has a hyphen of its own, only blanks can show which one divides the range.
@@ -60,4 +71,27 @@ fn highest_line(number: Str) -> Int? { number.replace("?", "9").parse_digits(10)
 pub fn LostSymbols.has(self, symbol: Str, layout: Layout) -> Bool {
   if @last is some(last) and not layout.is_alphabetical(symbol, last) { return false }
   layout.is_alphabetical(@first, symbol)
+}
+
+// Unlike `has`, this gives a ? no benefit of the doubt.
+pub fn LostLines.is_around(self, number: Str) -> Bool {
+  // Digits that are too many for an Int are beyond any end that can be given.
+  line = number.parse_digits(10) else return @last is none and number.bytes.all(c => c.is_digit())
+  @first <= line <= (@last else line)
+}
+
+// Unlike `has`, this leaves out the ends, which are the entries that survived.
+pub fn LostSymbols.is_around(self, symbol: Str, layout: Layout) -> Bool {
+  if @last is some(last) and layout.is_alphabetical(last, symbol) { return false }
+  @first.is_empty() or not layout.is_alphabetical(symbol, @first)
+}
+
+// The nearest lines or entries on one side of a [lost] line, if they're all inside its range.
+// `before` is how many come before it.
+pub fn neighbors_inside<T>(typed: [T], before: Int, is_inside: fn(T) -> Bool) -> [T]? {
+  for start in [before - witnesses, before] {
+    if typed.slice(start, start + witnesses) is some(side) and side.all(is_inside) { return side }
+  }
+
+  none
 }

@@ -84,7 +84,7 @@ test "a range is read with the ends that were typed, or else refused" (
   [first, last] = [first_parts, last_parts].map(parts => parts.map(part => part.name).join("-"))[..]
     else panic("there are two ends")
   range = if is_spaced { "{first} - {last}" } else { "{first}-{last}" }
-  if parse_symbols("9 {range}".words().list(), Layout {}) is some(lost) {
+  if parse_symbols("9 {range}".words().list(), 1, 0, Layout {}) is some(lost) {
     expect (lost.first, lost.last else "") == (first, last)
   } else {
     is_backward = not last.is_empty() and not Layout {}.is_alphabetical(first, last)
@@ -106,4 +106,47 @@ test "a declaration that makes no sense is refused" {
   )
 
   expect outcome(Typed {}.without_page(page, declaration)) fails Unusable { .. }
+}
+
+// Why the files are refused, or "" if they aren't.
+fn refusal(typed: Typed) -> Text {
+  _ = typed.transcription() catch Unusable(problem) {
+    return "{problem.side.name}:{problem.row else 0}: {problem.message}"
+  }
+
+  ""
+}
+
+test "a refusal names the typing that contradicts the range, and says what to correct" {
+  expect refusal(Typed {}.without_page(2, "[lost 2 15-]"))
+    == "listing:8: this range runs to the end, but line 0019 comes after it, in row 10. "
+      + "Give the lost page's last line, or move this to where the page would be"
+  expect refusal(Typed {}.without_page(2, "[lost 2 15-180]"))
+    == "listing:8: this range takes in the typed lines 0019, 0020, 0021. "
+      + "Give just the lost page's first and last line"
+  expect refusal(Typed {}.without_page(5, "[lost 5 -OUT]"))
+    == "index:5: this range is left open, but the entry OUT comes before it, in row 4. "
+      + "Give the entry just before the lost page, or move this to where the page would be"
+  expect refusal(Typed {}.without_page(4, "[lost 4 A-]"))
+    == "index:1: this range is left open, but the entry START comes after it, in row 3. "
+      + "Give the entry just after the lost page, or move this to where the page would be"
+  expect refusal(Typed {}.without_page(4, "[lost 4 -Z]"))
+    == "index:1: this range takes in the typed entries START, TABLE, TEMP1. "
+      + "Give the entries just before and after the lost page"
+}
+
+test "a line is only inside a range if its number is all digits" {
+  expect refusal(mistyped([("0020", "002?")]).without_page(2, "[lost 2 15-180]")) == ""
+
+  rows = "{"9".repeat(20)}\n".repeat(3)
+  start = "[columns number 1-20 label 22-25 operation 27-29 operand 31-40]\n[page 1]\n{rows}"
+  expect refusal(Typed { listing: "{start}[lost 2 7-]" }).starts_with("listing:6: ")
+  expect refusal(Typed { listing: "{start}[lost 2 7-9]" }) == ""
+}
+
+test "an entry at an end of a range isn't inside it, whatever its case" {
+  expect refusal(Typed {}.without_page(4, "[lost 4 -temp1]")) == ""
+  expect refusal(Typed {}.without_page(4, "[lost 4 -temp2]")).starts_with("index:1: ")
+  expect refusal(Typed {}.without_page(5, "[lost 5 count-]")) == ""
+  expect refusal(Typed {}.without_page(5, "[lost 5 coun-]")).starts_with("index:5: ")
 }
