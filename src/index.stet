@@ -15,7 +15,23 @@ pub data Entry { place: Place, symbol: Text, numbers: List<Number> }
 
 pub data Index { entries: List<Entry> = [], lost: List<LostSymbols> = [] }
 
+spec fn has_entry_beyond(page: LostSymbols, entries: [Entry]) -> Bool {
+  (page.first.is_empty() and 0 < page.entries_before <= entries.size)
+    or (page.last is none and 0 <= page.entries_before < entries.size)
+}
+
+spec fn is_contradicted(page: LostSymbols, entries: [Entry], layout: Layout) -> Bool {
+  has_entry_beyond(page, entries) or any start in [page.entries_before - 3, page.entries_before] {
+    0 <= start <= entries.size - 3
+      and every at in start..start + 3 { page.is_around(entries[at].symbol, layout) }
+  }
+}
+
 pub fn parse(text: Str, layout: Layout) -> Index {
+  claim if succeeds {
+    every page in result.lost { not is_contradicted(page, result.entries, layout) }
+  }
+
   var index = Index {}, is_in_entry = false
   for row in paper.rows(:index, text) {
     match row {
@@ -44,6 +60,14 @@ pub fn parse(text: Str, layout: Layout) -> Index {
 
 // Refuses a [lost] line that the typed entries contradict.
 fn check_lost(page: LostSymbols, entries: [Entry], layout: Layout) {
+  claim fails == is_contradicted(page, entries, layout)
+
+  // A right range has no entry inside it, and two slips can put only two there.
+  claim if entries.count(entry => page.is_around(entry.symbol, layout)) <= 2
+      and not has_entry_beyond(page, entries) {
+    succeeds
+  }
+
   if page.first.is_empty() and entries.get(page.entries_before - 1) is some(entry) {
     fail beyond_open_end(page, entry, "before")
   }

@@ -28,9 +28,24 @@ spec fn has_only_code(line: Line, text: Str, layout: Layout) -> Bool {
   }
 }
 
+spec fn has_line_beyond(page: LostLines, lines: [Line]) -> Bool {
+  page.last is none and 0 <= page.lines_before < lines.size
+}
+
+spec fn is_contradicted(page: LostLines, lines: [Line]) -> Bool {
+  has_line_beyond(page, lines) or any start in [page.lines_before - 3, page.lines_before] {
+    0 <= start <= lines.size - 3
+      and every at in start..start + 3 { page.is_around(lines[at].number) }
+  }
+}
+
 pub fn parse(text: Str) -> Listing {
   claim if succeeds {
     every line in result.lines { has_only_code(line, text, result.layout) }
+  }
+
+  claim if succeeds {
+    every page in result.lost { not is_contradicted(page, result.lines) }
   }
 
   var listing = Listing {}
@@ -53,6 +68,14 @@ pub fn parse(text: Str) -> Listing {
 
 // Refuses a [lost] line that the typed lines contradict.
 fn check_lost(page: LostLines, lines: [Line]) {
+  claim fails == is_contradicted(page, lines)
+
+  // A right range has no line inside it, and two slips can put only two there.
+  claim if lines.count(line => page.is_around(line.number)) <= 2
+      and not has_line_beyond(page, lines) {
+    succeeds
+  }
+
   if page.last is none and lines.get(page.lines_before) is some(line) {
     fail unusable(
       page.place.row,

@@ -89,6 +89,8 @@ pub fn LostSymbols.is_around(self, symbol: Str, layout: Layout) -> Bool {
 // The nearest lines or entries on one side of a [lost] line, if they're all inside its range.
 // `before` is how many come before it.
 pub fn neighbors_inside<T>(typed: [T], before: Int, is_inside: fn(T) -> Bool) -> [T]? {
+  claim result is none or typed.count(is_inside) >= 3
+
   for start in [before - witnesses, before] {
     if typed.slice(start, start + witnesses) is some(side) and side.all(is_inside) { return side }
   }
