@@ -1,7 +1,7 @@
 # Notes
 
 ## Open questions
-None.
+- A checked line's number may be inside a lost range of the listing, so that the index's reference to it is set aside and its use disagrees. The ticket on marks would move that disagreement to the entry, and blame the index for lacking a reference into a lost page that it has. Rule 3 forbids that, so it moves to the `[lost]` line, with the entry under `Or else:`. Is that what you want?
 
 ## Rules that must always hold
 1. A suggested reading removes at least one disagreement, and creates no other.
@@ -12,6 +12,8 @@ None.
 6. The volunteers' files are never changed.
 7. A `[lost]` line that the typed pages contradict is refused by its row, and no typist is blamed for it.
 8. A right `[lost]` line, in its right place, is never refused because one or two words are mistyped.
+9. A checked line or entry is never given as a place to inspect, and no suggestion changes it.
+10. Marks hide nothing: every disagreement is printed once, and is in a finding unless all of its places are checked.
 
 ## Other rules that a user would notice
 - The printout is an assembler listing in fixed columns, whose line numbers run on from page to page. The settings describe its dialect.
@@ -23,14 +25,14 @@ None.
 - A faded symbol such as `?OUNT` is reported, unless it sorts into a lost range of the index with `?` after the alphabet.
 - A reading is judged as if the rest of its row kept its meaning, which it does if the comment stays in its columns. If a longer or shorter word shifts the quote of a comment's `USER'S` into the operand's very last column, a lone quote before it pairs with it.
 - A row with no line number is passed over, and the report counts such rows.
-- A `[page]`, `[lost]` or `[note]` line may be indented. Any other indented row is the paper's, even in brackets.
+- A `[page]`, `[lost]`, `[note]` or `[checked]` line may be indented. Any other indented row is the paper's, even in brackets.
 - Symbols aren't read from the operation's columns. The operation is the first word in them, so `REM THE TOTAL` is prose even if `THE` begins there.
 - A comment line's mark is the first thing in its row, after a number on the left, or from the label's columns on. If the comment runs over a number's columns on the left, the row is passed over. On the right, what's in them is taken for its number.
 - A quote that's listed in `[alphabet]` is a part of its word, as in `A'`. The rule for quotes still says where the operand ends.
 - Symbols match only if their case does, but the index's order ignores case. Leading zeros in numbers don't matter. In the listing, tabs stop every 8 columns. In both files, a form feed is left out, and any other kind of space, such as a no-break one, is a blank.
 - An entry or a number may be repeated in the index.
 - A definition is exempt from the order of its entry's numbers. A mark that stands alone is for the number before it on its row, or else the one after it.
-- Readings that only work together are one suggestion. If the two files are equally likely to be wrong, the report says so and gives both places.
+- Readings that only work together are one suggestion. If the two files are equally likely to be wrong, the report says so and gives both places, unless one is checked.
 - If a row has a word twice, even in its comment, a suggestion says which is meant, as in `Read the 2nd 18 as 15`.
 - If a line's number or one of its words runs on into a column that's no field's, the line gets no reading, and its disagreements are put down to that. For the number, only a digit counts.
 - A reading never contains `?`, never makes a symbol or a line number too long for its columns, and never moves a number into a lost page.
@@ -43,3 +45,9 @@ None.
 - A row counts as a numbered line whatever is in its number's columns. So a heading that's typed there contradicts an open `[lost]` line above it.
 - A file's other faults are named ahead of a `[lost]` line that it contradicts, and all of the listing's ahead of the index's.
 - A listing with no numbered line, or an index with no entry, is refused.
+- The nearest lines or entries are the nearest typed ones by number or by the alphabet, wherever they are in the file and even across a lost page. An entry that differs from the symbol only in case is the nearest on both sides.
+- Lines that share a number, and entries that share a symbol, all count at a break in an order too.
+- A disagreement's places go by the files as they're typed, and not by what a suggestion would make of them.
+- A disagreement that moves to an entry is shown at the entry's first row. Its `Or else:` has the listing's rows first, and each file's in its order. It doesn't join a finding that was at that place anyway.
+- Marks rule readings out, but don't change what the others weigh. A settled disagreement is still evidence for a reading, though a reading that would mend only settled ones isn't suggested.
+- A mark doesn't excuse a `[lost]` line that the typed pages contradict.
