@@ -11,7 +11,7 @@ const definition_marks = ascii_set("*#")
 // A definition may be printed ahead of the other numbers, so it's exempt from their order.
 pub data Number { place: Place, column: Int, text: Text, is_definition: Bool }
 
-pub data Entry { place: Place, symbol: Text, numbers: List<Number> }
+pub data Entry { place: Place, symbol: Text, numbers: List<Number>, is_checked: Bool = false }
 
 pub data Index { entries: List<Entry> = [], lost: List<LostSymbols> = [] }
 
@@ -48,6 +48,7 @@ pub fn parse(text: Str, layout: Layout) -> Index {
         index.add_row(place, typed, layout)
         is_in_entry = true
       }
+      :mark(number, above) => index.add_mark(number, above)
     }
   }
 
@@ -122,6 +123,15 @@ fn Index.add_lost(edit self, row: Int, words: [Str], layout: Layout) {
         + "[lost 9 END-JOB - LOOP]",
     )
   )
+}
+
+fn Index.add_mark(edit self, row: Int, above: Int?) {
+  if above is none {
+    fail unusable(row, "a [checked] mark has to be below a row of an entry")
+  }
+
+  edit entry = @entries.last() else panic("every printed row is an entry's")
+  entry.is_checked = true
 }
 
 fn Index.add_row(edit self, place: Place, typed: Str, layout: Layout) {

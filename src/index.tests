@@ -34,3 +34,17 @@ test "an index that can't be checked is refused, with the row at fault" {
   expect summary("[page 8]") fails Unusable { row: none, .. }
   expect summary("[step 2]") fails Unusable { row: some(1), .. }
 }
+
+test "a mark below any row of an entry covers it all, and the entry may go on" {
+  var rows: List<Text> = ["[page 8]", "A 1", "B 2", "  3", "[page 9]", "  4", "C 5"]
+  rows.insert(each(3, 4, 6), each("[checked]", "  [checked JM 9 Jan]"))
+  text = rows.join("\n")
+  expect summary(text) == "A=1; B=2 3 4; C=5"
+  expect parse(text, Layout {}).entries.map(entry => entry.is_checked) == [false, true, false]
+}
+
+test "a mark that isn't below a row of an entry is refused by its own row" {
+  expect summary("[checked]\n[page 8]\nA 1") fails Unusable { row: some(1), .. }
+  expect summary("[page 8]\nA 1\n[page 9]\n[checked]\n 2") fails Unusable { row: some(4), .. }
+  expect summary("[page 8]\nA 1\n[lost 9 A-]\n\n[checked]") fails Unusable { row: some(5), .. }
+}

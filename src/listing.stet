@@ -10,6 +10,7 @@ pub data Line {
   number_column: Int,
   words: List<CodeWord>,
   is_misaligned: Bool,
+  is_checked: Bool = false,
 }
 
 pub data Listing {
@@ -54,6 +55,7 @@ pub fn parse(text: Str) -> Listing {
       :bracketed(number, words) if words.first() == "lost" => listing.add_lost(number, words[1..])
       :bracketed(number, words) => listing.apply_setting(number, words)
       :printed(place, typed) => listing.add_row(place, typed)
+      :mark(number, above) => listing.add_mark(number, above)
     }
   }
 
@@ -106,6 +108,14 @@ fn Listing.add_lost(edit self, row: Int, words: [Str]) {
     lost.parse_lines(words, row, @lines.size)
       else fail unusable(row, "expected a page and its first and last line, as in [lost 7 120-159]")
   )
+}
+
+fn Listing.add_mark(edit self, row: Int, above: Int?) {
+  if edit @lines.last() is some(line) and above == line.place.row {
+    line.is_checked = true
+  } else {
+    fail unusable(row, "a [checked] mark has to be below a numbered line")
+  }
 }
 
 fn Listing.add_row(edit self, place: Place, typed: Str) {

@@ -40,3 +40,26 @@ test "a listing that can't be checked is refused, with the row at fault" {
   expect parse(columns + "[step 0]") fails Unusable { row: some(2), .. }
   expect parse(columns + "[page 1]\n0001\n[step 2]") fails Unusable { row: some(4), .. }
 }
+
+test "a mark is for the line above it, and isn't a row of the page" {
+  mark = each("[checked]", "[checked JM 9 Jan]", "  [checked]", "\t[checked JM]", " [ checked ] ")
+  between = each("", "\n", "[note faint]\n", "[checked]\n", "\n [note faint]\n\n")
+  listing = parse(columns + "[page 1]\n0001\n0002\n{between}{mark}\n0003")
+  expect listing.lines.map(line => (line.is_checked, line.place.position))
+    == [(false, 1), (true, 2), (false, 3)]
+  expect listing.unnumbered_rows == 0
+}
+
+test "a mark that isn't below a numbered line is refused by its own row" {
+  above = each("[page 2]", "[lost 2 2-3]", "[lost 1 2-3]", "     A HEADING")
+  expect parse(
+    columns + "[page 1]\n0001\n{above}\n[note faint]\n  [checked]\n[page 3]\n[checked]"
+  ) fails Unusable { row: some(6), .. }
+  expect parse("[checked]\n" + columns) fails Unusable { row: some(1), .. }
+  expect parse(columns + "[checked]") fails Unusable { row: some(2), .. }
+}
+
+test "a mark that isn't closed is refused, even if it's indented" {
+  mark = each("[checked", "  [checked", "  [checked JM", "  [checked] JM")
+  expect parse(columns + "[page 1]\n0001\n{mark}") fails Unusable { row: some(4), .. }
+}

@@ -228,6 +228,16 @@ test "an end may be left open if no line or entry is beyond it" with scenarios {
   expect_result(typed, CommandResult { stdout })
 }
 
+test "a mark below a page break is refused" with scenarios {
+  typed = Typed {
+    listing: lost_columns + "[page 1]\n0001  START  CLA   COUNT\n0002  COUNT  DEC   5\n",
+    index: "[page 2]\nCOUNT   2*  1\n[page 3]\n[checked]\nSTART   1*\n",
+  }
+
+  stderr = "proofread: index:4: a [checked] mark has to be below a row of an entry\n"
+  expect_result(typed, CommandResult { exit_code: 2, stderr })
+}
+
 const wide_columns = "[columns number 1-4 label 7-14 operation 16-20 operand 22-71]\n"
 
 test "a length attribute's symbol is a use, and the comment after it isn't" with scenarios {

@@ -10,7 +10,11 @@ pub data Place { side: Side, page: Text, position: Int, row: Int }
 // A file that can't be checked, as opposed to one that was typed wrongly.
 pub data Unusable { side: Side, row: Int?, message: Text }
 
-pub type Row = printed(Place, Str) | bracketed(row: Int, words: List<Str>)
+// A mark is a [checked] line. `above` is the printed row that it's below, if it's below one.
+pub type Row =
+  | printed(Place, Str)
+  | bracketed(row: Int, words: List<Str>)
+  | mark(row: Int, above: Int?)
 
 pub spec fn row_at(text: Str, row: Int) -> Str? { text.lines().get(row - 1) }
 
@@ -23,7 +27,7 @@ pub fn rows(side: Side, text: Str) -> List<Row> {
     }
   }
 
-  var found = List<Row>(), page: Str? = none, position = 0
+  var found = List<Row>(), page: Str? = none, position = 0, above: Int? = none
   for at, line in text.lines() {
     row = at + 1
     if line.is_blank() { continue }
@@ -37,18 +41,25 @@ pub fn rows(side: Side, text: Str) -> List<Row> {
           position = 0
         }
         ["page", ..] => fail Unusable { side, row, message: "expected one word, as in [page 12]" }
-        ["note", ..] => {}
+        ["note", ..] => continue
+        ["checked", ..] => {
+          found.push(:mark(row, above))
+          continue
+        }
         ["lost", name, ..] if page != name => {
           page = none  // Unless just a part of this page is lost, the next one has to be named.
           found.push(:bracketed(row, words))
         }
         else => found.push(:bracketed(row, words))
       }
+
+      above = none
     } else {
       name = page
         else fail Unusable { side, row, message: "a line such as [page 1] has to come first" }
       position += 1
       found.push(:printed(Place { side, page: name, position, row }, line))
+      above = row
     }
   }
 
@@ -59,6 +70,7 @@ pub fn rows(side: Side, text: Str) -> List<Row> {
 // row only counts if it's one of the lines that are typed among the paper's.
 fn after_bracket(line: Str) -> Str? {
   opened = try unicode.trim(line).strip_prefix("[")
-  is_own = line.starts_with("[") or unicode.words(opened).first() is some("page" | "lost" | "note")
+  is_own = line.starts_with("[")
+    or unicode.words(opened).first() is some("page" | "lost" | "note" | "checked" | "checked]")
   if is_own { opened } else { none }
 }
