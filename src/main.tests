@@ -238,6 +238,38 @@ test "a mark below a page break is refused" with scenarios {
   expect_result(typed, CommandResult { exit_code: 2, stderr })
 }
 
+const six_lines = lost_columns + """
+  [page 1]
+  0001  START  CLA   COUNT
+  0002  LOOP   ADD   TOTAL
+  0003         STO   TOTAL
+  0004         TRA   LOOP
+  0005  COUNT  DEC   5
+  0006  TOTAL  BSS   1
+
+  """
+
+test "if the likelier reading would change a checked line, the other is suggested" with scenarios {
+  typed = Typed {
+    listing: six_lines.replace("START  CLA   COUNT", "STARK  CLA   COUNT\n[checked]"),
+    index: "[page 2]\nCOUNT   5*  1\nLOOP    2*  4\n[checked]\nSTART   1*\nTOTAL   6*  2  3\n",
+  }
+
+  stdout = """
+    1. The index is more likely wrong.
+       Inspect:   index page 2, entry START, row 3 of the page (index:5)
+                  | START   1*
+       Suggested: Read START as STARK.
+       Why:       Just one character differs.
+       Disagrees: The listing has STARK on line 0001, but the index doesn't.
+                  The index has START on line 1, but the listing doesn't.
+
+    Checked 6 lines against 4 index entries: 1 place to inspect.
+
+    """
+  expect_result(typed, CommandResult { exit_code: 1, stdout })
+}
+
 const wide_columns = "[columns number 1-4 label 7-14 operation 16-20 operand 22-71]\n"
 
 test "a length attribute's symbol is a use, and the comment after it isn't" with scenarios {
@@ -563,6 +595,12 @@ test "the report says why the other file is cleared" {
     .contains("Changing the index instead would break the alphabetical order.")
   expect report_on(mistyped([("13 15", "18 15")]))
     .contains("Changing the listing instead would break the line numbering.")
+}
+
+test "a reading of a checked entry isn't even a reason" {
+  text =
+    report_on(mistyped([("0011 START", "0011 XTART"), ("START  11*", "START  11*\n[checked]")]))
+  expect text.contains("Read XTART as START.") and not text.contains("Changing the index")
 }
 
 test "a disagreement with no reading still has a page and a line" {

@@ -49,8 +49,10 @@ fn Search.take_best_readings(edit self, typed: Transcription) {
   claim if (old @corrected).agrees() { @explanations.size == (old @explanations).size }
   claim if @explanations.size == (old @explanations).size { identical(@corrected, old @corrected) }
 
+  // A reading of what's checked is dropped before the ranking, so that it can't be a rival either.
   survey = Survey(@corrected)
   var ranked = candidates.propose(typed, @corrected, survey)
+    .filter(reading => not reading.any((word, _) => typed.is_checked(word)))
     .map(reading => evidence.weigh(reading, typed, @corrected, survey, @holders))
   ranked.sort_by(each => (not each.spoiled.is_empty(), -each.weight()))
 

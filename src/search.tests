@@ -66,3 +66,17 @@ test "a number that's beyond recognition is read as the one use that's unlisted"
   expect chosen([("13 15", "13 ?")]) == "index ?>15"
   expect chosen([("13 15", "13 970")]) == "index 970>15"
 }
+
+test "a checked line or entry isn't reread, and the best of the other readings is taken" {
+  slip = ("0011 START", "0011 ST4RT")
+  line = ("COUNT,1", "COUNT,1\n[checked]")
+  entry = ("START  11*", "START  11*\n[checked]")
+  expect chosen([slip, entry]) == "listing ST4RT>START"
+  expect chosen([slip, line]) == "index START>ST4RT"
+  expect chosen([slip, line, entry]) == ""
+}
+
+test "a run of lines isn't renumbered if one of them is checked" {
+  expect chosen([("0010 *", "0010 *\n0041\n0042\n0013 *")]).contains("0041>0011 0042>0012")
+  expect not chosen([("0010 *", "0010 *\n0041\n0042\n[checked]\n0013 *")]).contains("0042>")
+}

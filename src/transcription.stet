@@ -42,6 +42,7 @@ pub data Transcription {
   links: List<Link> = [],
   set_aside: List<SetAside> = [],
   misaligned_lines: Set<WordId> = Set(),
+  checked: Set<WordId> = Set(),  // The heads of the lines and entries that match the paper.
 }
 
 spec fn is_lost(number: Str, pages: [LostLines]) -> Bool {
@@ -183,6 +184,7 @@ fn Transcription.add_listing(edit self, listing: Listing, index: Index) {
     prove @is_sound(listing, index)
     @chain(:line_order, edit previous, head)
     if line.is_misaligned { @misaligned_lines.put(head) }
+    if line.is_checked { @checked.put(head) }
     for word in line.words {
       if word.is_label and @layout.definitions is :unlisted { continue }
       @add_use(word, line, head, listed, listing, index)
@@ -275,6 +277,7 @@ fn Transcription.add_index(edit self, listing: Listing, index: Index) {
   for entry in index.entries {
     head = @add_head(entry.symbol, :entry_symbol, entry.place)
     @chain(:symbol_order, edit previous, head)
+    if entry.is_checked { @checked.put(head) }
     var previous_number: WordId? = none
     for number in entry.numbers {
       if @lost_page_of(number.text) is some(page) {
@@ -315,6 +318,9 @@ pub fn Transcription.lost_page_of(self, number: Str) -> Text? {
 pub fn Transcription.is_misaligned(self, word: WordId) -> Bool {
   @misaligned_lines.has(@words[word].head)
 }
+
+// Whether the word's line or entry is marked as matching the paper.
+pub fn Transcription.is_checked(self, word: WordId) -> Bool { @checked.has(@words[word].head) }
 
 // Whether these spellings fit their columns all at once. A field's words share what it has to
 // spare.
