@@ -111,6 +111,6 @@ pub fn Layout.is_alphabetical(self, earlier: Str, later: Str) -> Bool {
   @sort_key(earlier) <= @sort_key(later)
 }
 
-fn Layout.sort_key(self, name: Str) -> List<Int> {
+pub fn Layout.sort_key(self, name: Str) -> List<Int> {
   name.char_list().map(c => @alphabet.find(c.upper_ascii()) else (@alphabet.size + Int(c)))
 }
