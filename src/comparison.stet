@@ -41,9 +41,11 @@ pub spec fn disagrees(stated: [Fact?], fact: Fact) -> Bool {
   }
 }
 
-// Whether the two files have no disagreement at all.
-pub spec fn Comparison.agrees(self) -> Bool {
-  every id in 0..@links.size { not (@facts[id] is some(fact) and disagrees(@facts, fact)) }
+// Whether the two files have no disagreement but those that these links state.
+pub spec fn Comparison.agrees_but_for(self, settled: Set<LinkId>) -> Bool {
+  every id in 0..@links.size {
+    settled.has(id) or not (@facts[id] is some(fact) and disagrees(@facts, fact))
+  }
 }
 
 // All that the two files would state if they were compared afresh with this reading.

@@ -45,7 +45,7 @@ pub fn weigh(
   survey: Survey,
   holders: Holders,
 ) -> Weighed {
-  claim if comparison.agrees() { result.mended.is_empty() }
+  claim every link in result.mended { link < comparison.links.size and comparison.is_broken(link) }
 
   change = comparison.change(reading)
   var mended = Set<LinkId>(), spoiled = List<LinkKind>()

@@ -3,6 +3,7 @@ import graph
 import ./comparison { Comparison, Reading }
 import ./leftovers { Cause, Leftover }
 import ./paper { Side }
+import ./places { Places }
 import ./search { Explanation }
 import ./transcription { LinkId, Transcription, WordId }
 
@@ -27,18 +28,19 @@ spec fn keeps_the_rule(finding: Finding, as_typed: Comparison) -> Bool {
 }
 
 // Returns the findings in the order of the pages, with the listing's first.
-pub fn find(typed: Transcription, as_typed: Comparison) -> List<Finding> {
+pub fn find(typed: Transcription, as_typed: Comparison, places: Places) -> List<Finding> {
   claim every finding in result { keeps_the_rule(finding, as_typed) }
 
-  // Files that disagree are never passed as clean, and files that agree get no complaint.
-  claim result.is_empty() == as_typed.agrees()
+  // Files are passed as clean just if every disagreement that they have is settled.
+  claim result.is_empty() == as_typed.agrees_but_for(places.settled)
 
-  searched = search.run(typed, as_typed)
+  searched = search.run(typed, as_typed, places)
   groups = entangled(searched.explanations, as_typed)
   explained = groups
     .flat_map(group => batches(group, typed, as_typed))
-    .map(batch => from_explanations(batch, typed, as_typed))
-  unexplained = leftovers.gather(typed, searched.corrected).map(leftover => from_leftover(leftover))
+    .map(batch => from_explanations(batch, typed, as_typed, places))
+  unexplained =
+    leftovers.gather(typed, searched.corrected, places).map(leftover => from_leftover(leftover))
   (explained + unexplained).sorted_by(finding => finding.words[0])
 }
 
@@ -80,7 +82,12 @@ fn joint_reading(batch: [Explanation]) -> Reading {
   Map.of_pairs(batch.flat_map(each => each.best.reading.into_list()).sorted())
 }
 
-fn from_explanations(batch: [Explanation], typed: Transcription, as_typed: Comparison) -> Finding {
+fn from_explanations(
+  batch: [Explanation],
+  typed: Transcription,
+  as_typed: Comparison,
+  places: Places,
+) -> Finding {
   claim keeps_the_rule(result, as_typed)
 
   reading = joint_reading(batch)
@@ -96,7 +103,10 @@ fn from_explanations(batch: [Explanation], typed: Transcription, as_typed: Compa
     words: reading.keys(),
     otherwise: batch.filter_map(each => each.possible_rival()?.word),
     basis: :explained(batch.list()),
-    links: batch.flat_map(each => each.best.mended).sorted(),
+    links: batch
+      .flat_map(each => each.best.mended)
+      .filter(link => not places.settled.has(link))
+      .sorted(),
     suggestion: if can_suggest(reading, typed, as_typed) { reading } else { none },
   }
 }

@@ -1,9 +1,9 @@
-import ./samples { mistyped }
+import ./samples { findings_in, mistyped }
 
 // Each finding's verdict, its page and line, and its suggestion.
 fn found(slips: [(Str, Str)]) -> Text {
   typed = mistyped(slips).transcription()
-  described = find(typed, Comparison(typed)).map(finding => {
+  described = findings_in(typed).map(finding => {
     verdict = match finding.verdict {
       :one(side) => side.name
       :either => "either"
@@ -63,7 +63,7 @@ test "a suggestion fits a crowded operand, however many of its words were cut sh
     ("23* 17", "23* 16 17"),
   ]).transcription()
 
-  for reading in find(typed, Comparison(typed)).filter_map(finding => finding.suggestion) {
+  for reading in findings_in(typed).filter_map(finding => finding.suggestion) {
     var operand = List<Text>()
     for id, word in typed.words {
       if word.role is :operand and word.place.row == 10 {

@@ -3,6 +3,7 @@
 import ./comparison { Comparison }
 import ./facts { Reference }
 import ./paper { Side }
+import ./places { Places }
 import ./slips
 import ./survey { Mention, Survey }
 import ./transcription { LinkId, Transcription, WordId }
@@ -34,6 +35,7 @@ pub data Leftover { suspect: Suspect, others: List<WordId>, links: List<LinkId> 
 type Sorter {
   typed: read Transcription,
   comparison: read Comparison,
+  places: read Places,
   survey: Survey,
   lines: List<WordId>,
   entries: List<WordId>,
@@ -43,12 +45,13 @@ type Sorter {
   leftovers: Map<Suspect, Leftover> = Map(),
 }
 
-pub fn gather(typed: Transcription, comparison: Comparison) -> List<Leftover> {
-  claim result.is_empty() == comparison.agrees()
+pub fn gather(typed: Transcription, comparison: Comparison, places: Places) -> List<Leftover> {
+  claim result.is_empty() == comparison.agrees_but_for(places.settled)
 
   var sorter = Sorter {
     typed,
     comparison,
+    places,
     survey: Survey(comparison),
     lines: typed.words_with(:line_number),
     entries: typed.words_with(:entry_symbol),
@@ -87,6 +90,8 @@ fn Sorter.fill_lookups(edit self) {
 }
 
 fn Sorter.add(edit self, link: LinkId, guess: Suspect, other: WordId? = none) {
+  if @places.settled.has(link) { return }
+
   // A line that strays from its columns accounts for whatever is wrong with it.
   suspect = if @typed.is_misaligned(guess.word) {
     Suspect { cause: :misaligned, word: @typed.words[guess.word].head }
@@ -112,14 +117,15 @@ fn Sorter.word_at_break(self, id: LinkId) -> WordId {
 fn Sorter.add_order_breaks(edit self) {
   claim @leftovers.is_empty()
     == ((old @leftovers).is_empty() and every id, link in @comparison.links {
-      link.kind is :used | :listed or not @comparison.is_broken(id)
+      link.kind is :used | :listed or not @comparison.is_broken(id) or @places.settled.has(id)
     })
 
   broken = @comparison.broken_links()
   for at, id in broken {
     invariant @leftovers.is_empty()
-      == ((old @leftovers).is_empty()
-        and every done in broken[..at] { @comparison.links[done].kind is :used | :listed })
+      == ((old @leftovers).is_empty() and every done in broken[..at] {
+        @comparison.links[done].kind is :used | :listed or @places.settled.has(done)
+      })
 
     link = @comparison.links[id]
     cause: Cause = match link.kind {
@@ -134,8 +140,12 @@ fn Sorter.add_order_breaks(edit self) {
   }
 }
 
+spec fn Sorter.are_settled(self, mentions: [Mention]) -> Bool {
+  every mention in mentions { @places.settled.has(mention.link) }
+}
+
 fn Sorter.add_unused(edit self) {
-  claim @leftovers.is_empty() == ((old @leftovers).is_empty() and @survey.unused.is_empty())
+  claim @leftovers.is_empty() == ((old @leftovers).is_empty() and @are_settled(@survey.unused))
 
   beside_lost = @entries_beside_lost()
   suspects = @survey.unused.map(
@@ -250,7 +260,7 @@ fn Sorter.suspect_of_unused(self, listed: Mention) -> Suspect {
 }
 
 fn Sorter.add_unlisted(edit self) {
-  claim @leftovers.is_empty() == ((old @leftovers).is_empty() and @survey.unlisted.is_empty())
+  claim @leftovers.is_empty() == ((old @leftovers).is_empty() and @are_settled(@survey.unlisted))
 
   set_aside = Set.of(
     @typed.set_aside

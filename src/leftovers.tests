@@ -3,7 +3,8 @@ import ./samples { Typed, mistyped }
 // Each leftover's cause, the word to look at, and how many disagreements it covers.
 fn causes(typed: Typed) -> Text {
   transcription = typed.transcription()
-  gather(transcription, Comparison(transcription))
+  as_typed = Comparison(transcription)
+  gather(transcription, as_typed, Places(transcription, as_typed))
     .map(
       each => "{each.suspect.cause.name} {transcription.words[each.suspect.word].text} {each.links.size}"
     )

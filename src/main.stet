@@ -7,6 +7,7 @@ import ./findings
 import ./index
 import ./listing
 import ./paper { Unusable }
+import ./places { Places }
 import ./report { Source }
 import ./transcription { Transcription }
 
@@ -32,9 +33,11 @@ fn read_source(file: cli.File) -> Source {
 fn proofread(listing_file: Source, index_file: Source) -> Outcome {
   typed_listing = listing.parse(listing_file.text)
   typed = Transcription(typed_listing, index.parse(index_file.text, typed_listing.layout))
-  found = findings.find(typed, Comparison(typed))
+  as_typed = Comparison(typed)
+  places = Places(typed, as_typed)
+  found = findings.find(typed, as_typed, places)
   Outcome {
-    report: report.write(found, typed, listing_file, index_file),
+    report: report.write(found, places.settled.keys(), typed, listing_file, index_file),
     is_clean: found.is_empty(),
   }
 }

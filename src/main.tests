@@ -270,6 +270,79 @@ test "if the likelier reading would change a checked line, the other is suggeste
   expect_result(typed, CommandResult { exit_code: 1, stdout })
 }
 
+test "disagreements whose places are all checked are settled, and exit with 0" with scenarios {
+  listing_text = six_lines
+    .replace(
+      "STO   TOTAL",
+      "STO   TOTAL\n[note clear print]\n\n[checked JM 9 Jan]\n[checked again]",
+    )
+    .replace("TRA   LOOP", "TRA   LOOP\n      [checked]")
+  index_text = """
+    [page 2]
+    COUNT   5*  1
+    [checked]
+            4
+    LOOP    2*  4
+    START   1*
+    TOTAL   6*
+            2
+    [checked]
+
+    """
+  stdout = """
+    Settled, because the paper is so:
+       The listing has TOTAL on line 0003, but the index doesn't.
+       The index has COUNT on line 4, but the listing doesn't.
+
+    Checked 6 lines against 4 index entries: nothing to inspect.
+
+    """
+  expect_result(Typed { listing: listing_text, index: index_text }, CommandResult { stdout })
+}
+
+test "what's settled comes between the findings and the lost pages" with scenarios {
+  listing_text = """
+    [page 1]
+    0001  START  CLA   COUNT
+    0002  LOOP   ADD   TOTAL
+    [checked]
+    0004         TRA   LOOP
+    [checked]
+    0005         STO   T0TAL
+    [lost 2 6-7]
+    [page 3]
+    0008  COUNT  DEC   5
+    0009  TOTAL  BSS   1
+
+    """
+  typed = Typed {
+    listing: lost_columns + listing_text,
+    index: "[page 4]\nCOUNT   8*  1  7\n[checked]\nLOOP    2*  4\nSTART   1*\nTOTAL   9*  2  5\n",
+  }
+
+  stdout = """
+    1. The listing is more likely wrong.
+       Inspect:   listing page 1, line 0005, row 4 of the page (listing:8)
+                  | 0005         STO   T0TAL
+       Suggested: Read T0TAL as TOTAL.
+       Why:       0 looks like O.
+                  TOTAL is on other lines of the listing.
+                  T0TAL is an odd spelling for a symbol.
+       Disagrees: The listing has T0TAL on line 0005, but the index doesn't.
+                  The index has TOTAL on line 5, but the listing doesn't.
+
+    Settled, because the paper is so:
+       Line 0004 follows line 0002.
+
+    Not checked, because listing page 2 is lost:
+       COUNT: 7
+
+    Checked 6 lines against 4 index entries: 1 place to inspect.
+
+    """
+  expect_result(typed, CommandResult { exit_code: 1, stdout })
+}
+
 const wide_columns = "[columns number 1-4 label 7-14 operation 16-20 operand 22-71]\n"
 
 test "a length attribute's symbol is a use, and the comment after it isn't" with scenarios {
@@ -601,6 +674,14 @@ test "a reading of a checked entry isn't even a reason" {
   text =
     report_on(mistyped([("0011 START", "0011 XTART"), ("START  11*", "START  11*\n[checked]")]))
   expect text.contains("Read XTART as START.") and not text.contains("Changing the index")
+}
+
+test "a settled disagreement is in no finding, even if its reading would mend it" {
+  text =
+    report_on(mistyped([("START  11", "XTART  11")]).with_marks(["COUNT,1", "19* 18", "21* 12"]))
+  sentence = "The listing has START on line 0011, but the index doesn't."
+  expect text.contains("Read XTART as START.") and text.count(sentence) == 1
+  expect text.contains("Settled, because the paper is so:\n   {sentence}\n\n")
 }
 
 test "a disagreement with no reading still has a page and a line" {

@@ -4,7 +4,7 @@ import ./comparison { Reading }
 import ./findings { Finding }
 import ./paper { Place, Side }
 import ./statement
-import ./transcription { Transcription, WordId }
+import ./transcription { LinkId, Transcription, WordId }
 import ./wording
 
 const heading_width = 11
@@ -21,7 +21,13 @@ type Writer {
   output: Text = "",
 }
 
-pub fn write(found: [Finding], typed: Transcription, listing: Source, index: Source) -> Text {
+pub fn write(
+  found: [Finding],
+  settled: [LinkId],
+  typed: Transcription,
+  listing: Source,
+  index: Source,
+) -> Text {
   var writer = Writer {
     typed,
     listing_name: listing.name,
@@ -31,8 +37,9 @@ pub fn write(found: [Finding], typed: Transcription, listing: Source, index: Sou
   }
 
   for at, finding in found { writer.add_finding(at + 1, finding) }
+  writer.add_settled(settled)
   writer.add_lost_pages()
-  writer.add_summary(found)
+  writer.add_summary(found, settled)
   writer.output
 }
 
@@ -121,6 +128,13 @@ fn Writer.file_position(self, place: Place) -> Text {
   "{if place.side is :listing { @listing_name } else { @index_name }}:{place.row}"
 }
 
+fn Writer.add_settled(edit self, settled: [LinkId]) {
+  if settled.is_empty() { return }
+  @add_line("Settled, because the paper is so:")
+  for sentence in wording.disagreements(settled, @typed) { @add_line("   {sentence}") }
+  @add_line("")
+}
+
 fn Writer.add_lost_pages(edit self) {
   for (side, page), references in @typed.set_aside.group_by(each => (each.side, each.page)) {
     @add_line("Not checked, because {side.name} page {page} is lost:")
@@ -132,11 +146,11 @@ fn Writer.add_lost_pages(edit self) {
   }
 }
 
-fn Writer.add_summary(edit self, found: [Finding]) {
+fn Writer.add_summary(edit self, found: [Finding], settled: [LinkId]) {
   lines = @typed.words_with(:line_number).size.with_noun("line", "lines")
   entries = @typed.words_with(:entry_symbol).size.with_noun("index entry", "index entries")
   outcome = if found.is_empty() {
-    "no disagreements"
+    if settled.is_empty() { "no disagreements" } else { "nothing to inspect" }
   } else {
     "{found.size.with_noun("place", "places")} to inspect"
   }

@@ -2,11 +2,11 @@
 import random
 import ./comparison { Comparison }
 import ./dialect { Dialect }
-import ./findings
 import ./model { Printout, Spot }
 import ./pages
 import ./paper { Unusable }
 import ./programs { Recipe }
+import ./samples { findings_in }
 import ./transcription { LinkId, Transcription, WordId }
 import ./typist
 
@@ -52,7 +52,7 @@ fn check_rules(printout: Printout) {
   }
 
   typed = transcribe(printout)
-  found = findings.find(typed, Comparison(typed))
+  found = findings_in(typed)
 
   // Every disagreement is reported once, and nothing else is.
   links = found.flat_map(finding => finding.links)
@@ -94,7 +94,7 @@ test "references into lost pages get no complaint, however faded they are" (reci
   }
 
   typed = transcribe(printout)
-  expect findings.find(typed, Comparison(typed)).is_empty()
+  expect findings_in(typed).is_empty()
 }
 
 test "a lone slip is pointed to, and nearly always read correctly" {
@@ -107,7 +107,7 @@ test "a lone slip is pointed to, and nearly always read correctly" {
     if printout.disagreements().is_empty() { continue }
 
     typed = transcribe(printout)
-    found = findings.find(typed, Comparison(typed))
+    found = findings_in(typed)
     noticed += 1
 
     // The slip's row is always among the places, and the other file is never blamed.
@@ -138,7 +138,7 @@ test "a mistyped entry isn't blamed on the listing because a page of the index i
   for _ in 0..2 { pages.lose(edit printout, true, edit rng) }
   for entry in printout.spots(true, [:entry]) {
     typed = transcribe(printout.with_word(entry, programs.slipped(printout.word(entry), edit rng)))
-    expect findings.find(typed, Comparison(typed)).all(finding => finding.verdict != :one(:listing))
+    expect findings_in(typed).all(finding => finding.verdict != :one(:listing))
   }
 }
 
@@ -152,7 +152,7 @@ test "a row that's dropped or repeated is pointed to, in its own file" (
   if printout.disagreements().is_empty() { return }
 
   typed = transcribe(printout)
-  places = findings.find(typed, Comparison(typed))
+  places = findings_in(typed)
     .flat_map(finding => finding.words + finding.otherwise)
     .map(id => spot_of(id, typed, printout))
 
@@ -187,7 +187,7 @@ test "a blank too many or too few is never taken for a misspelling, or blamed on
   )
 
   typed = files.transcription()
-  found = findings.find(typed, Comparison(typed))
+  found = findings_in(typed)
 
   // A remark that moves into an empty operand's first column looks just like an operand.
   may_be_operand = not is_extra and printout.listing[shifted].words.size == 2

@@ -1,6 +1,9 @@
 // A small program, faithfully typed, for other tests to put mistakes into.
+import ./comparison { Comparison }
+import ./findings { Finding }
 import ./index
 import ./listing
+import ./places { Places }
 import ./transcription { Transcription }
 
 pub const listing_text = """
@@ -52,9 +55,28 @@ pub fn mistyped(slips: [(Str, Str)]) -> Typed {
   typed
 }
 
+// Puts a mark below each row that ends like this.
+pub fn Typed.with_marks(self, endings: [Str]) -> Typed {
+  var typed = Typed { listing: "{@listing}\n", index: "{@index}\n" }
+  for ending in endings {
+    expect typed.listing.count("{ending}\n") + typed.index.count("{ending}\n") == 1
+    typed = Typed {
+      listing: typed.listing.replace("{ending}\n", "{ending}\n[checked]\n"),
+      index: typed.index.replace("{ending}\n", "{ending}\n[checked]\n"),
+    }
+  }
+
+  typed
+}
+
 pub fn Typed.transcription(self) -> Transcription {
   parsed = listing.parse(@listing)
   Transcription(parsed, index.parse(@index, parsed.layout))
+}
+
+pub fn findings_in(typed: Transcription) -> List<Finding> {
+  as_typed = Comparison(typed)
+  findings.find(typed, as_typed, Places(typed, as_typed))
 }
 
 // Replaces a page of either file, up to the next page, with `declaration`.

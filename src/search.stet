@@ -3,6 +3,7 @@ import ./candidates
 import ./comparison { Comparison }
 import ./evidence { Holders, Weighed }
 import ./paper { Side }
+import ./places { Places }
 import ./survey { Survey }
 import ./transcription { LinkId, LinkKind, Transcription, WordId }
 
@@ -22,8 +23,8 @@ pub type Search {
   reread: Set<WordId> = Set(),
 }
 
-pub fn run(typed: Transcription, as_typed: Comparison) -> Search {
-  claim if as_typed.agrees() { result.explanations.is_empty() }
+pub fn run(typed: Transcription, as_typed: Comparison, places: Places) -> Search {
+  claim if as_typed.agrees_but_for(places.settled) { result.explanations.is_empty() }
   claim if result.explanations.is_empty() { identical(result.corrected, as_typed) }
 
   var search = Search { corrected: as_typed, holders: Map() }
@@ -33,7 +34,7 @@ pub fn run(typed: Transcription, as_typed: Comparison) -> Search {
   // Each mends a link and spoils none, so this ends.
   loop {
     found = search.explanations.size
-    search.take_best_readings(typed)
+    search.take_best_readings(typed, places)
     if search.explanations.size == found { return search }
   }
 }
@@ -44,9 +45,12 @@ fn Search.record_holders(edit self, links: [LinkId]) {
   }
 }
 
-fn Search.take_best_readings(edit self, typed: Transcription) {
+fn Search.take_best_readings(edit self, typed: Transcription, places: Places) {
   claim @explanations.size >= (old @explanations).size
-  claim if (old @corrected).agrees() { @explanations.size == (old @explanations).size }
+  claim if (old @corrected).agrees_but_for(places.settled) {
+    @explanations.size == (old @explanations).size
+  }
+
   claim if @explanations.size == (old @explanations).size { identical(@corrected, old @corrected) }
 
   // A reading of what's checked is dropped before the ranking, so that it can't be a rival either.
@@ -62,7 +66,10 @@ fn Search.take_best_readings(edit self, typed: Transcription) {
   }
 
   for candidate in ranked {
-    invariant if (old @corrected).agrees() { @explanations.size == (old @explanations).size }
+    invariant if (old @corrected).agrees_but_for(places.settled) {
+      @explanations.size == (old @explanations).size
+    }
+
     invariant if @explanations.size == (old @explanations).size {
       identical(@corrected, old @corrected)
     }
@@ -71,7 +78,7 @@ fn Search.take_best_readings(edit self, typed: Transcription) {
 
     // The readings before it may have mended the same links, or the other ends of its own.
     best = evidence.weigh(candidate.reading, typed, @corrected, survey, @holders)
-    if not @is_worth_taking(best) { continue }
+    if not @is_worth_taking(best, places) { continue }
 
     other_side: Side = if best.side is :listing { :index } else { :listing }
     rival = best.mended.filter_map(link => best_for.get((other_side, link))).min().map(rank => {
@@ -86,11 +93,12 @@ fn Search.take_best_readings(edit self, typed: Transcription) {
   }
 }
 
-fn Search.is_worth_taking(self, candidate: Weighed) -> Bool {
+fn Search.is_worth_taking(self, candidate: Weighed, places: Places) -> Bool {
   // Otherwise an index's number could be read as a mere repeat of another.
   has_support =
     candidate.mended.any(link => candidate.side is :listing or @corrected.links[link].kind is :used)
   has_support
+    and candidate.mended.any(link => not places.settled.has(link))
     and candidate.spoiled.is_empty()
     and candidate.weight() > 0
     and not candidate.reading.any((word, _) => @reread.has(word))

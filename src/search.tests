@@ -1,8 +1,9 @@
 import ./samples { mistyped }
 
-fn chosen(slips: [(Str, Str)]) -> Text {
-  typed = mistyped(slips).transcription()
-  readings = run(typed, Comparison(typed)).explanations.map(each => {
+fn chosen(slips: [(Str, Str)], checked: [Str] = []) -> Text {
+  typed = mistyped(slips).with_marks(checked).transcription()
+  as_typed = Comparison(typed)
+  readings = run(typed, as_typed, Places(typed, as_typed)).explanations.map(each => {
     words = each.best.reading.map((word, spelling) => "{typed.words[word].text}>{spelling}")
     "{each.best.side.name} {words.join(" ")}"
   })
@@ -79,4 +80,12 @@ test "a checked line or entry isn't reread, and the best of the other readings i
 test "a run of lines isn't renumbered if one of them is checked" {
   expect chosen([("0010 *", "0010 *\n0041\n0042\n0013 *")]).contains("0041>0011 0042>0012")
   expect not chosen([("0010 *", "0010 *\n0041\n0042\n[checked]\n0013 *")]).contains("0042>")
+}
+
+test "a reading that would mend only a settled disagreement isn't taken" {
+  slips = [("0018        TRA  OUT", "0078        TRA  0UT")]
+  expect chosen(slips) == "listing 0078>0018, listing 0UT>OUT"
+
+  // No line is typed as 18, so the places of the reference to it are the lines on either side.
+  expect chosen(slips, checked: ["STO  TEMP2", "OUT    HLT", "19* 18"]) == "listing 0078>0018"
 }

@@ -23,11 +23,22 @@ pub data Survey {
   line_links: List<(Int, LinkId)> = [],  // The link from each line to the next, by its number.
 }
 
+spec fn is_broken_mention(id: LinkId, comparison: Comparison) -> Bool {
+  id < comparison.links.size
+    and comparison.links[id].kind is :used | :listed
+    and comparison.is_broken(id)
+}
+
 pub fn Survey.new(comparison: Comparison) -> Survey {
-  claim (result.unlisted.is_empty() and result.unused.is_empty())
-    == every id, link in comparison.links {
-      not (link.kind is :used | :listed and comparison.is_broken(id))
+  // These two lists have just the uses and the references that disagree.
+  claim every each in result.unlisted { is_broken_mention(each.link, comparison) }
+  claim every each in result.unused { is_broken_mention(each.link, comparison) }
+  claim every id, _ in comparison.links {
+    if is_broken_mention(id, comparison) {
+      (any each in result.unlisted { each.link == id })
+        or any each in result.unused { each.link == id }
     }
+  }
 
   var survey = Survey {}
   for id, link in comparison.links {
