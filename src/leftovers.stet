@@ -24,6 +24,10 @@ pub table Cause  | side: Side? {
   no_such_line   | :index
   entry_order    | :index
   number_order   | :index
+
+  // The likelier place is checked, so the disagreement has moved. A [lost] line counts as a line.
+  moved_to_line  | :listing
+  moved_to_entry | :index
 }
 
 // Disagreements with the same Suspect are reported together.
@@ -61,7 +65,15 @@ pub fn gather(typed: Transcription, comparison: Comparison, places: Places) -> L
   sorter.add_order_breaks()
   sorter.add_unused()
   sorter.add_unlisted()
-  sorter.leftovers.values()
+  sorter.leftovers.values().map(each => Leftover { ..each, others: sorter.others_to_inspect(each) })
+}
+
+fn Sorter.others_to_inspect(self, leftover: Leftover) -> List<WordId> {
+  if leftover.suspect.cause is :moved_to_line | :moved_to_entry {
+    @places.unchecked_of(leftover.links).filter(word => word != leftover.suspect.word)
+  } else {
+    leftover.others.filter(word => not @typed.is_checked(word))
+  }
 }
 
 fn Sorter.fill_lookups(edit self) {
@@ -92,8 +104,10 @@ fn Sorter.fill_lookups(edit self) {
 fn Sorter.add(edit self, link: LinkId, guess: Suspect, other: WordId? = none) {
   if @places.settled.has(link) { return }
 
-  // A line that strays from its columns accounts for whatever is wrong with it.
-  suspect = if @typed.is_misaligned(guess.word) {
+  suspect = if @typed.is_checked(guess.word) {
+    @moved(link)
+  } else if @typed.is_misaligned(guess.word) {
+    // A line that strays from its columns accounts for whatever is wrong with it.
     Suspect { cause: :misaligned, word: @typed.words[guess.word].head }
   } else {
     guess
@@ -102,6 +116,14 @@ fn Sorter.add(edit self, link: LinkId, guess: Suspect, other: WordId? = none) {
   edit leftover = @leftovers.get_or_insert(suspect, Leftover { suspect, others: [], links: [] })
   leftover.links.push(link)
   if other is some(word) and word != suspect.word { leftover.others.push(word) }
+}
+
+// Where a disagreement goes if its likelier place is checked.
+fn Sorter.moved(self, link: LinkId) -> Suspect {
+  word =
+    @places.first_unchecked(link) else panic("a disagreement with no unchecked place is settled")
+  is_in_listing = @typed.words[word].place.side is :listing
+  Suspect { cause: if is_in_listing { :moved_to_line } else { :moved_to_entry }, word }
 }
 
 // Which of the two words at a break in the order to look at first.

@@ -56,3 +56,27 @@ test "a number that's cut by its columns isn't the index's fault, even if it's i
   expect causes(mistyped(slips.list() + [("0011 START  LXA", " 0011 START LXA")]))
     == "misaligned 001 4"
 }
+
+test "disagreements that move to one place are gathered there" {
+  dropped = mistyped([("LOOP   12* 14\n", "")])
+  expect causes(dropped.with_marks(["11 16"])) == "moved_to_line 0012 1, moved_to_line 0014 1"
+  expect causes(dropped.with_marks(["11 16", "TOTAL YET", "LOOP,1,10"])) == "moved_to_entry OUT 2"
+
+  // The numbering breaks at both ends of this [lost] line.
+  narrow = mistyped([("20* 11 16", "20* 11"), ("19* 18", "19*"), ("13 15", "13")])
+    .without_page(2, "[lost 2 16-17]")
+  expect causes(narrow.with_marks(["LOOP,1,10", "OUT    HLT"])) == "moved_to_line 16 2"
+}
+
+test "a disagreement doesn't join one that was at its new place anyway" {
+  typed = mistyped([("11 16", "11"), ("21* 12", "21* 12 16")])
+  expect causes(typed.with_marks(["20* 11"])) == "dropped_use 0016 1, moved_to_line 0016 1"
+}
+
+test "a checked line isn't blamed for straying from its columns" {
+  typed = mistyped([("DIV  COUNT", "DIV COUNT")])
+  expect causes(typed) == "misaligned 0016 2"
+
+  // What's read is OUNT, which would be between LOOP and OUT.
+  expect causes(typed.with_marks(["DIV COUNT"])) == "moved_to_entry COUNT 1, moved_to_entry LOOP 1"
+}

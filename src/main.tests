@@ -343,6 +343,112 @@ test "what's settled comes between the findings and the lost pages" with scenari
   expect_result(typed, CommandResult { exit_code: 1, stdout })
 }
 
+test "a disagreement moves from a checked entry to its line" with scenarios {
+  typed = Typed {
+    listing: six_lines,
+    index: "[page 2]\nCOUNT   5*  1\nLOOP    2*  4\nSTART   1*\nTOTAL   6*  2\n[checked]\n",
+  }
+
+  stdout = """
+    1. The listing is more likely wrong.
+       Inspect:   listing page 1, line 0003, row 3 of the page (listing:5)
+                  | 0003         STO   TOTAL
+       Why:       The likelier place is already checked.
+       Disagrees: The listing has TOTAL on line 0003, but the index doesn't.
+
+    Checked 6 lines against 4 index entries: 1 place to inspect.
+
+    """
+  expect_result(typed, CommandResult { exit_code: 1, stdout })
+}
+
+test "a use with no entry moves from its checked line to the nearest entries" with scenarios {
+  typed = Typed {
+    listing: six_lines.replace("STO   TOTAL", "TSX   PRINT\n[checked]"),
+    index: "[page 2]\nCOUNT   5*  1\nLOOP    2*  4\nSTART   1*\nTOTAL   6*  2\n",
+  }
+
+  stdout = """
+    1. The index is more likely wrong.
+       Inspect:   index page 2, entry LOOP, row 2 of the page (index:3)
+                  | LOOP    2*  4
+       Why:       The likelier place is already checked.
+       Disagrees: The listing has PRINT on line 0003, but the index doesn't.
+       Or else:   index page 2, entry START, row 3 of the page (index:4)
+                  | START   1*
+
+    Checked 6 lines against 4 index entries: 1 place to inspect.
+
+    """
+  expect_result(typed, CommandResult { exit_code: 1, stdout })
+}
+
+test "an unchecked place keeps its finding, and a checked one isn't offered too" with scenarios {
+  listing_text = """
+    [step any]
+    [page 1]
+    0010  START  CLA   COUNT
+    0020  LOOP   ADD   TOTAL
+    [checked]
+    0040         TRA   LOOP
+    0050  COUNT  DEC   5
+    0060  TOTAL  BSS   1
+
+    """
+  index_text = """
+    [page 2]
+    COUNT   50*  10
+    LOOP    20*  40
+    START   10*
+    TOTAL   60*  20  30
+    [checked]
+
+    """
+  stdout = """
+    1. The listing is more likely wrong.
+       Inspect:   listing page 1, line 0040, row 3 of the page (listing:7)
+                  | 0040         TRA   LOOP
+       Why:       The index refers to lines that would be here, so they may have been skipped.
+       Disagrees: The index has TOTAL on line 30, but the listing doesn't.
+
+    Checked 5 lines against 4 index entries: 1 place to inspect.
+
+    """
+  typed = Typed { listing: lost_columns + listing_text, index: index_text }
+  expect_result(typed, CommandResult { exit_code: 1, stdout })
+}
+
+test "a break moves from a checked line to the [lost] line beside it" with scenarios {
+  listing_text = """
+    [page 1]
+    0001  START  CLA   COUNT
+    0002  LOOP   ADD   TOTAL
+    0003         TRA   LOOP
+    [checked]
+    [lost 2 5-7]
+    [page 3]
+    0008  COUNT  DEC   5
+    0009  TOTAL  BSS   1
+
+    """
+  typed = Typed {
+    listing: lost_columns + listing_text,
+    index: "[page 4]\nCOUNT   8*  1\nLOOP    2*  3\nSTART   1*\nTOTAL   9*  2\n",
+  }
+
+  stdout = """
+    1. The listing is more likely wrong.
+       Inspect:   listing page 2, which is declared lost (listing:7)
+                  | [lost 2 5-7]
+       Why:       The likelier place is already checked.
+       Disagrees: Line 5 (on lost page 2) follows line 0003.
+
+    Checked 5 lines against 4 index entries: 1 place to inspect.
+
+    """
+  expect_result(typed, CommandResult { exit_code: 1, stdout })
+}
+
 const wide_columns = "[columns number 1-4 label 7-14 operation 16-20 operand 22-71]\n"
 
 test "a length attribute's symbol is a use, and the comment after it isn't" with scenarios {

@@ -24,6 +24,8 @@ pub fn reasons(finding: Finding, typed: Transcription) -> List<Text> {
   }
 }
 
+const likelier_is_checked = "The likelier place is already checked."
+
 table cause_reason(cause: Cause) -> Str {
   :numbering      => "A line may have been skipped, repeated or misnumbered here."
   :misaligned     => "A word or the number runs outside its columns, so only a part of it was read."
@@ -39,6 +41,8 @@ table cause_reason(cause: Cause) -> Str {
   :no_such_line   => "The listing has no such line."
   :entry_order    => "An entry may be mistyped or misplaced. If the paper is so, set [alphabet]."
   :number_order   => "A number may be mistyped or misplaced."
+  :moved_to_line  => likelier_is_checked
+  :moved_to_entry => likelier_is_checked
 }
 
 fn support(explanation: Explanation, typed: Transcription) -> List<Text> {
