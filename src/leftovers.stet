@@ -43,6 +43,7 @@ type Sorter {
   survey: Survey,
   lines: List<WordId>,
   entries: List<WordId>,
+  set_aside: Set<Reference>,  // The index's references into lost pages.
   line_by_number: Map<Int, WordId> = Map(),
   entry_by_symbol: Map<Text, WordId> = Map(),
   misplaced: Set<WordId> = Set(),  // Numbers that are wrong by their order and by something else.
@@ -59,6 +60,11 @@ pub fn gather(typed: Transcription, comparison: Comparison, places: Places) -> L
     survey: Survey(comparison),
     lines: typed.words_with(:line_number),
     entries: typed.words_with(:entry_symbol),
+    set_aside: Set.of(
+      typed.set_aside
+        .filter(each => each.side is :listing)
+        .map(each => facts.reference(each.symbol, each.number))
+    ),
   }
 
   sorter.fill_lookups()
@@ -122,8 +128,25 @@ fn Sorter.add(edit self, link: LinkId, guess: Suspect, other: WordId? = none) {
 fn Sorter.moved(self, link: LinkId) -> Suspect {
   word =
     @places.first_unchecked(link) else panic("a disagreement with no unchecked place is settled")
-  is_in_listing = @typed.words[word].place.side is :listing
-  Suspect { cause: if is_in_listing { :moved_to_line } else { :moved_to_entry }, word }
+  if @typed.words[word].place.side is :listing { return Suspect { cause: :moved_to_line, word } }
+
+  // The index is never blamed for a reference into a lost page. Here the paper has the line, so
+  // it's the [lost] line that's in doubt.
+  if @is_listed_in_lost_page(link) {
+    number = @typed.words[@typed.links[link].second].text
+    return Suspect { cause: :moved_to_line, word: @places.lost_line_with(number) }
+  }
+
+  Suspect { cause: :moved_to_entry, word }
+}
+
+// Whether this is a use that the index has, as it was typed, in a reference that's set aside.
+fn Sorter.is_listed_in_lost_page(self, id: LinkId) -> Bool {
+  link = @typed.links[id]
+  link.kind is :used
+    and @set_aside.has(
+      facts.reference(@typed.words[link.first].text, @typed.words[link.second].text)
+    )
 }
 
 // Which of the two words at a break in the order to look at first.
@@ -284,20 +307,13 @@ fn Sorter.suspect_of_unused(self, listed: Mention) -> Suspect {
 fn Sorter.add_unlisted(edit self) {
   claim @leftovers.is_empty() == ((old @leftovers).is_empty() and @are_settled(@survey.unlisted))
 
-  set_aside = Set.of(
-    @typed.set_aside
-      .filter(each => each.side is :listing)
-      .map(each => facts.reference(each.symbol, each.number))
-  )
-
   for used in copy @survey.unlisted {
-    // The search may have renumbered the line, but the index isn't at fault if it agrees with
-    // what was typed, in a reference that's set aside.
-    as_typed =
-      facts.reference(@typed.words[used.symbol_word].text, @typed.words[used.number_word].text)
     is_lone_operand =
       @typed.words[used.symbol_word].role is :operand and @survey.use_count(used.symbol) == 1
-    if @misplaced.has(used.number_word) or set_aside.has(as_typed) {
+
+    // The search may have renumbered the line, but the index isn't at fault if it agrees with
+    // what was typed.
+    if @misplaced.has(used.number_word) or @is_listed_in_lost_page(used.link) {
       @add(used.link, Suspect { cause: :numbering, word: used.number_word })
     } else if @entry_by_symbol.get(used.symbol) is some(word) {
       @add(used.link, Suspect { cause: :dropped_number, word }, used.symbol_word)

@@ -449,6 +449,36 @@ test "a break moves from a checked line to the [lost] line beside it" with scena
   expect_result(typed, CommandResult { exit_code: 1, stdout })
 }
 
+test "a checked line in a lost range doesn't get the index blamed for its reference"
+    with scenarios {
+  listing_text = """
+    [page 1]
+    0001  START  TRA   LOOP
+    [lost 2 2-5]
+    [page 3]
+    0005  LOOP   NOP
+    [checked]
+    """
+  typed = Typed { listing: lost_columns + listing_text, index: "[page 4]\nLOOP 5* 1\nSTART 1*\n" }
+  stdout = """
+    1. The listing is more likely wrong.
+       Inspect:   listing page 2, which is declared lost (listing:4)
+                  | [lost 2 2-5]
+       Why:       The likelier place is already checked.
+       Disagrees: Line 0005 follows line 5 (on lost page 2).
+                  The listing has LOOP on line 0005, but the index doesn't.
+       Or else:   index page 4, entry LOOP, row 1 of the page (index:2)
+                  | LOOP 5* 1
+
+    Not checked, because listing page 2 is lost:
+       LOOP: 5
+
+    Checked 2 lines against 2 index entries: 1 place to inspect.
+
+    """
+  expect_result(typed, CommandResult { exit_code: 1, stdout })
+}
+
 const wide_columns = "[columns number 1-4 label 7-14 operation 16-20 operand 22-71]\n"
 
 test "a length attribute's symbol is a use, and the comment after it isn't" with scenarios {

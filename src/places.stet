@@ -116,3 +116,10 @@ pub fn Places.unchecked_of(self, links: [LinkId]) -> List<WordId> {
   groups = Set.of(links.flat_map(link => @groups_of(link))).keys()
   Set.of(groups.flat_map(group => @unchecked[group])).keys().sorted()
 }
+
+// The first [lost] line whose range has this number.
+pub fn Places.lost_line_with(self, number: Str) -> WordId {
+  page = @typed.lost_lines.first_where(each => each.has(number))
+    else panic("a number is only set aside for a lost page")
+  @unchecked[Group.lost_line(page.place.row)][0]
+}
