@@ -4,6 +4,7 @@ import ./dialect { Dialect }
 // The comments say what a row of each kind has in `words`.
 pub type Kind =
   | aside       // A setting, a note or nothing, as one word.
+  | mark        // A [checked] line, as one word.
   | page        // Its name.
   | lost        // The page's name, and the two ends of its range, where "" is open.
   | line        // Its number, its label or "", and the words of its operand.
@@ -283,4 +284,66 @@ fn Printout.number_breaks(self) -> List<Disagreement> {
   }
 
   found
+}
+
+// Whether a mark covers the line or the entry that this word is in.
+pub fn Printout.is_checked(self, spot: Spot) -> Bool {
+  rows = @rows(spot.is_index)
+  if rows[spot.row].kind is :lost { return false }
+  below = rows[@head_at(spot).row + 1..]
+  end = below.find_where(row => row.kind is :line | :entry) else below.size
+  below[..end].any(row => row.kind is :mark)
+}
+
+// Where each of a disagreement's places begins, with the listing's first.
+pub fn Printout.places(self, disagreement: Disagreement) -> List<Spot> {
+  Disagreement { name, first, second, is_break } = disagreement
+  others = if is_break {
+    @sharing(second)
+  } else if name.starts_with("used") {
+    @entries_nearest(@word(first))
+  } else {
+    @lines_nearest(@word(second))
+  }
+
+  Set.of(@sharing(first) + others).keys().sorted_by(spot => (spot.is_index, spot.row))
+}
+
+pub fn Printout.unchecked_places(self, disagreement: Disagreement) -> List<Spot> {
+  @places(disagreement).filter(spot => not @is_checked(spot))
+}
+
+pub fn Printout.is_settled(self, disagreement: Disagreement) -> Bool {
+  @unchecked_places(disagreement).is_empty()
+}
+
+// The word's line or entry, and all that share its number or its symbol.
+fn Printout.sharing(self, spot: Spot) -> List<Spot> {
+  if @rows(spot.is_index)[spot.row].kind is :lost { return [Spot { ..spot, column: 0 }] }
+  head = @head_of(spot)
+  if spot.is_index {
+    return @spots(true, [:entry]).filter(each => @word(each) == head)
+  }
+
+  @spots(false, [:line]).filter(each => plain(@word(each)) == plain(head))
+}
+
+// If the symbol has an entry, that's the nearest on both sides.
+fn Printout.entries_nearest(self, symbol: Str) -> List<Spot> {
+  entries = @spots(true, [:entry])
+  ranks = entries.map(each => @dialect.rank(@word(each))).sorted()
+  sought = @dialect.rank(symbol)
+  entries.filter(each => {
+    rank = @dialect.rank(@word(each))
+    rank == ranks.last_where(other => other <= sought)
+      or rank == ranks.first_where(other => other >= sought)
+  })
+}
+
+fn Printout.lines_nearest(self, number: Str) -> List<Spot> {
+  sought = number.to_int() else return []
+  lines = @spots(false, [:line])
+  numbers = lines.filter_map(each => @word(each).to_int())
+  nearest = [numbers.filter(n => n <= sought).max(), numbers.filter(n => n >= sought).min()]
+  lines.filter(each => @word(each).to_int() is some(n) and nearest.has(n))
 }

@@ -94,3 +94,22 @@ pub fn add_filler(edit printout: Printout, edit rng: Rng) {
 
   printout.rows(is_index).insert(typed[rng.below(typed.size)].row + rng.below(2), filler)
 }
+
+const marks: List<Text> = ["[checked]", "[checked JM 9 Jan]", "    [checked]", " [checked again]"]
+
+// Marks the line or the entry that has this row, below it or below the notes that follow it.
+pub fn add_mark(edit printout: Printout, spot: Spot, edit rng: Rng) {
+  edit rows = printout.rows(spot.is_index)
+  var at = spot.row + 1
+  while rows.get(at)?.kind is some(:aside | :mark) and rng.below(2) == 0 { at += 1 }
+  rows.insert(at, Row { kind: :mark, words: [marks[rng.below(marks.size)]] })
+}
+
+// Marks about this many rows in ten.
+pub fn add_marks(edit printout: Printout, tenths: Int, edit rng: Rng) {
+  for is_index in [false, true] {
+    for spot in reverse printout.spots(is_index, [:line, :entry, :continued]) {
+      if rng.below(10) < tenths { add_mark(edit printout, spot, edit rng) }
+    }
+  }
+}

@@ -7,6 +7,8 @@ data Printed { verdict: Text, items: Map<Text, List<Text>> }
 
 fn Printed.under(self, heading: Str) -> List<Text> { @items.get(heading) else [] }
 
+fn Printed.has_moved(self) -> Bool { @under("Why:") == ["The likelier place is already checked."] }
+
 fn read_finding(block: Str, number: Int) -> Printed {
   lines = block.lines()
   verdict = lines[0].strip_prefix("{number}. ") else panic("this isn't finding {number}: {block}")
@@ -19,15 +21,21 @@ fn read_finding(block: Str, number: Int) -> Printed {
   Printed { verdict, items }
 }
 
+// The rows that the report sends a volunteer to first.
+pub fn rows_to_inspect(report: Str) -> List<Spot> {
+  report.lines().filter(line => line.starts_with("   Inspect:")).filter_map(line => row_named(line))
+}
+
 // The files have to be named listing and index.
 pub fn check_report(report: Str, printout: Printout) {
   blocks = report.split_text("\n\n").list()
   count = blocks.count(block => block[0].is_digit())
-  expect blocks[count..].join("\n\n") == lost_pages(printout) + summary(printout, count)
+  expect blocks[count..].join("\n\n")
+    == settled(printout) + lost_pages(printout) + summary(printout, count)
 
-  disagreements = printout.disagreements()
+  disagreements = printout.disagreements().filter(each => not printout.is_settled(each))
   sentences = disagreements.map(each => sentence(each, printout))
-  var reported = List<Text>()
+  var reported = List<Text>(), moved_to = Set<Spot>()
   for at, block in blocks[..count] {
     finding = read_finding(block, at + 1)
     said = finding.under("Disagrees:").flat_map(each => line_by_line(each))
@@ -35,10 +43,37 @@ pub fn check_report(report: Str, printout: Printout) {
     own = disagreements.filter(each => said.has(sentence(each, printout)))
     check_places(finding, own, printout)
     check_suggestion(finding, printout)
+
+    // Those that move to one place make one finding.
+    if finding.has_moved() { expect moved_to.add(check_move(finding, own, printout)) }
   }
 
-  // Every disagreement is printed once, and nothing else is.
+  // Every disagreement that isn't settled is in one finding, and nothing else is.
   expect reported.sorted() == sentences.sorted()
+}
+
+fn settled(printout: Printout) -> Text {
+  disagreements = printout.disagreements()
+    .filter(each => printout.is_settled(each))
+    .sorted_by(each => {
+      at = if each.name.starts_with("used") { each.first } else { each.second }
+      (at.is_index, at.row, at.column)
+    })
+
+  if disagreements.is_empty() { return "" }
+
+  // One sentence has all of a symbol's lines.
+  groups = disagreements.group_by(each => { (each.name.cut_last(' ').0, each.identity().1) })
+
+  var text = "Settled, because the paper is so:\n"
+  for _, group in groups {
+    numbers = group.map(each => printout.word(each.second))
+    said = sentence(group[0], printout)
+    lines = "{if numbers.size == 1 { "line" } else { "lines" }} {numbers.join(", ")}"
+    text.add("   {said.replace(" on line {numbers[0]},", " on {lines},")}\n")
+  }
+
+  text + "\n"
 }
 
 fn lost_pages(printout: Printout) -> Text {
@@ -60,7 +95,8 @@ fn summary(printout: Printout, places: Int) -> Text {
   lines = printout.spots(false, [:line]).size.with_noun("line", "lines")
   entries = printout.spots(true, [:entry]).size.with_noun("index entry", "index entries")
   outcome = match places {
-    0 => "no disagreements"
+    0 if printout.disagreements().is_empty() => "no disagreements"
+    0 => "nothing to inspect"
     1 => "1 place to inspect"
     else => "{places} places to inspect"
   }
@@ -110,7 +146,8 @@ fn description(spot: Spot, printout: Printout) -> List<Text> {
   row = rows[spot.row]
   file = if spot.is_index { "index" } else { "listing" }
   top = rows[..spot.row].find_last_where(each => each.kind is :page) else 0
-  position = rows[top..spot.row + 1].count(each => each.kind is not (:aside | :page | :lost))
+  position =
+    rows[top..spot.row + 1].count(each => each.kind is not (:aside | :mark | :page | :lost))
   on_paper = if row.kind is :lost {
     "page {row.words[0]}, which is declared lost"
   } else {
@@ -148,9 +185,41 @@ fn check_places(finding: Printed, own: [Disagreement], printout: Printout) {
   set_aside = printout.lost_references().map(each => "used {each.symbol} {plain(each.number)}")
   expect files.has(false) or own.any(each => not set_aside.has(each.name))
 
-  // It shows a row that has to do with what disagrees.
   shown = inspected + places(finding, "Or else:", printout)
-  expect shown.any(spot => own.any(each => concerns(each, spot, printout)))
+  expect not shown.any(spot => printout.is_checked(spot))
+
+  // It shows a row that has to do with what disagrees, unless it has left out a checked one.
+  checked = (printout.spots(false, [:line]) + printout.spots(true, [:entry, :continued])).filter(
+    spot => printout.is_checked(spot)
+  )
+  expect (shown + checked).any(spot => own.any(each => concerns(each, spot, printout)))
+}
+
+// Returns the place that these disagreements have moved to.
+fn check_move(finding: Printed, own: [Disagreement], printout: Printout) -> Spot {
+  [place] = places(finding, "Inspect:", printout)[..] else panic("it has moved to just one place")
+  expect finding.verdict
+    == "The {if place.is_index { "index" } else { "listing" }} is more likely wrong."
+  expect finding.under("Suggested:").is_empty()
+
+  set_aside = printout.lost_references().map(each => "used {each.symbol} {plain(each.number)}")
+  for each in own {
+    first = printout.unchecked_places(each)[0]
+    if first.is_index and set_aside.has(each.name) {
+      row = printout.rows(place.is_index)[place.row]
+      expect not place.is_index and row.kind is :lost
+      expect row.words[0] == printout.lost_page_of(printout.word(each.second))
+    } else {
+      expect place == first
+    }
+  }
+
+  others = Set.of(own.flat_map(each => printout.unchecked_places(each)))
+    .keys()
+    .filter(spot => spot != place)
+    .sorted_by(spot => (spot.is_index, spot.row))
+  expect places(finding, "Or else:", printout) == others
+  place
 }
 
 fn concerns(disagreement: Disagreement, spot: Spot, printout: Printout) -> Bool {

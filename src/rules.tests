@@ -85,6 +85,35 @@ fn check_rules(printout: Printout) {
 
 test "the rules hold whatever is mistyped" (recipe: Recipe) { check_rules(recipe.printout()) }
 
+test "with no reading in play, marks change only what's settled or at a checked place" (
+  recipe: Recipe,
+  marked: u8,
+) {
+  var printout = Recipe { ..recipe, slips: 0 }.printout(), rng = random.new(recipe.seed)
+  if printout.contradiction() is not none { return }
+  before = findings_in(transcribe(printout))
+  if before.any(finding => finding.basis is :explained(_)) { return }
+
+  // Marks add no words or links, so the ids are the same in both.
+  pages.add_marks(edit printout, marked % 10, edit rng)
+  typed = transcribe(printout)
+  after = findings_in(typed)
+  open =
+    printout.disagreements().filter(each => not printout.is_settled(each)).map(each => each.name)
+  for was in before {
+    for link in was.links.filter(id => open.has(in_model_words(id, typed))) {
+      now = after.first_where(finding => finding.links.has(link)) else panic("{link} is hidden")
+      if typed.is_checked(was.words[0]) {
+        expect now.basis is :unexplained(:moved_to_line | :moved_to_entry)
+      } else {
+        expect now.verdict == was.verdict and now.words == was.words and now.basis == was.basis
+        expect now.links != was.links
+          or now.otherwise == was.otherwise.filter(id => not typed.is_checked(id))
+      }
+    }
+  }
+}
+
 test "references into lost pages get no complaint, however faded they are" (recipe: Recipe) {
   var printout = Recipe { ..recipe, slips: 0, miscopied_rows: 0 }.printout()
   var rng = random.new(recipe.seed)

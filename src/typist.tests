@@ -13,7 +13,7 @@ pub fn files(printout: Printout) -> Typed {
 pub fn row_text(row: Row, dialect: Dialect) -> Text {
   words = row.words
   match row.kind {
-    :aside => words[0]
+    :aside | :mark => words[0]
     :page => "[page {words[0]}]"
     :lost => "[lost {words[0]} {words[1]}-{words[2]}]"
     :unnumbered if row.style % 2 == 0 and dialect.margin is not :number_last =>
