@@ -45,6 +45,7 @@ pub fn weigh(
   survey: Survey,
   holders: Holders,
 ) -> Weighed {
+  claim identical(result.reading, reading) and reading.has(result.word)
   claim every link in result.mended { link < comparison.links.size and comparison.is_broken(link) }
 
   change = comparison.change(reading)

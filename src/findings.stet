@@ -27,20 +27,41 @@ spec fn keeps_the_rule(finding: Finding, as_typed: Comparison) -> Bool {
   comparison.is_improvement(as_typed.facts, as_typed.restated(reading))
 }
 
+// Nothing that's checked is given as a place to inspect, or changed by a suggestion.
+spec fn leaves_checked_alone(finding: Finding, typed: Transcription) -> Bool {
+  (every word in finding.words { typed.is_unchecked(word) })
+    and (every word in finding.otherwise { typed.is_unchecked(word) })
+    and if finding.suggestion is some(reading) { search.is_unchecked(reading, typed) }
+}
+
 // Returns the findings in the order of the pages, with the listing's first.
 pub fn find(typed: Transcription, as_typed: Comparison, places: Places) -> List<Finding> {
+  proved require identical(places.typed, typed)
   claim every finding in result { keeps_the_rule(finding, as_typed) }
+  claim every finding in result { leaves_checked_alone(finding, typed) }
+  claim every finding in result {
+    every link in finding.links { not places.settled.has(link) }
+  }
 
   // Files are passed as clean just if every disagreement that they have is settled.
   claim result.is_empty() == as_typed.agrees_but_for(places.settled)
 
   searched = search.run(typed, as_typed, places)
   groups = entangled(searched.explanations, as_typed)
-  explained = groups
-    .flat_map(group => batches(group, typed, as_typed))
-    .map(batch => from_explanations(batch, typed, as_typed, places))
+  batched = groups.flat_map(group => batches(group, typed, as_typed))
+  prove every batch in batched {
+    every each in batch { each.is_unchecked(typed) }
+  }
+
+  explained = batched.map(batch => from_explanations(batch, typed, as_typed, places))
+  prove every finding in explained { leaves_checked_alone(finding, typed) }
   unexplained =
     leftovers.gather(typed, searched.corrected, places).map(leftover => from_leftover(leftover))
+  prove every finding in unexplained { leaves_checked_alone(finding, typed) }
+  prove every finding in unexplained {
+    every link in finding.links { not places.settled.has(link) }
+  }
+
   (explained + unexplained).sorted_by(finding => finding.words[0])
 }
 
@@ -48,6 +69,9 @@ pub fn find(typed: Transcription, as_typed: Comparison, places: Places) -> List<
 fn entangled(explanations: [Explanation], as_typed: Comparison) -> List<List<Explanation>> {
   claim result.is_empty() == explanations.is_empty()
   claim every group in result { not group.is_empty() }
+  claim every group in result {
+    every each in group { explanations.has(each) }
+  }
 
   var sets = graph.UnionFind(), first_to_touch = Map<LinkId, Int>()
   for at, each in explanations {
@@ -68,6 +92,9 @@ fn batches(
   as_typed: Comparison,
 ) -> List<List<Explanation>> {
   claim group.is_empty() or not result.is_empty()
+  claim every batch in result {
+    every each in batch { group.has(each) }
+  }
 
   work_alone = group.all(each => can_suggest(each.best.reading, typed, as_typed))
   if not work_alone and can_suggest(joint_reading(group), typed, as_typed) { return [group.list()] }
@@ -79,6 +106,10 @@ fn can_suggest(reading: Reading, typed: Transcription, as_typed: Comparison) -> 
 }
 
 fn joint_reading(batch: [Explanation]) -> Reading {
+  claim every word, _ in result {
+    any each in batch { each.best.reading.has(word) }
+  }
+
   Map.of_pairs(batch.flat_map(each => each.best.reading.into_list()).sorted())
 }
 
@@ -89,6 +120,11 @@ fn from_explanations(
   places: Places,
 ) -> Finding {
   claim keeps_the_rule(result, as_typed)
+  claim if (every each in batch { each.is_unchecked(typed) }) {
+    leaves_checked_alone(result, typed)
+  }
+
+  claim every link in result.links { not places.settled.has(link) }
 
   reading = joint_reading(batch)
   verdicts = batch.map(each => verdict_on(each))

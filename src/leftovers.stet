@@ -49,9 +49,22 @@ type Sorter {
   misplaced: Set<WordId> = Set(),  // Numbers that are wrong by their order and by something else.
   leftovers: Map<Suspect, Leftover> = Map(),
 }
+  claim identical(@places.typed, @typed)
+  claim every _, leftover in @leftovers { is_open(leftover, @places) }
+
+// Whether its place is still to be checked, and none of its disagreements is settled.
+spec fn is_open(leftover: Leftover, places: Places) -> Bool {
+  places.typed.is_unchecked(leftover.suspect.word)
+    and every link in leftover.links { not places.settled.has(link) }
+}
 
 pub fn gather(typed: Transcription, comparison: Comparison, places: Places) -> List<Leftover> {
+  proved require identical(places.typed, typed)
   claim result.is_empty() == comparison.agrees_but_for(places.settled)
+  claim every each in result { is_open(each, places) }
+  claim every each in result {
+    every word in each.others { typed.is_unchecked(word) }
+  }
 
   var sorter = Sorter {
     typed,
@@ -110,15 +123,14 @@ fn Sorter.fill_lookups(edit self) {
 fn Sorter.add(edit self, link: LinkId, guess: Suspect, other: WordId? = none) {
   if @places.settled.has(link) { return }
 
-  suspect = if @typed.is_checked(guess.word) {
-    @moved(link)
-  } else if @typed.is_misaligned(guess.word) {
-    // A line that strays from its columns accounts for whatever is wrong with it.
+  // A line that strays from its columns accounts for whatever is wrong with it.
+  likelier = if @typed.is_misaligned(guess.word) {
     Suspect { cause: :misaligned, word: @typed.words[guess.word].head }
   } else {
     guess
   }
 
+  suspect = if @typed.is_checked(likelier.word) { @moved(link) } else { likelier }
   edit leftover = @leftovers.get_or_insert(suspect, Leftover { suspect, others: [], links: [] })
   leftover.links.push(link)
   if other is some(word) and word != suspect.word { leftover.others.push(word) }

@@ -1,7 +1,7 @@
 // The places of each disagreement, and which of them are still to be checked against the paper.
 // A place is a line, an entry or a [lost] line, and is known by its first word.
 import ./comparison { Comparison }
-import ./transcription { LinkId, Transcription, WordId }
+import ./transcription { Link, LinkId, Transcription, WordId }
 
 // The count of a number's digits, and those digits without leading zeros. These sort as numbers do,
 // even if they're too long for an Int.
@@ -17,26 +17,71 @@ type Group =
   | lost_line(row: Int)
 
 pub type Places {
-  typed: read Transcription,
+  pub readonly typed: read Transcription,
   pub readonly settled: Set<LinkId> = Set(),    // Disagreements whose places are all checked.
   unchecked: Map<Group, List<WordId>> = Map(),  // Each group's, in their file's order.
   magnitudes: List<Magnitude> = [],             // Of all the lines, in order.
   sort_keys: List<List<Int>> = [],              // Of all the entries, in order.
 }
+  claim every _, heads in @unchecked {
+    every head in heads { @typed.is_unchecked(head) }
+  }
+
+// Whether this is the line or the entry that states the link, or the one that should bear it out.
+spec fn is_plain_place(head: WordId, link: Link, typed: Transcription) -> Bool {
+  place = typed.words.get(head) else return false
+  first = typed.words.get(link.first) else return false
+  second = typed.words.get(link.second) else return false
+  head == first.head or match link.kind {
+    :used => place.role is :entry_symbol and place.text == first.text
+    :listed => place.role is :line_number
+      and magnitude_of(second.text) is some(number)
+      and magnitude_of(place.text) == number
+    :line_order | :symbol_order | :number_order => head == second.head
+  }
+}
+
+spec fn is_plainly_checked(id: LinkId, typed: Transcription) -> Bool {
+  link = typed.links.get(id) else return false
+  every head, word in typed.words {
+    if head == word.head and is_plain_place(head, link, typed) { typed.checked.has(head) }
+  }
+}
+
+// Whether the line or entry that begins at this word is checked, or else keeps its group open.
+spec fn Places.accounts_for(self, head: WordId) -> Bool {
+  head < @typed.words.size
+    and (@typed.words[head].head != head
+      or (@unchecked.get(@group_of(head)) is some(heads)
+        and (@typed.checked.has(head) or heads.size > 0)))
+}
 
 pub fn Places.new(typed: Transcription, as_typed: Comparison) -> Places {
+  claim identical(result.typed, typed)
+  claim if typed.checked.is_empty() { result.settled.is_empty() }
+
+  // Marks elsewhere never settle a disagreement.
+  claim every link in result.settled { is_plainly_checked(link, typed) }
+
   var places = Places { typed }
 
   // Without marks nothing is settled or moved, so nobody asks for a disagreement's places.
   if typed.checked.is_empty() { return places }
 
   for id, word in typed.words {
+    invariant identical(places.typed, typed) and places.settled.is_empty()
+    invariant every done in 0..id { places.accounts_for(done) }
+
     if id == word.head { places.add(id) }
   }
 
   places.magnitudes.sort()
   places.sort_keys.sort()
   for link in as_typed.broken_links() {
+    invariant identical(places.typed, typed)
+    invariant every head in 0..typed.words.size { places.accounts_for(head) }
+    invariant every done in places.settled { is_plainly_checked(done, typed) }
+
     if places.first_unchecked(link) is none { places.settled.put(link) }
   }
 
@@ -44,9 +89,13 @@ pub fn Places.new(typed: Transcription, as_typed: Comparison) -> Places {
 }
 
 fn Places.add(edit self, head: WordId) {
-  group = @group_of(head)
-  if group is :lost_line(_) and @unchecked.has(group) { return }  // It has a word for each end.
+  claim identical(@typed, old @typed) and identical(@settled, old @settled)
+  claim @accounts_for(head)
+  claim every other in 0..@typed.words.size {
+    if (old self).accounts_for(other) { @accounts_for(other) }
+  }
 
+  group = @group_of(head)
   var groups: List<Group> = [group]
   if group is :numbered(magnitude) { @magnitudes.push(magnitude) }
   if group is :named(symbol) {
@@ -57,7 +106,8 @@ fn Places.add(edit self, head: WordId) {
 
   for each in groups {
     edit unchecked = @unchecked.get_or_insert(each, [])
-    if not @typed.is_checked(head) { unchecked.push(head) }
+    is_repeat = each is :lost_line(_) and not unchecked.is_empty()  // It has a word for each end.
+    if not @typed.is_checked(head) and not is_repeat { unchecked.push(head) }
   }
 }
 
@@ -96,6 +146,7 @@ fn Places.entries_for(self, symbol: Str) -> List<Group> {
 
 fn Places.lines_for(self, number: Str) -> List<Group> {
   magnitude = magnitude_of(number) else return []
+  if @unchecked.has(Group.numbered(magnitude)) { return [:numbered(magnitude)] }
   nearest(@magnitudes, magnitude).map(each => Group.numbered(each))
 }
 
@@ -108,17 +159,26 @@ fn nearest<T: Ordered + Equal + Copy>(sorted: [T], sought: T) -> [T] {
 
 // The listing's words come before the index's, so the lowest id is the first place.
 pub fn Places.first_unchecked(self, link: LinkId) -> WordId? {
+  claim if result is some(head) { @typed.is_unchecked(head) }
+  claim if result is none and (every head in 0..@typed.words.size { @accounts_for(head) }) {
+    is_plainly_checked(link, @typed)
+  }
+
   @groups_of(link).filter_map(group => @unchecked[group].first()).min()
 }
 
 // The unchecked places of all these disagreements, with the listing's first.
 pub fn Places.unchecked_of(self, links: [LinkId]) -> List<WordId> {
+  claim every head in result { @typed.is_unchecked(head) }
+
   groups = Set.of(links.flat_map(link => @groups_of(link))).keys()
   Set.of(groups.flat_map(group => @unchecked[group])).keys().sorted()
 }
 
 // The first [lost] line whose range has this number.
 pub fn Places.lost_line_with(self, number: Str) -> WordId {
+  claim @typed.is_unchecked(result)
+
   page = @typed.lost_lines.first_where(each => each.has(number))
     else panic("a number is only set aside for a lost page")
   @unchecked[Group.lost_line(page.place.row)][0]

@@ -1,6 +1,6 @@
 // Explains as many disagreements as it can, by taking the best readings first.
 import ./candidates
-import ./comparison { Comparison }
+import ./comparison { Comparison, Reading }
 import ./evidence { Holders, Weighed }
 import ./paper { Side }
 import ./places { Places }
@@ -16,6 +16,14 @@ pub fn Explanation.possible_rival(self) -> Rival? {
   if @rival is some(rival) and rival.spoiled.is_empty() { rival } else { none }
 }
 
+pub spec fn is_unchecked(reading: Reading, typed: Transcription) -> Bool {
+  every word, _ in reading { typed.is_unchecked(word) }
+}
+
+pub spec fn Explanation.is_unchecked(self, typed: Transcription) -> Bool {
+  is_unchecked(@best.reading, typed) and if @rival is some(rival) { typed.is_unchecked(rival.word) }
+}
+
 pub type Search {
   pub readonly corrected: Comparison,  // With every explanation's reading applied.
   pub readonly explanations: List<Explanation> = [],
@@ -26,6 +34,7 @@ pub type Search {
 pub fn run(typed: Transcription, as_typed: Comparison, places: Places) -> Search {
   claim if as_typed.agrees_but_for(places.settled) { result.explanations.is_empty() }
   claim if result.explanations.is_empty() { identical(result.corrected, as_typed) }
+  claim every each in result.explanations { each.is_unchecked(typed) }
 
   var search = Search { corrected: as_typed, holders: Map() }
   search.record_holders(as_typed.broken_links())
@@ -46,6 +55,8 @@ fn Search.record_holders(edit self, links: [LinkId]) {
 }
 
 fn Search.take_best_readings(edit self, typed: Transcription, places: Places) {
+  proved require every each in @explanations { each.is_unchecked(typed) }
+  claim every each in @explanations { each.is_unchecked(typed) }
   claim @explanations.size >= (old @explanations).size
   claim if (old @corrected).agrees_but_for(places.settled) {
     @explanations.size == (old @explanations).size
@@ -60,12 +71,17 @@ fn Search.take_best_readings(edit self, typed: Transcription, places: Places) {
     .map(reading => evidence.weigh(reading, typed, @corrected, survey, @holders))
   ranked.sort_by(each => (not each.spoiled.is_empty(), -each.weight()))
 
+  prove every each in ranked {
+    is_unchecked(each.reading, typed) and typed.is_unchecked(each.word)
+  }
+
   var best_for = Map<(Side, LinkId), Int>()
   for rank, each in reverse ranked {
     for link in each.mended { best_for[(each.side, link)] = rank }
   }
 
   for candidate in ranked {
+    invariant every each in @explanations { each.is_unchecked(typed) }
     invariant if (old @corrected).agrees_but_for(places.settled) {
       @explanations.size == (old @explanations).size
     }

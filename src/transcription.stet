@@ -322,6 +322,10 @@ pub fn Transcription.is_misaligned(self, word: WordId) -> Bool {
 // Whether the word's line or entry is marked as matching the paper.
 pub fn Transcription.is_checked(self, word: WordId) -> Bool { @checked.has(@words[word].head) }
 
+pub spec fn Transcription.is_unchecked(self, word: WordId) -> Bool {
+  word < @words.size and not @checked.has(@words[word].head)
+}
+
 // Whether these spellings fit their columns all at once. A field's words share what it has to
 // spare.
 pub fn Transcription.has_room_for(self, spellings: [(WordId, Text)]) -> Bool {
