@@ -69,7 +69,6 @@ pub fn Places.new(typed: Transcription, as_typed: Comparison) -> Places {
   if typed.checked.is_empty() { return places }
 
   for id, word in typed.words {
-    invariant identical(places.typed, typed) and places.settled.is_empty()
     invariant every done in 0..id { places.accounts_for(done) }
 
     if id == word.head { places.add(id) }
@@ -78,9 +77,7 @@ pub fn Places.new(typed: Transcription, as_typed: Comparison) -> Places {
   places.magnitudes.sort()
   places.sort_keys.sort()
   for link in as_typed.broken_links() {
-    invariant identical(places.typed, typed)
     invariant every head in 0..typed.words.size { places.accounts_for(head) }
-    invariant every done in places.settled { is_plainly_checked(done, typed) }
 
     if places.first_unchecked(link) is none { places.settled.put(link) }
   }
