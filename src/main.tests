@@ -649,6 +649,32 @@ test "the example gives the report that's kept beside it" with scenarios {
   })
 }
 
+test "README.md's rounds of marking end with nothing to inspect" {
+  var typed = Typed {
+    listing: example_listing.utf8_lossy().replace("T0TAL", "TOTAL").replace("0070", "0010"),
+    index: example_index.utf8_lossy(),
+  }.with_marks(["21*  5"])
+
+  expect reader.rows_to_inspect(report_on(typed)).map(spot => spot.row + 1) == [7, 20]
+
+  typed = typed.with_marks(["ONE TO THE TOTAL", "BSS   50"])
+  expect report_on(typed).contains("entry TOTAL, row 7 of the page (index:9)")
+
+  expected = """
+    Settled, because the paper is so:
+       The listing has TABLE on lines 0005, 0021, but the index doesn't.
+       The index has TA8LE on lines 21, 5, but the listing doesn't.
+
+    Not checked, because listing page 3 is lost:
+       MEAN: 14
+       PRINT: 13
+
+    Checked 16 lines against 7 index entries: nothing to inspect.
+
+    """
+  expect outcome_of(typed.with_marks(["6  8"])) == Outcome { report: expected, is_clean: true }
+}
+
 fn outcome_of(typed: Typed) -> Outcome {
   proofread(
     Source { name: "listing", text: typed.listing },
