@@ -2,6 +2,7 @@
 
 ## Open questions
 - A checked line's number may be inside a lost range of the listing, so that the index's reference to it is set aside and its use disagrees. The ticket on marks would move that disagreement to the entry, and blame the index for lacking a reference into a lost page that it has. Rule 3 forbids that, so it moves to the `[lost]` line, with the entry under `Or else:`. Is that what you want?
+- When a mark rules out the likeliest reading, the best of the others is suggested only if it would be good enough without marks. So if the example's line `0070` is checked, `Read 10 as 70` isn't suggested, since line 10 may have been skipped. Its places are still given. Should such a weak reading be suggested?
 
 ## Rules that must always hold
 1. A suggested reading removes at least one disagreement, and creates no other.
