@@ -1,20 +1,22 @@
 # Notes
 
 ## Open questions
-- A checked line's number may be inside a lost range of the listing, so that the index's reference to it is set aside and its use disagrees. The ticket on marks would move that disagreement to the entry, and blame the index for lacking a reference into a lost page that it has. Rule 3 forbids that, so it moves to the `[lost]` line, with the entry under `Or else:`. Is that what you want?
-- When a mark rules out the likeliest reading, the best of the others is suggested only if it would be good enough without marks. So if the example's line `0070` is checked, `Read 10 as 70` isn't suggested, since line 10 may have been skipped. Its places are still given. Should such a weak reading be suggested?
+- With `[lines continued]`, a typed line may have gone on into a lost page. Nothing in the files says so, and a lost page's lines are never inferred, so a symbol that was only in its lost rows is reported as missing from that line, until the line and the entry are checked. Should a `[lost]` line be able to say that it held the rest of the line above?
+- The ticket says that a continuing row's symbols are uses, and rule 2 that a comment's words never are. So a row gives no uses if it continues a comment line or a `[prose]` operation, or begins with a comment line's mark, even where `*SIZE` is meant to multiply. It still belongs to its line, and isn't counted as passed over. Is that what you want?
 
 ## Rules that must always hold
 1. A suggested reading removes at least one disagreement, and creates no other.
 2. Words in comments never count as symbol uses, within README.md's limit on quotes.
 3. References into a page declared lost are listed separately, and never blamed on a typist.
-4. No disagreement goes unreported. A faithful transcription gets no complaint, within README.md's limits: those on quotes, unnumbered continuation rows, `*-TABLE` with no label or operation, a `[comment]` mark in object code, and line numbers that start again on each page.
+4. No disagreement goes unreported. A faithful transcription gets no complaint, within README.md's limits: those on quotes, continuation rows, `*-TABLE` with no label or operation, a `[comment]` mark in object code, and line numbers that start again on each page.
 5. Every finding names a page and a line to inspect.
 6. The volunteers' files are never changed.
 7. A `[lost]` line that the typed pages contradict is refused by its row, and no typist is blamed for it.
 8. A right `[lost]` line, in its right place, is never refused because one or two words are mistyped.
 9. A checked line or entry is never given as a place to inspect, and no suggestion changes it.
 10. Marks hide nothing: every disagreement is printed once, and is in a finding unless all of its places are checked.
+11. A suggestion names the row in which its word is typed.
+12. Without `[lines continued]`, no row continues a line.
 
 ## Other rules that a user would notice
 - The printout is an assembler listing in fixed columns, whose line numbers run on from page to page. The settings describe its dialect.
@@ -25,7 +27,9 @@
 - A word that runs outside its columns isn't a mistake in itself, since some assemblers cut long names short. So `BUFFERR` in a label of 6 columns passes as `BUFFER`.
 - A faded symbol such as `?OUNT` is reported, unless it sorts into a lost range of the index with `?` after the alphabet.
 - A reading is judged as if the rest of its row kept its meaning, which it does if the comment stays in its columns. If a longer or shorter word shifts the quote of a comment's `USER'S` into the operand's very last column, a lone quote before it pairs with it.
-- A row with no line number is passed over, and the report counts such rows.
+- A row with no line number is passed over unless it continues a line, and the report counts such rows.
+- What's typed outside the four fields, such as object code, has no say in whether a row continues a line. A row with only a comment in the operand's columns continues it too.
+- Each row of a line has its own comment, its own quotes and its own room for a reading.
 - A `[page]`, `[lost]`, `[note]` or `[checked]` line may be indented. Any other indented row is the paper's, even in brackets.
 - Symbols aren't read from the operation's columns. The operation is the first word in them, so `REM THE TOTAL` is prose even if `THE` begins there.
 - A comment line's mark is the first thing in its row, after a number on the left, or from the label's columns on. If the comment runs over a number's columns on the left, the row is passed over. On the right, what's in them is taken for its number.
@@ -35,7 +39,7 @@
 - A definition is exempt from the order of its entry's numbers. A mark that stands alone is for the number before it on its row, or else the one after it.
 - Readings that only work together are one suggestion. If the two files are equally likely to be wrong, the report says so and gives both places, unless one is checked.
 - If a row has a word twice, even in its comment, a suggestion says which is meant, as in `Read the 2nd 18 as 15`.
-- If a line's number or one of its words runs on into a column that's no field's, the line gets no reading, and its disagreements are put down to that. For the number, only a digit counts.
+- If a line's number or one of its words runs on into a column that's no field's, the line gets no reading, and its disagreements are put down to that. For the number, only a digit counts. The finding shows each row of the line that strays, and each that has a word that the index lacks.
 - A reading never contains `?`, never makes a symbol or a line number too long for its columns, and never moves a number into a lost page.
 - A number such as `4?` is set aside if some digit would put it on a lost page. If it's really for a typed line, its entry is reported for lacking that line. One with a letter, such as `I4`, is always reported.
 - A use that's set aside isn't evidence for a reading. So a mistyped entry next to a lost page of the index is pointed to, but gets no suggestion. Nor does a word of the listing that's mistyped into a lost range.
@@ -49,6 +53,8 @@
 - The nearest lines or entries are the nearest typed ones by number or by the alphabet, wherever they are in the file and even across a lost page. An entry that differs from the symbol only in case is the nearest on both sides.
 - Lines that share a number, and entries that share a symbol, all count at a break in an order too.
 - A disagreement's places go by the files as they're typed, and not by what a suggestion would make of them.
+- A continued line is one place. Disagreements that move to it make one finding, which shows the row of each word that the index lacks, and the first row for any other disagreement. `Or else:` shows a line in the same way.
+- When a mark rules out the likeliest reading, the best of the others is suggested only if it would be good enough without marks. Its places are still given.
 - A disagreement that moves to an entry is shown at the entry's first row. Its `Or else:` has the listing's rows first, and each file's in its order. It doesn't join a finding that was at that place anyway.
 - Marks rule readings out, but don't change what the others weigh. A settled disagreement is still evidence for a reading, though a reading that would mend only settled ones isn't suggested.
 - A mark doesn't excuse a `[lost]` line that the typed pages contradict.
