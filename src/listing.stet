@@ -4,14 +4,16 @@ import ./lost { LostLines }
 import ./paper { Place, Unusable }
 import ./statement { CodeWord }
 
+pub data CodeRow { place: Place, words: List<CodeWord>, is_misaligned: Bool }
+
 pub data Line {
-  place: Place,
   number: Text,
   number_column: Int,
-  words: List<CodeWord>,
-  is_misaligned: Bool,
+  rows: List<CodeRow>,  // The first has the number.
   is_checked: Bool = false,
 }
+
+pub fn Line.place(self) -> Place { @rows[0].place }
 
 pub data Listing {
   layout: Layout = Layout {},
@@ -23,9 +25,10 @@ pub data Listing {
 // Whether each of the line's words is from the code, and not a comment, in its row of the file.
 spec fn has_only_code(line: Line, text: Str, layout: Layout) -> Bool {
   fields = layout.fields else return false
-  row = paper.row_at(text, line.place.row) else return false
-  every word in line.words {
-    statement.is_from_code(word.text, statement.expand_tabs(row), fields, layout)
+  every row in line.rows {
+    paper.row_at(text, row.place.row) is some(typed) and every word in row.words {
+      statement.is_from_code(word.text, statement.expand_tabs(typed), fields, layout)
+    }
   }
 }
 
@@ -82,7 +85,7 @@ fn check_lost(page: LostLines, lines: [Line]) {
     fail unusable(
       page.place.row,
       "this range runs to the end, but line {line.number} comes after it, "
-        + "in row {line.place.row}. Give the lost page's last line, "
+        + "in row {line.place().row}. Give the lost page's last line, "
         + "or move this to where the page would be",
     )
   }
@@ -111,7 +114,7 @@ fn Listing.add_lost(edit self, row: Int, words: [Str]) {
 }
 
 fn Listing.add_mark(edit self, row: Int, above: Int?) {
-  if edit @lines.last() is some(line) and above == line.place.row {
+  if edit @lines.last() is some(line) and above == line.place().row {
     line.is_checked = true
   } else {
     fail unusable(row, "a [checked] mark has to be below a numbered line")
@@ -124,13 +127,8 @@ fn Listing.add_row(edit self, place: Place, typed: Str) {
   if found.number.is_empty() {
     @unnumbered_rows += 1
   } else {
-    @lines.push(Line {
-      place,
-      number: found.number,
-      number_column: found.number_column,
-      words: found.words,
-      is_misaligned: found.is_misaligned,
-    })
+    row = CodeRow { place, words: found.words, is_misaligned: found.is_misaligned }
+    @lines.push(Line { number: found.number, number_column: found.number_column, rows: [row] })
   }
 }
 

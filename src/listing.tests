@@ -14,7 +14,7 @@ test "a line knows its page, and unnumbered rows are only counted" {
       """
   )
 
-  expect listing.lines.map(line => (line.number, line.place)) == [
+  expect listing.lines.map(line => (line.number, line.place())) == [
     ("0001", Place { side: :listing, page: "1", position: 1, row: 3 }),
     ("0002", Place { side: :listing, page: "1a", position: 3, row: 9 }),
   ]
@@ -24,7 +24,7 @@ test "a line knows its page, and unnumbered rows are only counted" {
 
 test "a no-break space separates the words of a setting" {
   listing = parse(columns + "[prose REM\u{a0}HLT]\n[page 1]\n0001        HLT  ALL DONE")
-  expect listing.lines[0].words.is_empty()
+  expect listing.lines[0].rows[0].words.is_empty()
 }
 
 test "an indented literal in brackets isn't the typist's own line" {
@@ -45,7 +45,7 @@ test "a mark is for the line above it, and isn't a row of the page" {
   mark = each("[checked]", "[checked JM 9 Jan]", "  [checked]", "\t[checked JM]", " [ checked ] ")
   between = each("", "\n", "[note faint]\n", "[checked]\n", "\n [note faint]\n\n")
   listing = parse(columns + "[page 1]\n0001\n0002\n{between}{mark}\n0003")
-  expect listing.lines.map(line => (line.is_checked, line.place.position))
+  expect listing.lines.map(line => (line.is_checked, line.place().position))
     == [(false, 1), (true, 2), (false, 3)]
   expect listing.unnumbered_rows == 0
 }

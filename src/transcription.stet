@@ -3,7 +3,7 @@
 import ./facts { Reference }
 import ./index { Index, Number }
 import ./layout { Layout }
-import ./listing { Line, Listing }
+import ./listing { CodeRow, Line, Listing }
 import ./lost { LostLines, LostSymbols }
 import ./paper { Place, Side }
 import ./statement { CodeWord }
@@ -92,12 +92,12 @@ spec fn is_in_range(symbol: Str, page: LostSymbols, layout: Layout) -> Bool {
     and if page.last is some(last) { layout.is_alphabetical(symbol, last) }
 }
 
-// Whether the listing has this word in the code of the line at its place, which has this number.
+// Whether the word is in the code of the row at its place, and that row's line has this number.
 spec fn is_in_code(word: Word, number: Str, lines: [Line]) -> Bool {
   any line in lines {
-    line.place == word.place
-      and line.number == number
-      and any each in line.words { each.text == word.text }
+    line.number == number and any row in line.rows {
+      row.place == word.place and any each in row.words { each.text == word.text }
+    }
   }
 }
 
@@ -180,14 +180,16 @@ fn Transcription.add_listing(edit self, listing: Listing, index: Index) {
     invariant @is_sound(listing, index)
 
     @add_lost_ends(at, edit previous)
-    head = @add_head(line.number, :line_number, line.place, line.number_column, number_width)
+    head = @add_head(line.number, :line_number, line.place(), line.number_column, number_width)
     prove @is_sound(listing, index)
     @chain(:line_order, edit previous, head)
-    if line.is_misaligned { @misaligned_lines.put(head) }
     if line.is_checked { @checked.put(head) }
-    for word in line.words {
-      if word.is_label and @layout.definitions is :unlisted { continue }
-      @add_use(word, line, head, listed, listing, index)
+    for row in line.rows {
+      if row.is_misaligned { @misaligned_lines.put(head) }
+      for word in row.words {
+        if word.is_label and @layout.definitions is :unlisted { continue }
+        @add_use(word, row, line, head, listed, listing, index)
+      }
     }
   }
 
@@ -215,13 +217,15 @@ fn Transcription.listed_in(self, index: Index) -> Set<Reference> {
 fn Transcription.add_use(
   edit self,
   word: CodeWord,
+  row: CodeRow,
   line: Line,
   head: WordId,
   listed: Set<Reference>,
   listing: Listing,
   index: Index,
 ) {
-  proved require @is_sound(listing, index), listing.lines.has(line), line.words.has(word)
+  proved require @is_sound(listing, index)
+  proved require listing.lines.has(line), line.rows.has(row), row.words.has(word)
   proved require head < @words.size and @words[head].text == line.number
   proved require every reference: Reference {
     listed.has(reference) == is_listed(reference, index, listing.lost)
@@ -248,7 +252,7 @@ fn Transcription.add_use(
   id = @add(Word {
     text: word.text,
     role,
-    place: line.place,
+    place: row.place,
     column: word.column,
     head,
     room: word.room,
