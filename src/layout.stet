@@ -18,6 +18,7 @@ pub data Layout {
   comment_marks: List<Char> = [],
   prose_operations: List<Text> = [],
   has_spaced_operands: Bool = false,
+  has_continued_lines: Bool = false,
   has_digit_only_constants: Bool = false,
   ignored: List<Text> = [],
   alphabet: List<Char> = "0123456789ABCDEFGHIJKLMNOPQRSTUVWXYZ".char_list(),
@@ -40,6 +41,7 @@ pub fn Layout.set(edit self, words: [Str]) {
     ["comment", _, ..] => @comment_marks.append(parse_marks(words[1..]))
     ["prose", _, ..] => for name in words[1..] { @prose_operations.push(name.upper_ascii()) }
     ["operands", "spaced"] => @has_spaced_operands = true
+    ["lines", "continued"] => @has_continued_lines = true
     ["constants", "digits-only"] => @has_digit_only_constants = true
     ["ignore", _, ..] => for name in words[1..] { @ignored.push(name) }
     ["alphabet", letters] => @alphabet = parse_alphabet(letters)

@@ -25,6 +25,8 @@ test "a setting that makes no sense is refused" {
     "alphabet $",
     "definitions last",
     "skip -1",
+    "lines",
+    "lines continued 72",
     "colour red",
     "",
   )

@@ -4,7 +4,7 @@ import ./lost { LostLines }
 import ./paper { Place, Unusable }
 import ./statement { CodeWord }
 
-pub data CodeRow { place: Place, words: List<CodeWord>, is_misaligned: Bool }
+pub data CodeRow { place: Place, words: List<CodeWord> = [], is_misaligned: Bool = false }
 
 pub data Line {
   number: Text,
@@ -21,6 +21,9 @@ pub data Listing {
   lost: List<LostLines> = [],
   unnumbered_rows: Int = 0,  // Headings and the like, which the index can't refer to.
 }
+
+// What a row would go on with, if it continued the row above it.
+type Above = operand | comment | nothing
 
 // Whether each of the line's words is from the code, and not a comment, in its row of the file.
 spec fn has_only_code(line: Line, text: Str, layout: Layout) -> Bool {
@@ -52,13 +55,16 @@ pub fn parse(text: Str) -> Listing {
     every page in result.lost { not is_contradicted(page, result.lines) }
   }
 
-  var listing = Listing {}
+  var listing = Listing {}, above: Above = :nothing
   for row in paper.rows(:listing, text) {
     match row {
-      :bracketed(number, words) if words.first() == "lost" => listing.add_lost(number, words[1..])
+      :bracketed(number, words) if words.first() == "lost" => {
+        listing.add_lost(number, words[1..])
+        above = :nothing
+      }
       :bracketed(number, words) => listing.apply_setting(number, words)
-      :printed(place, typed) => listing.add_row(place, typed)
-      :mark(number, above) => listing.add_mark(number, above)
+      :printed(place, typed) => listing.add_row(place, typed, edit above)
+      :mark(number, marked) => listing.add_mark(number, marked)
     }
   }
 
@@ -114,21 +120,28 @@ fn Listing.add_lost(edit self, row: Int, words: [Str]) {
 }
 
 fn Listing.add_mark(edit self, row: Int, above: Int?) {
-  if edit @lines.last() is some(line) and above == line.place().row {
+  if edit @lines.last() is some(line) and above == line.rows[line.rows.size - 1].place.row {
     line.is_checked = true
   } else {
     fail unusable(row, "a [checked] mark has to be below a numbered line")
   }
 }
 
-fn Listing.add_row(edit self, place: Place, typed: Str) {
+fn Listing.add_row(edit self, place: Place, typed: Str, edit above: Above) {
   fields = @layout.fields else fail unusable(place.row, "a [columns …] setting has to come first")
   found = statement.parse(typed, fields, @layout)
-  if found.number.is_empty() {
-    @unnumbered_rows += 1
-  } else {
-    row = CodeRow { place, words: found.words, is_misaligned: found.is_misaligned }
+  row = CodeRow { place, words: found.words, is_misaligned: found.is_misaligned }
+  if not found.number.is_empty() {
     @lines.push(Line { number: found.number, number_column: found.number_column, rows: [row] })
+    if @layout.has_continued_lines {
+      above = if statement.is_commentary(typed, fields, @layout) { :comment } else { :operand }
+    }
+  } else if above is not :nothing and statement.has_only_operand(typed, fields) {
+    edit line = @lines.last() else panic("only a numbered line can be continued")
+    line.rows.push(if above is :operand { row } else { CodeRow { place } })
+  } else {
+    @unnumbered_rows += 1
+    above = :nothing
   }
 }
 

@@ -63,3 +63,88 @@ test "a mark that isn't closed is refused, even if it's indented" {
   mark = each("[checked", "  [checked", "  [checked JM", "  [checked] JM")
   expect parse(columns + "[page 1]\n0001\n{mark}") fails Unusable { row: some(4), .. }
 }
+
+// Each line's words, with a | between its rows, and then how many rows were passed over.
+fn continued(rows: [Str], settings: Str = "") -> Text {
+  listing = parse("{columns}[lines continued]\n{settings}\n[page 1]\n{rows.join("\n")}")
+  lines = listing.lines.map(line => {
+    line.rows.map(row => row.words.map(word => word.text).join(" ")).join("|")
+  })
+
+  "{lines.join(", ")} +{listing.unnumbered_rows}"
+}
+
+const call = "0001 TOP    CALL A,"
+
+// A row that has this from the operand's first column on.
+fn operand(text: Str) -> Text { " ".repeat(17) + text }
+
+test "a line goes on past blank rows, notes, marks and page breaks" {
+  between = each("", "\u{a0}", "[note faint]", " [checked]", "[page 2]")
+  expect continued([call, between, operand("B,"), between, "\t\t C", "0002        TRA  D"])
+    == "TOP A|B|C, D +0"
+}
+
+test "a row that has anything but an operand in its fields is passed over, and ends the line" {
+  other = each(
+    "     L           B",
+    "            MAC  B",
+    "               C B",
+    "*                B",
+    "     HEADING",
+    "{" ".repeat(40)}B",
+  )
+
+  expect continued([call, other, operand("C")]) == "TOP A +2"
+}
+
+test "a row continues nothing at the top of the listing or after a [lost] line" {
+  expect continued([operand("B"), call]) == "TOP A +1"
+  lost = each("[lost 1 2-3]", "[lost 2 2-3]\n[page 3]")
+  expect continued([call, lost, operand("B"), operand("C")]) == "TOP A +2"
+}
+
+test "what's outside the fields has no say in whether a row continues a line" {
+  expect continued([call, "    +{" ".repeat(12)}{"B".pad_end(30)}X"]) == "TOP A|B +0"
+}
+
+test "a word or a quote never runs into the next row" {
+  expect continued(["0001        DC   AL", operand("PHA")]) == "AL|PHA +0"
+  expect continued(["0001        DC   C'A,", operand("B,C'")]) == "A|B +0"
+}
+
+test "each row has its own comment" {
+  rows = ["0001        CALL A, NOT X", operand("B, NOR Y"), operand(" NOR Z"), operand("C;W")]
+  expect continued(rows.map(row => row[..]), "[comment ;]") == "A|B||C +0"
+  expect continued([call, operand("*B"), operand(";C"), operand("D")], "[comment ;]")
+    == "TOP A|||D +0"
+}
+
+test "a row that continues a comment line or prose is a comment too" {
+  first = each("0001 * SEE", "0001*SEE", "0001             ; SEE", "0001        rem  SEE")
+  rows = [first, operand("A"), operand("B"), "0002        TRA  C;", operand("D")]
+  expect continued(rows, "[comment ;]\n[prose REM]") == "||, C|D +0"
+}
+
+test "an operand may begin in a line's second row" {
+  first = each("0001        CALL", "0001        CALL ; SEE", "0001")
+  expect continued([first, operand("A")], "[comment ;]") == "|A +0"
+}
+
+test "a mark below any row of a line covers it, but not one below a page break inside it" {
+  top = "{columns}[lines continued]\n[page 1]\n"
+  var rows: List<Text> = [call, operand("B,"), operand("C"), "0002"]
+  rows.insert(each(1..4), "[checked]")
+  expect parse(top + rows.join("\n")).lines.map(line => line.is_checked) == [true, false]
+  expect parse("{top}{call}\n[page 2]\n[checked]\n{operand("B")}") fails Unusable {
+    row: some(6),
+    ..,
+  }
+}
+
+test "without the setting, a mark below a continuation row is refused" {
+  expect parse("{columns}[page 1]\n{call}\n{operand("B")}\n[checked]") fails Unusable {
+    row: some(5),
+    ..,
+  }
+}

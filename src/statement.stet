@@ -49,6 +49,27 @@ pub fn parse(text: Str, fields: Fields, layout: Layout) -> Statement {
   }
 }
 
+// Whether the operand's columns are the only field that has anything typed in it.
+pub fn has_only_operand(text: Str, fields: Fields) -> Bool {
+  row = expand_tabs(text)
+  is_blank(row, fields.number)
+    and is_blank(row, fields.label)
+    and is_blank(row, fields.operation)
+    and not is_blank(row, fields.operand)
+}
+
+fn is_blank(row: [Char], columns: Columns) -> Bool {
+  first_nonblank(row, columns.start, columns.end) is none
+}
+
+// Whether the row has a comment in place of an operand, as a comment line and [prose] do.
+pub fn is_commentary(text: Str, fields: Fields, layout: Layout) -> Bool {
+  row = expand_tabs(text)
+  end = code_end(row, fields, layout)
+  is_comment_line = end < row.size and first_nonblank(row, fields.label.start, end) is none
+  is_comment_line or has_prose_operation(row, fields, layout)
+}
+
 // Only a digit counts, since a card's number may follow the name of its deck, as in PAY00120.
 fn is_number_cut(row: [Char], fields: Fields) -> Bool {
   Columns { start, end } = fields.number
