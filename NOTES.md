@@ -53,7 +53,7 @@
 - The nearest lines or entries are the nearest typed ones by number or by the alphabet, wherever they are in the file and even across a lost page. An entry that differs from the symbol only in case is the nearest on both sides.
 - Lines that share a number, and entries that share a symbol, all count at a break in an order too.
 - A disagreement's places go by the files as they're typed, and not by what a suggestion would make of them.
-- A continued line is one place. Disagreements that move to it make one finding, which shows the row of each word that the index lacks, and the first row for any other disagreement. `Or else:` shows a line in the same way.
+- A continued line is one place. Disagreements that move to it make one finding, which shows the row of each word that the index lacks, and the first row for any other disagreement. `Or else:` shows another line by the rows of such words, or by its first if it has none.
 - When a mark rules out the likeliest reading, the best of the others is suggested only if it would be good enough without marks. Its places are still given.
 - A disagreement that moves to an entry is shown at the entry's first row. Its `Or else:` has the listing's rows first, and each file's in its order. It doesn't join a finding that was at that place anyway.
 - Marks rule readings out, but don't change what the others weigh. A settled disagreement is still evidence for a reading, though a reading that would mend only settled ones isn't suggested.

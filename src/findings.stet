@@ -156,7 +156,7 @@ fn verdict_on(explanation: Explanation) -> Verdict {
 fn from_leftover(leftover: Leftover) -> Finding {
   Finding {
     verdict: if leftover.suspect.cause.side is some(side) { :one(side) } else { :either },
-    words: [leftover.suspect.word],
+    words: leftover.words,
     otherwise: leftover.others,
     basis: :unexplained(leftover.suspect.cause),
     links: leftover.links.sorted(),

@@ -33,8 +33,14 @@ pub table Cause  | side: Side? {
 // Disagreements with the same Suspect are reported together.
 pub data Suspect { cause: Cause, word: WordId, symbol: Text = "" }
 
-// `others` are the words to look at if the suspect turns out to be right.
-pub data Leftover { suspect: Suspect, others: List<WordId>, links: List<LinkId> }
+// `words` show where the suspect is, which may take several rows of its line. `others` are the
+// words to look at if it turns out to be right.
+pub data Leftover {
+  suspect: Suspect,
+  words: List<WordId> = [],
+  others: List<WordId> = [],
+  links: List<LinkId> = [],
+}
 
 type Sorter {
   typed: read Transcription,
@@ -63,7 +69,7 @@ pub fn gather(typed: Transcription, comparison: Comparison, places: Places) -> L
   claim result.is_empty() == comparison.agrees_but_for(places.settled)
   claim every each in result { is_open(each, places) }
   claim every each in result {
-    every word in each.others { typed.is_unchecked(word) }
+    every word in each.words + each.others { typed.is_unchecked(word) }
   }
 
   var sorter = Sorter {
@@ -84,12 +90,38 @@ pub fn gather(typed: Transcription, comparison: Comparison, places: Places) -> L
   sorter.add_order_breaks()
   sorter.add_unused()
   sorter.add_unlisted()
-  sorter.leftovers.values().map(each => Leftover { ..each, others: sorter.others_to_inspect(each) })
+  sorter.leftovers.values().map(each => Leftover {
+    ..each,
+    words: sorter.words_to_inspect(each),
+    others: sorter.others_to_inspect(each),
+  })
+}
+
+fn Sorter.words_to_inspect(self, leftover: Leftover) -> List<WordId> {
+  Suspect { cause, word, .. } = leftover.suspect
+  rows = match cause {
+    :moved_to_line => leftover.links.map(link => @row_of_use(link, word) else word)
+    else => return [word]
+  }
+
+  Set.of(rows).keys().sorted()
+}
+
+// The row that has the link's word, if it's a use on this line.
+fn Sorter.row_of_use(self, id: LinkId, line: WordId) -> WordId? {
+  link = @typed.links[id]
+  is_on_line = link.kind is :used and @typed.words[link.first].head == line
+  if is_on_line { @typed.row_of(link.first) } else { none }
 }
 
 fn Sorter.others_to_inspect(self, leftover: Leftover) -> List<WordId> {
   if leftover.suspect.cause is :moved_to_line | :moved_to_entry {
-    @places.unchecked_of(leftover.links).filter(word => word != leftover.suspect.word)
+    by_line = leftover.links.group_by(link => @typed.links[link].second)
+    heads = @places.unchecked_of(leftover.links).filter(head => head != leftover.suspect.word)
+    heads.flat_map(head => {
+      rows = (by_line.get(head) else []).filter_map(link => @row_of_use(link, head))
+      if rows.is_empty() { [head].list() } else { rows }
+    })
   } else {
     leftover.others.filter(word => not @typed.is_checked(word))
   }
@@ -131,7 +163,7 @@ fn Sorter.add(edit self, link: LinkId, guess: Suspect, other: WordId? = none) {
   }
 
   suspect = if @typed.is_checked(likelier.word) { @moved(link) } else { likelier }
-  edit leftover = @leftovers.get_or_insert(suspect, Leftover { suspect, others: [], links: [] })
+  edit leftover = @leftovers.get_or_insert(suspect, Leftover { suspect })
   leftover.links.push(link)
   if other is some(word) and word != suspect.word { leftover.others.push(word) }
 }

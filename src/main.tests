@@ -807,6 +807,36 @@ test "a continued line's number is shown at its first row" with scenarios {
   expect_result(typed, CommandResult { exit_code: 1, stdout })
 }
 
+// The rows of the listing that the first finding shows, before "Or else:" and after it.
+fn rows_shown(typed: Typed) -> Text {
+  finding = report_on(typed).cut_text("\n\n").0
+  finding.split_text("Or else:")
+    .map(part => part.split_text("(listing:").list()[1..].map(rest => rest.cut(')').0).join(" "))
+    .join(", or else ")
+}
+
+const three_rows = """
+  0001  START  CALL  ALPHA,
+                     BETA,
+                     COUNT
+  """
+
+test "a use that moves to its line is shown in its own row" {
+  var typed = with_call(three_rows)
+  typed.index = typed.index.replace("4* 1", "4*\n[checked]")
+  expect rows_shown(typed) == "6"
+
+  // A line is one place, however many of its rows are shown.
+  typed.index = typed.index.replace("2* 1", "2*\n[checked]")
+  expect rows_shown(typed) == "4 6" and report_on(typed).ends_with(": 1 place to inspect.\n")
+}
+
+test "a use that moves to another line with its number has its own row under Or else" {
+  var typed = with_call("0001         NOP\n{three_rows}")
+  typed.index = typed.index.replace("4* 1", "4*\n[checked]")
+  expect rows_shown(typed) == "4, or else 7"
+}
+
 const example_listing: [u8] = embed "../example/listing.txt"
 const example_index: [u8] = embed "../example/index.txt"
 const example_report: [u8] = embed "../example/report.txt"

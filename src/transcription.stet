@@ -323,6 +323,12 @@ pub fn Transcription.is_misaligned(self, word: WordId) -> Bool {
   @misaligned_lines.has(@words[word].head)
 }
 
+// A word that stands for this one's row. For the first row of a line, that's its number.
+pub fn Transcription.row_of(self, id: WordId) -> WordId {
+  word = @words[id]
+  if word.place == @words[word.head].place { word.head } else { id }
+}
+
 // Whether the word's line or entry is marked as matching the paper.
 pub fn Transcription.is_checked(self, word: WordId) -> Bool { @checked.has(@words[word].head) }
 
