@@ -49,7 +49,8 @@ type Sorter {
   survey: Survey,
   lines: List<WordId>,
   entries: List<WordId>,
-  set_aside: Set<Reference>,  // The index's references into lost pages.
+  stray_rows: Map<WordId, List<WordId>>,  // For each misaligned line.
+  set_aside: Set<Reference>,              // The index's references into lost pages.
   line_by_number: Map<Int, WordId> = Map(),
   entry_by_symbol: Map<Text, WordId> = Map(),
   misplaced: Set<WordId> = Set(),  // Numbers that are wrong by their order and by something else.
@@ -79,6 +80,7 @@ pub fn gather(typed: Transcription, comparison: Comparison, places: Places) -> L
     survey: Survey(comparison),
     lines: typed.words_with(:line_number),
     entries: typed.words_with(:entry_symbol),
+    stray_rows: typed.words_with(:stray_row).group_by(row => typed.words[row].head),
     set_aside: Set.of(
       typed.set_aside
         .filter(each => each.side is :listing)
@@ -101,6 +103,12 @@ fn Sorter.words_to_inspect(self, leftover: Leftover) -> List<WordId> {
   Suspect { cause, word, .. } = leftover.suspect
   rows = match cause {
     :moved_to_line => leftover.links.map(link => @row_of_use(link, word) else word)
+
+    // A symbol that the line lacks is likely to be one that was cut, so it adds no row.
+    :misaligned => @stray_rows[word].map(row => @typed.row_of(row))
+      + leftover.links.filter_map(link => {
+        if @typed.links[link].kind is :line_order { word } else { @row_of_use(link, word) }
+      })
     else => return [word]
   }
 

@@ -812,6 +812,7 @@ fn rows_shown(typed: Typed) -> Text {
   finding = report_on(typed).cut_text("\n\n").0
   finding.split_text("Or else:")
     .map(part => part.split_text("(listing:").list()[1..].map(rest => rest.cut(')').0).join(" "))
+    .filter(rows => not rows.is_empty())
     .join(", or else ")
 }
 
@@ -835,6 +836,23 @@ test "a use that moves to another line with its number has its own row under Or 
   var typed = with_call("0001         NOP\n{three_rows}")
   typed.index = typed.index.replace("4* 1", "4*\n[checked]")
   expect rows_shown(typed) == "4, or else 7"
+}
+
+test "a word that runs outside its columns is shown in its own row" {
+  typed = with_call(three_rows.replace(" BETA", "BETA"))
+  expect rows_shown(typed) == "5" and report_on(typed).contains("runs outside its columns")
+  expect rows_shown(with_call(three_rows.replace(" BETA", "BETA").replace(" COUNT", "COUNT")))
+    == "5 6"
+
+  // Here what's read of it is set aside.
+  lost = Typed { ..typed, index: typed.index.replace("START", "[lost 3 COUNT-START]\nSTART") }
+  expect report_on(lost).contains("   ETA: 0001\n") and rows_shown(lost) == "5"
+}
+
+test "a row that strays from its columns doesn't hide a slip in another row of its line" {
+  rows = three_rows.replace(" BETA", "BETA")
+  expect rows_shown(with_call(rows.replace("COUNT", "C0UNT"))) == "5 6"
+  expect rows_shown(with_call(rows.replace("0001", "0007"))).starts_with("4 5")
 }
 
 const example_listing: [u8] = embed "../example/listing.txt"

@@ -12,8 +12,10 @@ import ./statement { CodeWord }
 pub type WordId = Size
 pub type LinkId = Size
 
-// A lost_end is the first or the last line number that a lost page is declared to have.
-pub type Role = label | operand | line_number | lost_end | entry_symbol | entry_number
+// A lost_end is the first or the last line number that a lost page is declared to have. A
+// stray_row has no text and no links. It stands for a row that strays from its columns, whose own
+// words may all be set aside.
+pub type Role = label | operand | line_number | lost_end | stray_row | entry_symbol | entry_number
 
 pub data Word {
   text: Text,
@@ -185,7 +187,11 @@ fn Transcription.add_listing(edit self, listing: Listing, index: Index) {
     @chain(:line_order, edit previous, head)
     if line.is_checked { @checked.put(head) }
     for row in line.rows {
-      if row.is_misaligned { @misaligned_lines.put(head) }
+      if row.is_misaligned {
+        @misaligned_lines.put(head)
+        _ = @add(Word { text: "", role: :stray_row, place: row.place, column: 0, head })
+      }
+
       for word in row.words {
         if word.is_label and @layout.definitions is :unlisted { continue }
         @add_use(word, row, line, head, listed, listing, index)
