@@ -27,6 +27,7 @@ pub data Dialect {
   has_slash_lines: Bool = false,
   has_prose: Bool = false,
   is_spaced: Bool = false,
+  has_continued_lines: Bool = false,
   has_registers: Bool = false,
   has_digit_symbols: Bool = false,
   has_own_alphabet: Bool = false,
@@ -62,6 +63,7 @@ pub fn Dialect.settings(self) -> List<Text> {
     (@has_slash_lines, "[comment-line /]"),
     (@has_prose, "[prose TTL REM]"),
     (@is_spaced, "[operands spaced]"),
+    (@has_continued_lines, "[lines continued]"),
     (@has_registers, "[ignore AC SP]"),
     (@has_digit_symbols, "[constants digits-only]"),
     (@has_own_alphabet, "[alphabet $A-Z0-9]"),

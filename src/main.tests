@@ -855,6 +855,11 @@ test "a row that strays from its columns doesn't hide a slip in another row of i
   expect rows_shown(with_call(rows.replace("0001", "0007"))).starts_with("4 5")
 }
 
+test "a continuation row is shown without the spaces that fill it out" {
+  expect report_on(with_call(three_rows.replace("COUNT", "C0UNT\u{a0}\u{a0}")))
+    .contains(" C0UNT\n   Suggested:")
+}
+
 const example_listing: [u8] = embed "../example/listing.txt"
 const example_index: [u8] = embed "../example/index.txt"
 const example_report: [u8] = embed "../example/report.txt"

@@ -10,7 +10,7 @@ pub type Kind =
   | line        // Its number, its label or "", and the words of its operand.
   | unnumbered  // The same, with "" for a number.
   | entry       // Its symbol, and then its numbers.
-  | continued   // "", and then more numbers of the entry above.
+  | continued   // "", and then more numbers of the entry above. In the listing, as `unnumbered`.
 
 // `style` chooses among ways to type the row, and `marked` is the word with a definition's mark.
 pub data Row {
@@ -19,6 +19,15 @@ pub data Row {
   comment: Text = "",
   style: Int = 0,
   marked: Int? = none,
+}
+
+pub fn Row.is_comment_line(self) -> Bool {
+  @words[1..].all(word => word.is_empty()) and @style % 7 < 6
+}
+
+// Whether this line has a comment in place of an operand.
+pub fn Row.is_commentary(self, dialect: Dialect) -> Bool {
+  @is_comment_line() or (dialect.has_prose and @words[2..].is_empty())
 }
 
 // The rows of the two files.
@@ -46,15 +55,24 @@ pub fn Printout.head_of(self, spot: Spot) -> Text { @word(@head_at(spot)) }
 
 pub fn Printout.head_at(self, spot: Spot) -> Spot {
   var row = spot.row
-  while spot.is_index and @index[row].kind is not :entry { row -= 1 }
+  while @rows(spot.is_index)[row].kind is not (:line | :entry | :lost) { row -= 1 }
   Spot { is_index: spot.is_index, row }
 }
 
-// Where each row of these kinds begins.
+// Whether this row of the listing, which has only an operand, has a numbered line to continue.
+fn Printout.continues_line(self, row: Int) -> Bool {
+  above = @listing[..row].last_where(each => each.kind is not (:aside | :mark | :page | :continued))
+  @dialect.has_continued_lines and above?.kind == :line
+}
+
+// Where each row of these kinds begins. One that continues nothing counts as unnumbered.
 pub fn Printout.spots(self, is_index: Bool, kinds: [Kind]) -> List<Spot> {
   var spots = List<Spot>()
   for row, each in @rows(is_index) {
-    if kinds.has(each.kind) { spots.push(Spot { is_index, row }) }
+    is_passed_over = each.kind is :continued and not is_index and not @continues_line(row)
+    if kinds.has(if is_passed_over { :unnumbered } else { each.kind }) {
+      spots.push(Spot { is_index, row })
+    }
   }
 
   spots
@@ -141,11 +159,13 @@ fn Printout.reference(self, symbol_at: Spot, number_at: Spot) -> Reference {
 
 fn Printout.in_listing(self) -> List<Reference> {
   var found = List<Reference>()
-  for line in @spots(false, [:line]) {
-    for column, word in @listing[line.row].words {
+  for row in @spots(false, [:line, :continued]) {
+    line = @head_at(row)
+    if row != line and @listing[line.row].is_commentary(@dialect) { continue }
+    for column, word in @listing[row.row].words {
       first_listed = if @dialect.definitions is :unlisted { 2 } else { 1 }
       if column >= first_listed and @dialect.is_symbol(word) {
-        found.push(@reference(Spot { ..line, column }, line))
+        found.push(@reference(Spot { ..row, column }, line))
       }
     }
   }

@@ -1,6 +1,6 @@
 // Divides a faithful printout into pages, and loses some of them.
 import random { Rng }
-import ./model { Printout, Row, Spot, plain }
+import ./model { Kind, Printout, Row, Spot, plain }
 
 pub fn page(name: Str) -> Row { Row { kind: :page, words: [name] } }
 
@@ -23,10 +23,12 @@ pub fn divide(edit printout: Printout, edit rng: Rng) {
   }
 }
 
-// Loses a page or a part of one, unless nothing would be left of the file.
+// Loses a page or a part of one, unless nothing would be left of the file. Nor does it lose the
+// rest of a typed line, which is README.md's limit.
 pub fn lose(edit printout: Printout, is_index: Bool, edit rng: Rng) {
   rows = printout.rows(is_index)
-  typed = printout.spots(is_index, [:line, :entry, :continued])
+  kinds: List<Kind> = if is_index { [:entry, :continued] } else { [:line] }
+  typed = printout.spots(is_index, kinds)
   is_whole = rng.below(3) > 0
   var start = typed[rng.below(typed.size)].row, end = start + 1
   while is_whole and is_typed(rows[start - 1]) { start -= 1 }
@@ -35,13 +37,15 @@ pub fn lose(edit printout: Printout, is_index: Bool, edit rng: Rng) {
   above = typed.last_where(spot => spot.row < start)
   below = typed.first_where(spot => spot.row >= end)
   if above is none and below is none { return }
+  if not is_index and rows[start].kind is :continued { return }
 
   name = (rows[..start].last_where(row => row.kind is :page) else panic("no page")).words[0]
   (first, last) = if is_index {
     (symbol_at(above, printout), symbol_at(below, printout))
   } else {
     is_open = end == rows.size and rng.below(2) == 0
-    (plain(rows[start].words[0]), if is_open { "" } else { plain(rows[end - 1].words[0]) })
+    last_line = printout.head_of(Spot { is_index, row: end - 1 })
+    (plain(rows[start].words[0]), if is_open { "" } else { plain(last_line) })
   }
 
   // If an entry began on the lost page, the typist gives its symbol again.
@@ -86,13 +90,19 @@ pub fn misdeclare(edit printout: Printout, is_index: Bool, edit rng: Rng) {
 pub fn add_filler(edit printout: Printout, edit rng: Rng) {
   is_index = rng.below(2) == 0
   typed = printout.spots(is_index, [:line, :entry, :continued])
-  filler = match rng.below(if is_index { 2 } else { 4 }) {
+  at = typed[rng.below(typed.size)].row + rng.below(2)
+
+  // A row that's passed over would cut a continued line in two.
+  is_in_line = typed.first_where(spot => spot.row >= at) is some(next)
+    and printout.rows(is_index)[next.row].kind is :continued
+  filler = match rng.below(if is_index or is_in_line { 2 } else { 5 }) {
     0 => Row { kind: :aside, words: ["[note LOOP 12 is faint]"] }
     1 => Row { kind: :aside, words: [""] }
+    2 if not printout.dialect.has_continued_lines => Row { kind: :continued, words: ["", "", "AB"] }
     else => Row { kind: :unnumbered, words: ["", "", "LOOP"], comment: "AB", style: rng.below(30) }
   }
 
-  printout.rows(is_index).insert(typed[rng.below(typed.size)].row + rng.below(2), filler)
+  printout.rows(is_index).insert(at, filler)
 }
 
 const marks: List<Text> = ["[checked]", "[checked JM 9 Jan]", "    [checked]", " [checked again]"]

@@ -44,16 +44,17 @@ pub fn miscopy_row(edit printout: Printout, edit rng: Rng) -> Spot {
   edit rows = printout.rows(spot.is_index)
   row = copy rows[spot.row]
   rows.remove(spot.row)
-  if rng.below(2) == 0 or not is_usable(rows) {
+  if rng.below(2) == 0 or not is_usable(rows, spot.is_index) {
     for _ in 0..2 { rows.insert(spot.row, row) }
   }
 
   spot
 }
 
-fn is_usable(rows: [Row]) -> Bool {
+fn is_usable(rows: [Row], is_index: Bool) -> Bool {
   kinds = rows.map(row => row.kind).filter(kind => kind is :line | :entry | :continued | :lost)
-  kinds.any(kind => kind is :line | :entry)
+  if not is_index { return kinds.has(:line) }
+  kinds.has(:entry)
     and kinds.first() != :continued
     and every at in 1..kinds.size { kinds[at] is not :continued or kinds[at - 1] is not :lost }
 }
@@ -75,7 +76,24 @@ pub fn generate(edit rng: Rng, dialect: Dialect, symbols: [Text], size: Int) -> 
   }
 
   settings = dialect.settings().map(setting => Row { kind: :aside, words: [setting] })
-  Printout { dialect, listing: settings + [page("1")] + lines, index: [page("1")] + entries }
+  rows = lines.flat_map(line => line_rows(line, dialect, edit rng))
+  Printout { dialect, listing: settings + [page("1")] + rows, index: [page("1")] + entries }
+}
+
+// Each row gets one or two of the operand's words. A comment may go on too, and name a symbol.
+fn line_rows(line: Row, dialect: Dialect, edit rng: Rng) -> List<Row> {
+  if not dialect.has_continued_lines { return [line] }
+
+  var parts = line.words[2..].chunks(rng.between(1, 2)).map(part => part.list())
+  if parts.is_empty() { parts.push([]) }
+  if line.is_commentary(dialect) and rng.below(2) == 0 { parts.push([line.comment]) }
+
+  var rows: List<Row> = [Row { ..line, words: line.words[..2].list() + parts[0] }]
+  for part in parts[1..] {
+    rows.push(Row { ..line, kind: :continued, words: ["", ""] + part, style: rng.below(30) })
+  }
+
+  rows
 }
 
 fn generate_lines(edit rng: Rng, dialect: Dialect, symbols: [Text], size: Int) -> List<Row> {
@@ -93,7 +111,7 @@ fn generate_lines(edit rng: Rng, dialect: Dialect, symbols: [Text], size: Int) -
 
     label = if at % 2 == 0 { symbols.get(at / 2) else "" } else { "" }
     var words: List<Text> = [number.zero_pad(4), label]
-    for _ in 0..rng.below(3) {
+    for _ in 0..rng.below(if dialect.has_continued_lines { 5 } else { 3 }) {
       is_symbol = rng.below(8) > 0
       words.push(
         if is_symbol { symbols[rng.below(symbols.size)] } else { others[at % others.size] }

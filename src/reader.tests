@@ -42,14 +42,33 @@ pub fn check_report(report: Str, printout: Printout) {
     reported.extend(said)
     own = disagreements.filter(each => said.has(sentence(each, printout)))
     check_places(finding, own, printout)
+    check_rows(finding, own, printout)
     check_suggestion(finding, printout)
 
     // Those that move to one place make one finding.
-    if finding.has_moved() { expect moved_to.add(check_move(finding, own, printout)) }
+    if finding.has_moved() {
+      expect moved_to.add(check_move(finding, told_apart(own, said, finding, printout), printout))
+    }
   }
 
   // Every disagreement that isn't settled is in one finding, and nothing else is.
   expect reported.sorted() == sentences.sorted()
+}
+
+// Uses of one symbol in several rows of a line are worded alike, and a reading may take just some
+// of them. Then only the rows that a finding shows can tell which are its own.
+fn told_apart(
+  own: [Disagreement],
+  said: [Text],
+  finding: Printed,
+  printout: Printout,
+) -> List<Disagreement> {
+  shown = places(finding, "Inspect:", printout) + places(finding, "Or else:", printout)
+  own.group_by(each => sentence(each, printout)).values().flat_map(alike => {
+    is_shared = said.count(each => each == sentence(alike[0], printout)) < alike.size
+    here = alike.filter(each => row_of_use(each, each.second) is some(row) and shown.has(row))
+    if is_shared and not here.is_empty() { here } else { alike }
+  })
 }
 
 fn settled(printout: Printout) -> Text {
@@ -157,7 +176,7 @@ fn description(spot: Spot, printout: Printout) -> List<Text> {
 
   [
     "{file} {on_paper} ({file}:{spot.row + 1})",
-    "| {typist.row_text(row, printout.dialect).trim_end()}",
+    "| {typist.row_text(row, spot.is_index, printout.dialect).trim_end()}",
   ]
 }
 
@@ -195,9 +214,38 @@ fn check_places(finding: Printed, own: [Disagreement], printout: Printout) {
   expect (shown + checked).any(spot => own.any(each => concerns(each, spot, printout)))
 }
 
+// A finding about a word shows the row that has it, and one about a line shows its first.
+fn check_rows(finding: Printed, own: [Disagreement], printout: Printout) {
+  shown = places(finding, "Inspect:", printout) + places(finding, "Or else:", printout)
+  why = finding.under("Why:")[0]
+  if ["This word is", "A number may have", "An entry may be missing"].any(s => why.starts_with(s)) {
+    for _, alike in own.group_by(each => each.name) {
+      expect alike.any(
+        each => printout.is_checked(each.first) or shown.has(Spot { ..each.first, column: 0 })
+      )
+    }
+  }
+
+  if ["A line may", "A symbol may", "The index refers"].any(s => why.starts_with(s)) {
+    expect shown.all(spot => spot.is_index or spot == printout.head_at(spot))
+  }
+}
+
+// The row with the disagreement's word, if it's a use on this line.
+fn row_of_use(disagreement: Disagreement, line: Spot) -> Spot? {
+  is_on_line = disagreement.name.starts_with("used") and disagreement.second == line
+  if is_on_line { Spot { ..disagreement.first, column: 0 } } else { none }
+}
+
+fn in_order(spots: [Spot]) -> List<Spot> {
+  Set.of(spots).keys().sorted_by(spot => (spot.is_index, spot.row))
+}
+
 // Returns the place that these disagreements have moved to.
 fn check_move(finding: Printed, own: [Disagreement], printout: Printout) -> Spot {
-  [place] = places(finding, "Inspect:", printout)[..] else panic("it has moved to just one place")
+  inspected = places(finding, "Inspect:", printout)
+  place = printout.head_at(inspected[0])
+  expect inspected == in_order(own.map(each => row_of_use(each, place) else place))
   expect finding.verdict
     == "The {if place.is_index { "index" } else { "listing" }} is more likely wrong."
   expect finding.under("Suggested:").is_empty()
@@ -214,11 +262,15 @@ fn check_move(finding: Printed, own: [Disagreement], printout: Printout) -> Spot
     }
   }
 
-  others = Set.of(own.flat_map(each => printout.unchecked_places(each)))
-    .keys()
+  others = own
+    .flat_map(each => printout.unchecked_places(each))
     .filter(spot => spot != place)
-    .sorted_by(spot => (spot.is_index, spot.row))
-  expect places(finding, "Or else:", printout) == others
+    .flat_map(spot => {
+      rows = own.filter_map(each => row_of_use(each, spot))
+      if rows.is_empty() { [spot].list() } else { rows }
+    })
+
+  expect places(finding, "Or else:", printout) == in_order(others)
   place
 }
 
@@ -238,7 +290,7 @@ fn concerns(disagreement: Disagreement, spot: Spot, printout: Printout) -> Bool 
   number = plain(printout.word(disagreement.second))
   lines = printout.spots(false, [:line])
   plain(printout.head_of(spot)) == number
-    or printout.disagreements().any(each => each.is_on(spot))
+    or printout.disagreements().any(each => each.is_on(printout.head_at(spot)))
     or (number.to_int() is some(n)
       and printout.head_of(spot).to_int() is some(here)
       and ((spot == lines.first() and n < here) or (spot == lines.last() and n > here)))
@@ -272,7 +324,7 @@ fn word_meant(named_as: Str, row: Spot, printout: Printout) -> Spot {
   parts = named_as.words().list()
   word = parts[parts.size - 1]
   typed = printout.rows(row.is_index)[row.row]
-  count = times_in(typist.row_text(typed, printout.dialect), word)
+  count = times_in(typist.row_text(typed, row.is_index, printout.dialect), word)
   expect count > 0 and (count == 1) == (parts.size == 1)
 
   position = if parts[..] is ["the", ordinal, _] { ordinal[..ordinal.size - 2].to_int() } else { 1 }
@@ -280,7 +332,7 @@ fn word_meant(named_as: Str, row: Spot, printout: Printout) -> Spot {
     if each != word { continue }
     var marked = copy typed
     marked.words[column] = "@".repeat(word.size)
-    ahead = typist.row_text(marked, printout.dialect).cut('@').0
+    ahead = typist.row_text(marked, row.is_index, printout.dialect).cut('@').0
     if times_in(ahead, word) + 1 == position { return Spot { ..row, column } }
   }
 

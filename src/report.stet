@@ -96,7 +96,11 @@ fn Writer.continues_word(self, neighbor: Char?, side: Side) -> Bool {
 
 fn Writer.row_at(self, place: Place) -> List<Char> {
   rows = if place.side is :listing { @listing_rows[..] } else { @index_rows[..] }
-  statement.expand_tabs(rows[place.row - 1].trim_end())
+  var row = statement.expand_tabs(rows[place.row - 1].trim_end())
+
+  // A continuation row may be filled out with any kind of space, up to where a number would be.
+  while @typed.layout.has_continued_lines and row.last() == ' ' { _ = row.pop() }
+  row
 }
 
 // Says where each word's row is, on paper and in its file, and shows it.

@@ -177,18 +177,29 @@ test "a row that's dropped or repeated is pointed to, in its own file" (
 ) {
   var rng = random.new(seed)
   var printout = programs.generate(edit rng, dialect, unlike_symbols, 20)
+  lines = printout.spots(false, [:line]).size
   spot = programs.miscopy_row(edit printout, edit rng)
-  if printout.disagreements().is_empty() { return }
+  disagreements = printout.disagreements()
+  if disagreements.is_empty() { return }
 
   typed = transcribe(printout)
   places = findings_in(typed)
     .flat_map(finding => finding.words + finding.otherwise)
     .map(id => spot_of(id, typed, printout))
 
-  // The place is on either side of where the row was, or at the top of an entry that is.
-  neighbors = [spot.row - 1, spot.row, spot.row + 1]
-    .map(row => Spot { ..spot, row })
-    .filter(each => printout.spots(spot.is_index, [:line, :entry, :continued]).has(each))
+  // Without its first row, the rest of a line joins the line above. Unless that breaks the
+  // numbering, it may just as well be the index that has the wrong numbers.
+  rows = printout.spots(spot.is_index, [:line, :entry, :continued])
+  has_joined =
+    printout.spots(false, [:line]).size < lines and printout.spots(false, [:continued]).has(spot)
+  if has_joined and not disagreements.any(each => each.is_break) {
+    expect not places.is_empty()
+    return
+  }
+
+  // The place is on either side of where the row was, or at the top of a line or an entry that is.
+  below = rows.first_where(each => each.row >= spot.row)
+  neighbors = rows.filter(each => (each.row - spot.row).abs() <= 1 or each == below)
   expect places.any(
     place => neighbors.any(each => printout.head_at(each) == printout.head_at(place))
   )
@@ -203,7 +214,7 @@ test "a blank too many or too few is never taken for a misspelling, or blamed on
   printout = programs.generate(edit rng, dialect, unlike_symbols, 20)
   lines = printout.spots(false, [:line])
   shifted = lines[rng.below(lines.size)].row
-  row = typist.row_text(printout.listing[shifted], dialect)
+  row = typist.row_text(printout.listing[shifted], false, dialect)
 
   // A blank that's alone stays, since dropping it would join two words.
   var at = rng.below(row.size)

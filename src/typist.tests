@@ -5,12 +5,12 @@ import ./samples { Typed }
 
 pub fn files(printout: Printout) -> Typed {
   Typed {
-    listing: printout.listing.map(row => "{row_text(row, printout.dialect)}\n").join(""),
-    index: printout.index.map(row => "{row_text(row, printout.dialect)}\n").join(""),
+    listing: printout.listing.map(row => "{row_text(row, false, printout.dialect)}\n").join(""),
+    index: printout.index.map(row => "{row_text(row, true, printout.dialect)}\n").join(""),
   }
 }
 
-pub fn row_text(row: Row, dialect: Dialect) -> Text {
+pub fn row_text(row: Row, is_index: Bool, dialect: Dialect) -> Text {
   words = row.words
   match row.kind {
     :aside | :mark => words[0]
@@ -18,8 +18,8 @@ pub fn row_text(row: Row, dialect: Dialect) -> Text {
     :lost => "[lost {words[0]} {words[1]}-{words[2]}]"
     :unnumbered if row.style % 2 == 0 and dialect.margin is not :number_last =>
       "{line_mark(dialect)} {"{row.comment},".repeat(20)}"
-    :line | :unnumbered => line_text(row, dialect)
-    :entry | :continued => entry_text(row, dialect)
+    _ if is_index => entry_text(row, dialect)
+    else => line_text(row, dialect)
   }
 }
 
@@ -41,8 +41,7 @@ fn entry_text(row: Row, dialect: Dialect) -> Text {
 type Pieces = List<(Int, Text)>
 
 fn line_text(line: Row, dialect: Dialect) -> Text {
-  is_empty = line.words[1..].all(word => word.is_empty())
-  rest = if is_empty and line.style % 7 < 6 {
+  rest = if line.is_comment_line() {
     comment_line(line, dialect)
   } else {
     object_code(dialect) + [(dialect.margin.label_at, line.words[1])] + statement(line, dialect)
@@ -93,7 +92,8 @@ fn statement(line: Row, dialect: Dialect) -> Pieces {
     "{operand} {remark}"
   }
 
-  [(dialect.operation_at(), "ADD"), (dialect.operand_at(), text)]
+  operation = if line.kind is :continued { "" } else { "ADD" }
+  [(dialect.operation_at(), "{operation}"), (dialect.operand_at(), text)]
 }
 
 // An operand that uses just these words. Most lines have quotes too, lone or paired.
