@@ -100,12 +100,16 @@ pub fn gather(typed: Transcription, comparison: Comparison, places: Places) -> L
 }
 
 fn Sorter.words_to_inspect(self, leftover: Leftover) -> List<WordId> {
+  claim if @typed.is_unchecked(leftover.suspect.word) {
+    every word in result { @typed.is_unchecked(word) }
+  }
+
   Suspect { cause, word, .. } = leftover.suspect
   rows = match cause {
     :moved_to_line => leftover.links.map(link => @row_of_use(link, word) else word)
 
     // A symbol that the line lacks is likely to be one that was cut, so it adds no row.
-    :misaligned => @stray_rows[word].map(row => @typed.row_of(row))
+    :misaligned => @stray_rows[word].filter_map(row => @typed.row_in(word, row))
       + leftover.links.filter_map(link => {
         if @typed.links[link].kind is :line_order { word } else { @row_of_use(link, word) }
       })
@@ -118,11 +122,12 @@ fn Sorter.words_to_inspect(self, leftover: Leftover) -> List<WordId> {
 // The row that has the link's word, if it's a use on this line.
 fn Sorter.row_of_use(self, id: LinkId, line: WordId) -> WordId? {
   link = @typed.links[id]
-  is_on_line = link.kind is :used and @typed.words[link.first].head == line
-  if is_on_line { @typed.row_of(link.first) } else { none }
+  if link.kind is :used { @typed.row_in(line, link.first) } else { none }
 }
 
 fn Sorter.others_to_inspect(self, leftover: Leftover) -> List<WordId> {
+  claim every word in result { @typed.is_unchecked(word) }
+
   if leftover.suspect.cause is :moved_to_line | :moved_to_entry {
     by_line = leftover.links.group_by(link => @typed.links[link].second)
     heads = @places.unchecked_of(leftover.links).filter(head => head != leftover.suspect.word)

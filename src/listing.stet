@@ -35,6 +35,34 @@ spec fn has_only_code(line: Line, text: Str, layout: Layout) -> Bool {
   }
 }
 
+// Whether each row after the line's first has only an operand, which isn't read if the first has a
+// comment for one. Without the setting, there's no such row.
+spec fn is_rightly_continued(line: Line, text: Str, layout: Layout) -> Bool {
+  fields = layout.fields else return false
+  line.rows.size > 0 and every at in 1..line.rows.size {
+    layout.has_continued_lines
+      and paper.row_at(text, line.rows[at].place.row) is some(typed)
+      and statement.is_bare_operand(statement.expand_tabs(typed), fields)
+      and (line.rows[at].words.is_empty() or has_operand(line, text, layout))
+  }
+}
+
+spec fn has_operand(line: Line, text: Str, layout: Layout) -> Bool {
+  fields = layout.fields else return false
+  first = line.rows.first() else return false
+  typed = paper.row_at(text, first.place.row) else return false
+  not statement.has_comment_for_operand(statement.expand_tabs(typed), fields, layout)
+}
+
+// What reading each row keeps true.
+spec fn Listing.is_sound(self, text: Str, above: Above) -> Bool {
+  (every line in @lines {
+    has_only_code(line, text, @layout) and is_rightly_continued(line, text, @layout)
+  })
+    and (above is :nothing or (@layout.has_continued_lines and @lines.size > 0))
+    and (above is not :operand or has_operand(@lines[@lines.size - 1], text, @layout))
+}
+
 spec fn has_line_beyond(page: LostLines, lines: [Line]) -> Bool {
   page.last is none and 0 <= page.lines_before < lines.size
 }
@@ -52,18 +80,24 @@ pub fn parse(text: Str) -> Listing {
   }
 
   claim if succeeds {
+    every line in result.lines { is_rightly_continued(line, text, result.layout) }
+  }
+
+  claim if succeeds {
     every page in result.lost { not is_contradicted(page, result.lines) }
   }
 
   var listing = Listing {}, above: Above = :nothing
   for row in paper.rows(:listing, text) {
+    invariant listing.is_sound(text, above)
+
     match row {
       :bracketed(number, words) if words.first() == "lost" => {
         listing.add_lost(number, words[1..])
         above = :nothing
       }
       :bracketed(number, words) => listing.apply_setting(number, words)
-      :printed(place, typed) => listing.add_row(place, typed, edit above)
+      :printed(place, typed) => listing.add_row(place, typed, edit above, text)
       :mark(number, marked) => listing.add_mark(number, marked)
     }
   }
@@ -120,6 +154,9 @@ fn Listing.add_lost(edit self, row: Int, words: [Str]) {
 }
 
 fn Listing.add_mark(edit self, row: Int, above: Int?) {
+  claim @layout == old @layout and @lines.size == (old @lines).size
+  claim every at, line in @lines { line.rows == (old @lines)[at].rows }
+
   if edit @lines.last() is some(line) and above == line.rows[line.rows.size - 1].place.row {
     line.is_checked = true
   } else {
@@ -127,7 +164,10 @@ fn Listing.add_mark(edit self, row: Int, above: Int?) {
   }
 }
 
-fn Listing.add_row(edit self, place: Place, typed: Str, edit above: Above) {
+fn Listing.add_row(edit self, place: Place, typed: Str, edit above: Above, text: Str) {
+  proved require @is_sound(text, above), paper.row_at(text, place.row) == typed
+  claim @is_sound(text, above)
+
   fields = @layout.fields else fail unusable(place.row, "a [columns …] setting has to come first")
   found = statement.parse(typed, fields, @layout)
   row = CodeRow { place, words: found.words, is_misaligned: found.is_misaligned }

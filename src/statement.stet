@@ -51,6 +51,8 @@ pub fn parse(text: Str, fields: Fields, layout: Layout) -> Statement {
 
 // Whether the operand's columns are the only field that has anything typed in it.
 pub fn has_only_operand(text: Str, fields: Fields) -> Bool {
+  claim result == is_bare_operand(expand_tabs(text), fields)
+
   row = expand_tabs(text)
   is_blank(row, fields.number)
     and is_blank(row, fields.label)
@@ -64,6 +66,8 @@ fn is_blank(row: [Char], columns: Columns) -> Bool {
 
 // Whether the row has a comment in place of an operand, as a comment line and [prose] do.
 pub fn is_commentary(text: Str, fields: Fields, layout: Layout) -> Bool {
+  claim result == has_comment_for_operand(expand_tabs(text), fields, layout)
+
   row = expand_tabs(text)
   end = code_end(row, fields, layout)
   is_comment_line = end < row.size and first_nonblank(row, fields.label.start, end) is none
@@ -220,6 +224,25 @@ spec fn is_comment(row: [Char], at: Int, fields: Fields, layout: Layout) -> Bool
   is_operand =
     fields.operand.start <= at < fields.operand.end and not is_remark(row, at, fields, layout)
   follows_mark(row, at, fields, layout) or not (is_label or is_operand)
+}
+
+spec fn has_typing(row: [Char], columns: Columns) -> Bool {
+  any at, c in row { columns.start <= at < columns.end and c != ' ' }
+}
+
+pub spec fn is_bare_operand(row: [Char], fields: Fields) -> Bool {
+  has_typing(row, fields.operand)
+    and not has_typing(row, fields.number)
+    and not has_typing(row, fields.label)
+    and not has_typing(row, fields.operation)
+}
+
+// Whether the operation is prose, or a comment is marked before any code is typed.
+pub spec fn has_comment_for_operand(row: [Char], fields: Fields, layout: Layout) -> Bool {
+  is_prose(row, fields, layout) or any mark, _ in row {
+    follows_mark(row, mark, fields, layout)
+      and every before in fields.label.start..mark { row[before] == ' ' }
+  }
 }
 
 spec fn is_copy(word: Str, row: [Char], start: Int, end: Int) -> Bool {

@@ -329,10 +329,10 @@ pub fn Transcription.is_misaligned(self, word: WordId) -> Bool {
   @misaligned_lines.has(@words[word].head)
 }
 
-// A word that stands for this one's row. For the first row of a line, that's its number.
-pub fn Transcription.row_of(self, id: WordId) -> WordId {
-  word = @words[id]
-  if word.place == @words[word.head].place { word.head } else { id }
+// A word that stands for this one's row, if that's a row of `line`. The first has its number.
+pub fn Transcription.row_in(self, line: WordId, id: WordId) -> WordId? {
+  if @words[id].head != @words[line].head { return none }
+  if @words[id].place == @words[line].place { line } else { id }
 }
 
 // Whether the word's line or entry is marked as matching the paper.
