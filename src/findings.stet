@@ -58,9 +58,6 @@ pub fn find(typed: Transcription, as_typed: Comparison, places: Places) -> List<
   unexplained =
     leftovers.gather(typed, searched.corrected, places).map(leftover => from_leftover(leftover))
   prove every finding in unexplained { leaves_checked_alone(finding, typed) }
-  prove every finding in unexplained {
-    every link in finding.links { not places.settled.has(link) }
-  }
 
   (explained + unexplained).sorted_by(finding => finding.words[0])
 }

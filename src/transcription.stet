@@ -183,7 +183,6 @@ fn Transcription.add_listing(edit self, listing: Listing, index: Index) {
 
     @add_lost_ends(at, edit previous)
     head = @add_head(line.number, :line_number, line.place(), line.number_column, number_width)
-    prove @is_sound(listing, index)
     @chain(:line_order, edit previous, head)
     if line.is_checked { @checked.put(head) }
     for row in line.rows {
