@@ -860,6 +860,50 @@ test "a continuation row is shown without the spaces that fill it out" {
     .contains(" C0UNT\n   Suggested:")
 }
 
+test "an entry that's indented is refused by its row" with scenarios {
+  listing_text = """
+    [page 1]
+    0001  TABLE  ADD   TOTAL
+    0002  TOTAL  ADD   TABLE
+    0003         STO   TOTAL
+    """
+  typed = Typed {
+    listing: lost_columns + listing_text,
+    index: "[page 2]\nTABLE 1* 2\n TOTAL 2* 1 3\n",
+  }
+
+  stderr = "proofread: index:3: this row is indented, but it begins with the symbol TOTAL, "
+    + "which has no entry. An entry starts at the margin\n"
+  expect_result(typed, CommandResult { exit_code: 2, stderr })
+}
+
+test "an indented symbol that has an entry is a mistyped number" with scenarios {
+  listing_text = """
+    [page 1]
+    0008  IO     HLT
+    0009  TOTAL  BSS   1
+    0010         ADD   TOTAL
+    """
+  typed = Typed {
+    listing: lost_columns + listing_text,
+    index: "[page 2]\nIO 8*\nTOTAL 9*\n      IO\n",
+  }
+
+  stdout = """
+    1. The index is more likely wrong.
+       Inspect:   index page 2, entry TOTAL, row 3 of the page (index:4)
+                  |       IO
+       Suggested: Read IO as 10.
+       Why:       I looks like 1, and O looks like 0.
+       Disagrees: The listing has TOTAL on line 0010, but the index doesn't.
+                  The index has TOTAL on line IO, but the listing doesn't.
+
+    Checked 3 lines against 2 index entries: 1 place to inspect.
+
+    """
+  expect_result(typed, CommandResult { exit_code: 1, stdout })
+}
+
 const example_listing: [u8] = embed "../example/listing.txt"
 const example_index: [u8] = embed "../example/index.txt"
 const example_report: [u8] = embed "../example/report.txt"
