@@ -956,9 +956,16 @@ fn answer_to(typed: Typed) -> Text {
   report_on(typed) catch Unusable(problem) { "{problem}" }
 }
 
-// The files have to be refused just if the model finds a contradiction.
+// The files have to be refused just if the model finds an indented entry or a contradiction.
 fn check_refusal(printout: Printout) {
   _ = outcome_of(typist.files(printout)) catch Unusable(problem) {
+    if printout.indented_symbol() is some(symbol) {
+      expect problem.side is :index and problem.row == symbol.row + 1
+      expect problem.message.contains(" {printout.word(symbol)},")
+      expect problem.message.contains("starts at the margin")
+      return
+    }
+
     Contradiction { lost, typing } = printout.contradiction() else panic("refused: {problem}")
     expect (problem.side is :index) == lost.is_index and problem.row == lost.row + 1
     named = problem.message.split_in(ascii_set(" ,")).list()
@@ -966,7 +973,26 @@ fn check_refusal(printout: Printout) {
     return
   }
 
-  expect printout.contradiction() is none
+  expect not printout.is_refused()
+}
+
+test "an indented row is refused just if it begins with a symbol that lacks an entry" (
+  recipe: Recipe,
+) {
+  var printout = recipe.printout(), rng = random.new(recipe.seed)
+  entries = printout.spots(true, [:entry])
+  spot = entries[rng.below(entries.size)]
+  above = printout.index[..spot.row].last_where(row => row.kind is :entry | :lost)
+  programs.indent(edit printout.index[spot.row])
+
+  is_named = printout.indented_symbol() is some(symbol) and symbol.row <= spot.row
+  if above?.kind != :entry and not is_named {
+    expect answer_to(typist.files(printout)).contains("there's no symbol above it")
+  } else if printout.is_refused() {
+    check_refusal(printout)
+  } else {
+    reader.check_report(report_on(typist.files(printout)), printout)
+  }
 }
 
 test "a [lost] line is refused by its row just if the typed pages contradict it" (recipe: Recipe) {
@@ -999,7 +1025,7 @@ test "a right [lost] line isn't refused, even if two of its neighbors are mistyp
 
 test "the report says what the model does, whatever is mistyped" (recipe: Recipe) {
   printout = recipe.printout()
-  if printout.contradiction() is not none {
+  if printout.is_refused() {
     check_refusal(printout)
     return
   }
@@ -1021,16 +1047,12 @@ fn check_marked(printout: Printout) -> Outcome {
 test "the report says what the model does, whatever is marked" (recipe: Recipe, marked: Tenths) {
   var printout = recipe.printout(), rng = random.new(recipe.seed)
   pages.add_marks(edit printout, marked, edit rng)
-  if printout.contradiction() is none {
-    _ = check_marked(printout)
-  } else {
-    check_refusal(printout)
-  }
+  if printout.is_refused() { check_refusal(printout) } else { _ = check_marked(printout) }
 }
 
 test "marking each place to inspect ends the job, but for a [lost] line" (recipe: Recipe) {
   var printout = recipe.printout(), rng = random.new(recipe.seed)
-  if printout.contradiction() is not none { return }
+  if printout.is_refused() { return }
 
   // Each round checks something new, since a checked place is never given again.
   loop {

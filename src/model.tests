@@ -30,6 +30,17 @@ pub fn Row.is_commentary(self, dialect: Dialect) -> Bool {
   @is_comment_line() or (dialect.has_prose and @words[2..].is_empty())
 }
 
+// This word of an entry, with a definition's mark if one is typed against it.
+fn Row.with_mark(self, column: Int) -> Text {
+  word = @words[column]
+  if @marked != column { return word }
+  match @style % 3 {
+    0 => "{word}*"
+    1 => "#{word}"
+    else => word
+  }
+}
+
 // The rows of the two files.
 pub data Printout { dialect: Dialect, listing: List<Row>, index: List<Row> }
 
@@ -133,6 +144,27 @@ fn Printout.typing_against(self, lost: Spot) -> List<Spot> {
   }
 
   found
+}
+
+// The first word of the first indented row that has to be an entry, since that word is a symbol of
+// the listing with no ? and no entry.
+pub fn Printout.indented_symbol(self) -> Spot? {
+  symbols = @in_listing().map(each => each.symbol) + @labels()
+  entries = @spots(true, [:entry]).map(spot => @word(spot))
+  @spots(true, [:continued]).map(row => Spot { ..row, column: 1 }).first_where(spot => {
+    word = @index[spot.row].with_mark(1)
+    symbols.has(word) and not word.has('?') and not entries.has(word)
+  })
+}
+
+fn Printout.labels(self) -> List<Text> {
+  @spots(false, [:line])
+    .map(line => @word(Spot { ..line, column: 1 }))
+    .filter(word => @dialect.is_symbol(word))
+}
+
+pub fn Printout.is_refused(self) -> Bool {
+  @indented_symbol() is not none or @contradiction() is not none
 }
 
 // Whether this line number or symbol is inside the range of that [lost] line.

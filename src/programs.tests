@@ -59,6 +59,13 @@ fn is_usable(rows: [Row], is_index: Bool) -> Bool {
     and every at in 1..kinds.size { kinds[at] is not :continued or kinds[at - 1] is not :lost }
 }
 
+// Types an entry's first row as if it were more numbers for the entry above.
+pub fn indent(edit row: Row) {
+  row.kind = :continued
+  row.words.insert(0, "")
+  row.marked = row.marked.map(column => column + 1)
+}
+
 // A slip that the columns have no room for isn't made.
 fn mistype(edit printout: Printout, edit rng: Rng) {
   spot = random_spot(printout, edit rng)

@@ -46,7 +46,7 @@ fn names_in(printout: Printout) -> List<Text> {
 }
 
 fn check_rules(printout: Printout) {
-  if printout.contradiction() is not none {
+  if printout.is_refused() {
     expect transcribe(printout) fails Unusable { .. }
     return
   }
@@ -90,7 +90,7 @@ test "with no reading in play, marks change only what's settled or at a checked 
   marked: u8,
 ) {
   var printout = Recipe { ..recipe, slips: 0 }.printout(), rng = random.new(recipe.seed)
-  if printout.contradiction() is not none { return }
+  if printout.is_refused() { return }
   before = findings_in(transcribe(printout))
   if before.any(finding => finding.basis is :explained(_)) { return }
 
