@@ -36,6 +36,7 @@
 - A quote that's listed in `[alphabet]` is a part of its word, as in `A'`. The rule for quotes still says where the operand ends.
 - Symbols match only if their case does, but the index's order ignores case. Leading zeros in numbers don't matter. In the listing, tabs stop every 8 columns. In both files, a form feed is left out, and any other kind of space, such as a no-break one, is a blank.
 - An entry or a number may be repeated in the index.
+- When an indented row of the index is judged by its first word, a label counts as a symbol that the listing uses, even under `[definitions unlisted]`. Only a typed entry counts as its entry, and not a lost range that it sorts into.
 - A definition is exempt from the order of its entry's numbers. A mark that stands alone is for the number before it on its row, or else the one after it.
 - Readings that only work together are one suggestion. If the two files are equally likely to be wrong, the report says so and gives both places, unless one is checked.
 - If a row has a word twice, even in its comment, a suggestion says which is meant, as in `Read the 2nd 18 as 15`.

@@ -1,8 +1,8 @@
 // Reads the typed index. An entry is a symbol at the margin and then its line numbers, which may go
 // on in indented rows.
-import ./layout { Layout }
+import ./layout { Layout, illegible }
 import ./lost { LostSymbols }
-import ./paper { Place, Unusable }
+import ./paper { Place, Row, Unusable }
 import ./statement
 
 const separators = ascii_set(" ,")
@@ -27,13 +27,16 @@ spec fn is_contradicted(page: LostSymbols, entries: [Entry], layout: Layout) -> 
   }
 }
 
-pub fn parse(text: Str, layout: Layout) -> Index {
+// `symbols` are the listing's.
+pub fn parse(text: Str, layout: Layout, symbols: Set<Text>) -> Index {
   claim if succeeds {
     every page in result.lost { not is_contradicted(page, result.entries, layout) }
   }
 
+  rows = paper.rows(:index, text)
+  at_margin = Set.of(rows.filter_map(row => symbol_at_margin(row)))
   var index = Index {}, is_in_entry = false
-  for row in paper.rows(:index, text) {
+  for row in rows {
     match row {
       :bracketed(number, words) => {
         index.add_lost(number, words, layout)
@@ -41,8 +44,11 @@ pub fn parse(text: Str, layout: Layout) -> Index {
       }
       :printed(place, with_tabs) => {
         typed = Text.from_chars(statement.expand_tabs(with_tabs))
-        if is_indented(typed) and not is_in_entry {
-          fail unusable(place.row, "this row is indented, but there's no symbol above it")
+        if is_indented(typed) {
+          check_not_entry(place.row, typed, symbols, at_margin)
+          if not is_in_entry {
+            fail unusable(place.row, "this row is indented, but there's no symbol above it")
+          }
         }
 
         index.add_row(place, typed, layout)
@@ -57,6 +63,25 @@ pub fn parse(text: Str, layout: Layout) -> Index {
   for page in index.lost { check_lost(page, index.entries, layout) }
 
   index
+}
+
+fn symbol_at_margin(row: Row) -> Text? {
+  :printed(_, with_tabs) = row else return none
+  typed = Text.from_chars(statement.expand_tabs(with_tabs))
+  if is_indented(typed) { none } else { "{words_of(typed)[0].1}" }
+}
+
+// Refuses an indented row that was meant to be an entry. If its first word has a ?, or an entry of
+// its own, that may just be a number which is faded or mistyped.
+fn check_not_entry(row: Int, typed: Str, symbols: Set<Text>, at_margin: Set<Text>) {
+  (_, word) = words_of(typed).first() else return
+  if symbols.has(word) and not word.chars.has(illegible) and not at_margin.has(word) {
+    fail unusable(
+      row,
+      "this row is indented, but it begins with the symbol {word}, which has no entry. "
+        + "An entry starts at the margin",
+    )
+  }
 }
 
 // Refuses a [lost] line that the typed entries contradict.

@@ -22,6 +22,20 @@ pub data Listing {
   unnumbered_rows: Int = 0,  // Headings and the like, which the index can't refer to.
 }
 
+// All that are in a label or an operand.
+pub fn Listing.symbols(self) -> Set<Text> {
+  var symbols = Set<Text>()
+  for line in @lines {
+    for row in line.rows {
+      for word in row.words {
+        if @layout.is_symbol(word.text) { symbols.put(word.text) }
+      }
+    }
+  }
+
+  symbols
+}
+
 // What a row would go on with, if it continued the row above it.
 type Above = operand | comment | nothing
 

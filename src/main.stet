@@ -32,7 +32,8 @@ fn read_source(file: cli.File) -> Source {
 
 fn proofread(listing_file: Source, index_file: Source) -> Outcome {
   typed_listing = listing.parse(listing_file.text)
-  typed = Transcription(typed_listing, index.parse(index_file.text, typed_listing.layout))
+  typed_index = index.parse(index_file.text, typed_listing.layout, typed_listing.symbols())
+  typed = Transcription(typed_listing, typed_index)
   as_typed = Comparison(typed)
   places = Places(typed, as_typed)
   found = findings.find(typed, as_typed, places)

@@ -877,6 +877,18 @@ test "an entry that's indented is refused by its row" with scenarios {
   expect_result(typed, CommandResult { exit_code: 2, stderr })
 }
 
+test "an indented row is read as numbers unless it begins with a clear symbol of the listing" {
+  // These are a comment's word, a constant, a register, a faded symbol, and one that isn't first.
+  row = each("YET", "0FF", "AC", "?NE", "17 ONE")
+  typed = mistyped([
+    ("[page 1]", "[ignore AC]\n[page 1]"),
+    ("DEC  10", "DEC  0FF,AC,?NE,ONE"),
+    ("23* 17", "23* 17\n  {row}"),
+  ])
+
+  expect report_on(typed).contains("The index has TEMP2 on line {row.words().last() else ""},")
+}
+
 test "an indented symbol that has an entry is a mistyped number" with scenarios {
   listing_text = """
     [page 1]
