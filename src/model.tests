@@ -70,7 +70,7 @@ pub fn Printout.head_at(self, spot: Spot) -> Spot {
   Spot { is_index: spot.is_index, row }
 }
 
-// Whether this row of the listing, which has only an operand, has a numbered line to continue.
+// Whether a numbered line could go on in this row of the listing.
 fn Printout.continues_line(self, row: Int) -> Bool {
   above = @listing[..row].last_where(each => each.kind is not (:aside | :mark | :page | :continued))
   @dialect.has_continued_lines and above?.kind == :line
@@ -108,6 +108,34 @@ pub fn Printout.lost_page_of(self, number: Str) -> Text? {
   }
 
   none
+}
+
+// The line that may have gone on into the page of this [lost] line.
+fn Printout.line_cut_by(self, lost: Spot) -> Spot? {
+  if @continues_line(lost.row) { @head_at(Spot { ..lost, row: lost.row - 1 }) } else { none }
+}
+
+// The lost page of the listing that may have borne this reference out. `uses` are the listing's.
+fn Printout.lost_page_for(self, listed: Reference, uses: [Reference]) -> Text? {
+  if @lost_page_of(listed.number) is some(page) { return page }
+  if uses.any(used => used.name() == listed.name()) { return none }
+  for lost in @spots(false, [:lost]) {
+    line = @line_cut_by(lost) else continue
+    is_to_line = listed.number == @word(line)
+      or (@word(line).to_int() is some(n) and possible_lines(listed.number).has(n))
+    if is_to_line
+        and not uses.any(used => used.number_at == line and used.symbol == listed.symbol) {
+      return @word(lost)
+    }
+  }
+
+  none
+}
+
+// The index's references that only a lost page of the listing could bear out.
+pub fn Printout.lost_in_index(self) -> List<Reference> {
+  uses = @in_listing()
+  @in_index().filter(each => @lost_page_for(each, uses) is not none)
 }
 
 // The lost page of the index that held this symbol's entry.
@@ -217,14 +245,16 @@ pub fn Printout.in_index(self) -> List<Reference> {
 }
 
 fn Printout.checked_in_index(self) -> List<Reference> {
-  @in_index().filter(each => @lost_page_of(each.number) is none)
+  uses = @in_listing()
+  @in_index().filter(each => @lost_page_for(each, uses) is none)
 }
 
 // A reference that can't be checked, and the lost page that would have borne it out.
 pub data Unchecked { file: Text, page: Text, symbol: Text, number: Text }
 
 pub fn Printout.lost_references(self) -> List<Unchecked> {
-  uses = unmatched(@in_listing(), @checked_in_index()).filter_map(each => Unchecked {
+  used = @in_listing()
+  uses = unmatched(used, @checked_in_index()).filter_map(each => Unchecked {
     file: "index",
     page: try @lost_page_with(each.symbol),
     symbol: each.symbol,
@@ -233,7 +263,7 @@ pub fn Printout.lost_references(self) -> List<Unchecked> {
 
   uses + @in_index().filter_map(each => Unchecked {
     file: "listing",
-    page: try @lost_page_of(each.number),
+    page: try @lost_page_for(each, used),
     symbol: each.symbol,
     number: each.number,
   })

@@ -23,8 +23,8 @@ pub fn divide(edit printout: Printout, edit rng: Rng) {
   }
 }
 
-// Loses a page or a part of one, unless nothing would be left of the file. Nor does it lose the
-// rest of a typed line, which is README.md's limit.
+// Loses a page or a part of one, unless nothing would be left of the file. It may begin in the
+// middle of a line, but has to hold the start of one, so that it has a range.
 pub fn lose(edit printout: Printout, is_index: Bool, edit rng: Rng) {
   rows = printout.rows(is_index)
   kinds: List<Kind> = if is_index { [:entry, :continued] } else { [:line] }
@@ -32,12 +32,12 @@ pub fn lose(edit printout: Printout, is_index: Bool, edit rng: Rng) {
   is_whole = rng.below(3) > 0
   var start = typed[rng.below(typed.size)].row, end = start + 1
   while is_whole and is_typed(rows[start - 1]) { start -= 1 }
+  while not is_index and rows[start - 1].kind is :continued and rng.below(2) == 0 { start -= 1 }
   while end < rows.size and is_typed(rows[end]) and (is_whole or rng.below(2) == 0) { end += 1 }
 
   above = typed.last_where(spot => spot.row < start)
   below = typed.first_where(spot => spot.row >= end)
   if above is none and below is none { return }
-  if not is_index and rows[start].kind is :continued { return }
 
   name = (rows[..start].last_where(row => row.kind is :page) else panic("no page")).words[0]
   (first, last) = if is_index {
@@ -45,7 +45,8 @@ pub fn lose(edit printout: Printout, is_index: Bool, edit rng: Rng) {
   } else {
     is_open = end == rows.size and rng.below(2) == 0
     last_line = printout.head_of(Spot { is_index, row: end - 1 })
-    (plain(rows[start].words[0]), if is_open { "" } else { plain(last_line) })
+    first_line = rows[start..end].first_where(row => row.kind is :line) else panic("no line")
+    (plain(first_line.words[0]), if is_open { "" } else { plain(last_line) })
   }
 
   // If an entry began on the lost page, the typist gives its symbol again.
@@ -102,7 +103,13 @@ pub fn add_filler(edit printout: Printout, edit rng: Rng) {
     else => Row { kind: :unnumbered, words: ["", "", "LOOP"], comment: "AB", style: rng.below(30) }
   }
 
+  lost = printout.lost_in_index().size
   printout.rows(is_index).insert(at, filler)
+
+  // It would also part a line from the lost page that has the rest of its symbols.
+  if filler.kind is :unnumbered and printout.lost_in_index().size < lost {
+    printout.listing.remove(at)
+  }
 }
 
 const marks: List<Text> = ["[checked]", "[checked JM 9 Jan]", "    [checked]", " [checked again]"]

@@ -45,6 +45,10 @@ fn names_in(printout: Printout) -> List<Text> {
   printout.disagreements().map(each => each.name).sorted()
 }
 
+fn in_lost_ranges(printout: Printout) -> Int {
+  printout.in_index().count(each => printout.lost_page_of(each.number) is not none)
+}
+
 fn check_rules(printout: Printout) {
   if printout.is_refused() {
     expect transcribe(printout) fails Unusable { .. }
@@ -62,19 +66,20 @@ fn check_rules(printout: Printout) {
   expect typed.set_aside.map(each => ("{each.side.name}", each.page, each.symbol, each.number))
     == printout.lost_references().map(each => (each.file, each.page, each.symbol, each.number))
 
+  lost = printout.lost_in_index().map(each => each.number_at)
   for finding in found {
     expect not finding.words.is_empty() and not finding.links.is_empty()
     for id in finding.words + finding.otherwise {
-      word = typed.words[id]
-      expect word.role is not :entry_number or printout.lost_page_of(word.text) is none
+      expect typed.words[id].role is not :entry_number or not lost.has(spot_of(id, typed, printout))
     }
 
     reading = finding.suggestion else continue
     var corrected = printout
     for id, spelling in reading { corrected.word(spot_of(id, typed, printout)) = spelling }
     expect printout.is_improved_in(corrected)
-    expect corrected.lost_references().count(each => each.file == "listing")
-      == typed.set_aside.count(each => each.side is :listing)
+    expect in_lost_ranges(corrected) == in_lost_ranges(printout)
+    reread = reading.keys().map(id => spot_of(id, typed, printout))
+    expect not corrected.lost_in_index().any(each => reread.has(each.number_at))
 
     // The checker agrees, when it's run again on the corrected files.
     retyped = transcribe(corrected)
@@ -84,6 +89,11 @@ fn check_rules(printout: Printout) {
 }
 
 test "the rules hold whatever is mistyped" (recipe: Recipe) { check_rules(recipe.printout()) }
+
+test "the rules hold for lines that go on into lost pages" (recipe: Recipe) {
+  dialect = Dialect { ..recipe.dialect, has_continued_lines: true }
+  check_rules(Recipe { ..recipe, dialect, listing_losses: 3 }.printout())
+}
 
 test "with no reading in play, marks change only what's settled or at a checked place" (
   recipe: Recipe,
@@ -117,7 +127,7 @@ test "with no reading in play, marks change only what's settled or at a checked 
 test "references into lost pages get no complaint, however faded they are" (recipe: Recipe) {
   var printout = Recipe { ..recipe, slips: 0, miscopied_rows: 0 }.printout()
   var rng = random.new(recipe.seed)
-  for lost in printout.in_index().filter(each => printout.lost_page_of(each.number) is not none) {
+  for lost in printout.lost_in_index() {
     faded = lost.number.char_list().map(digit => if rng.below(2) == 0 { '?' } else { digit })
     printout.word(lost.number_at) = Text.from_chars(faded)
   }
