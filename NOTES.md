@@ -1,7 +1,6 @@
 # Notes
 
 ## Open questions
-- With `[lines continued]`, a typed line may have gone on into a lost page. Nothing in the files says so, and a lost page's lines are never inferred, so a symbol that was only in its lost rows is reported as missing from that line, until the line and the entry are checked. Should a `[lost]` line be able to say that it held the rest of the line above?
 - The ticket says that a continuing row's symbols are uses, and rule 2 that a comment's words never are. So a row gives no uses if it continues a comment line or a `[prose]` operation, or begins with a comment line's mark, even where `*SIZE` is meant to multiply. It still belongs to its line, and isn't counted as passed over. Is that what you want?
 
 ## Rules that must always hold
@@ -43,6 +42,10 @@
 - If a line's number or one of its words runs on into a column that's no field's, the line gets no reading, and its disagreements are put down to that. For the number, only a digit counts. The finding shows each row of the line that strays or has a word that the index lacks, and its first row if the numbering breaks there.
 - A reading never contains `?`, never makes a symbol or a line number too long for its columns, and never moves a number into a lost page.
 - A number such as `4?` is set aside if some digit would put it on a lost page. If it's really for a typed line, its entry is reported for lacking that line. One with a letter, such as `I4`, is always reported.
+- Any numbered line may have gone on into a lost page, even a comment line. A reference to it isn't set aside if another line with its number bears it out. A number such as `4?` counts as a reference to it if some digit would make it one.
+- A reference that's set aside isn't evidence for a reading. So on a line that may have gone on, a mistyped word is reported but isn't read as the symbol that the line lacks, and a symbol that's left out isn't noticed.
+- A reading is withheld, and just its place given, if typing it in might make a disagreement by changing what's set aside for a line that may have gone on. That's so if it renumbers such a line that has references set aside, or rereads one whose number is in an entry that's out of order. If an entry has such a reference, its symbol isn't reread while that's faded or its numbers are out of order, and its numbers are only reread one at a time.
+- If a line that may have gone on is misnumbered, the references that its typed rows lack are put down to its number until that's corrected.
 - A use that's set aside isn't evidence for a reading. So a mistyped entry next to a lost page of the index is pointed to, but gets no suggestion. Nor does a word of the listing that's mistyped into a lost range.
 - With `[step any]`, a reference to a line that isn't there is put down to a skipped line, unless its symbol has a use that the index lacks.
 - If a line or a symbol has over 40 disagreements, some of their readings may be missed.

@@ -99,7 +99,9 @@ fn batches(
 }
 
 fn can_suggest(reading: Reading, typed: Transcription, as_typed: Comparison) -> Bool {
-  typed.has_room_for(reading.into_list()) and as_typed.is_improved_by(reading)
+  typed.has_room_for(reading.into_list())
+    and as_typed.is_improved_by(reading)
+    and not typed.cuts.may_be_upset_by(reading, typed.words)
 }
 
 fn joint_reading(batch: [Explanation]) -> Reading {

@@ -343,7 +343,12 @@ fn Sorter.suspect_of_unused(self, listed: Mention) -> Suspect {
   if listed.line.parse_digits(10) is some(number) {
     first = @lines[0]
     last = @lines[@lines.size - 1]
-    if @line_by_number.get(number) is some(word) { return Suspect { cause: :dropped_use, word } }
+    if @line_by_number.get(number) is some(word) {
+      // If this line may have gone on, the reference would be set aside but for its typed number.
+      is_cut = @typed.cuts.has_line(@typed.words[word])
+      return Suspect { cause: if is_cut { :numbering } else { :dropped_use }, word }
+    }
+
     if @comparison.number_of(first) is some(start) and number < start {
       return Suspect { cause: :starts_late, word: first }
     }

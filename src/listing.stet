@@ -1,6 +1,6 @@
 // Reads the typed listing: its settings, and then its pages of numbered lines.
 import ./layout { Layout }
-import ./lost { LostLines }
+import ./lost { CutLine, LostLines }
 import ./paper { Place, Unusable }
 import ./statement { CodeWord }
 
@@ -14,6 +14,14 @@ pub data Line {
 }
 
 pub fn Line.place(self) -> Place { @rows[0].place }
+
+// The symbols that the index has to have on this line.
+pub fn Line.symbols_used(self, layout: Layout) -> List<Text> {
+  @rows.flat_map(row => row.words.filter_map(word => {
+    is_exempt = word.is_label and layout.definitions is :unlisted
+    if layout.is_symbol(word.text) and not is_exempt { word.text } else { none }
+  }))
+}
 
 pub data Listing {
   layout: Layout = Layout {},
@@ -107,7 +115,7 @@ pub fn parse(text: Str) -> Listing {
 
     match row {
       :bracketed(number, words) if words.first() == "lost" => {
-        listing.add_lost(number, words[1..])
+        listing.add_lost(number, words[1..], above)
         above = :nothing
       }
       :bracketed(number, words) => listing.apply_setting(number, words)
@@ -160,11 +168,16 @@ fn Listing.apply_setting(edit self, row: Int, words: [Str]) {
   }
 }
 
-fn Listing.add_lost(edit self, row: Int, words: [Str]) {
-  @lost.push(
-    lost.parse_lines(words, row, @lines.size)
-      else fail unusable(row, "expected a page and its first and last line, as in [lost 7 120-159]")
-  )
+fn Listing.add_lost(edit self, row: Int, words: [Str], above: Above) {
+  var page = lost.parse_lines(words, row, @lines.size)
+    else fail unusable(row, "expected a page and its first and last line, as in [lost 7 120-159]")
+  if above is not :nothing {
+    line = @lines.last() else panic("only a numbered line can be continued")
+    symbols = Set.of(line.symbols_used(@layout))
+    page.cut_line = CutLine { place: line.place(), number: line.number, symbols }
+  }
+
+  @lost.push(page)
 }
 
 fn Listing.add_mark(edit self, row: Int, above: Int?) {

@@ -1,5 +1,6 @@
 // Both files as one list of typed words, with a link between each two that say something together.
 // A reading changes only how words are spelled, so the links stay as they are.
+import ./cuts { Cuts }
 import ./facts { Reference }
 import ./index { Index, Number }
 import ./layout { Layout }
@@ -39,6 +40,7 @@ pub data Transcription {
   layout: Layout,
   lost_lines: List<LostLines>,
   lost_symbols: List<LostSymbols>,
+  cuts: Cuts,
   unnumbered_rows: Int,
   words: List<Word> = [],
   links: List<Link> = [],
@@ -154,6 +156,7 @@ pub fn Transcription.new(listing: Listing, index: Index) -> Transcription {
     layout: listing.layout,
     lost_lines: listing.lost,
     lost_symbols: index.lost,
+    cuts: Cuts(listing, index),
     unnumbered_rows: listing.unnumbered_rows,
   }
 
@@ -289,7 +292,9 @@ fn Transcription.add_index(edit self, listing: Listing, index: Index) {
     if entry.is_checked { @checked.put(head) }
     var previous_number: WordId? = none
     for number in entry.numbers {
-      if @lost_page_of(number.text) is some(page) {
+      lost_page =
+        @lost_page_of(number.text) else @cuts.page_with(entry.symbol, number.text)?.place.page
+      if lost_page is some(page) {
         @set_aside.push(SetAside {
           side: :listing,
           page,
