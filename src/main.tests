@@ -979,6 +979,30 @@ test "an indented symbol that has an entry is a mistyped number" with scenarios 
   expect_result(typed, CommandResult { exit_code: 1, stdout })
 }
 
+test "a skipped entry is the index's fault, even if it leaves out definitions" with scenarios {
+  label = each("BIT", "DONE")
+  listing_text = """
+    [definitions unlisted]
+    [page 1]
+    0001  START  TRA   {label}
+    0002  {label.pad_end(6)} TRA   START
+    """
+  stdout = """
+    1. The index is more likely wrong.
+       Inspect:   index page 2, entry START, row 1 of the page (index:2)
+                  | START 2
+       Why:       An entry may be missing near here. If the paper has none, [ignore] the name.
+       Disagrees: The listing has {label} on line 0001, but the index doesn't.
+       Or else:   listing page 1, line 0001, row 1 of the page (listing:4)
+                  | 0001  START  TRA   {label}
+
+    Checked 2 lines against 1 index entry: 1 place to inspect.
+
+    """
+  typed = Typed { listing: lost_columns + listing_text, index: "[page 2]\nSTART 2\n" }
+  expect_result(typed, CommandResult { exit_code: 1, stdout })
+}
+
 const example_listing: [u8] = embed "../example/listing.txt"
 const example_index: [u8] = embed "../example/index.txt"
 const example_report: [u8] = embed "../example/report.txt"
