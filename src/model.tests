@@ -217,7 +217,7 @@ fn Printout.reference(self, symbol_at: Spot, number_at: Spot) -> Reference {
   Reference { symbol: @word(symbol_at), number: @word(number_at), symbol_at, number_at }
 }
 
-fn Printout.in_listing(self) -> List<Reference> {
+pub fn Printout.in_listing(self) -> List<Reference> {
   var found = List<Reference>()
   for row in @spots(false, [:line, :continued]) {
     line = @head_at(row)

@@ -215,6 +215,37 @@ test "a row that's dropped or repeated is pointed to, in its own file" (
   )
 }
 
+// Each could be read as a constant, a register or another of them.
+const readable_symbols: List<Text> = ["ACT", "BIN", "BIT", "DONE", "LOOP", "LOOP1", "SO", "SUB"]
+
+// Each finding's verdict and suggestion, once the symbol's entry is skipped.
+fn without_entry(symbol: Str, seed: u64, dialect: Dialect) -> List<Text> {
+  var rng = random.new(seed)
+  var printout = programs.generate(edit rng, dialect, readable_symbols, 16)
+  for spot in reverse printout.spots(true, [:entry, :continued]) {
+    if printout.head_of(spot) == symbol { printout.index.remove(spot.row) }
+  }
+
+  // A label that's never used needs no entry, if definitions aren't listed.
+  if not printout.in_listing().any(each => each.symbol == symbol and each.symbol_at.column > 1) {
+    return []
+  }
+
+  findings_in(transcribe(printout))
+    .map(finding => "{finding.verdict} {finding.suggestion?.values() else []}")
+}
+
+test "a skipped entry is the index's fault, whether or not it would list the definition" (
+  seed: u64,
+  dialect: Dialect,
+) {
+  for symbol in readable_symbols {
+    found = without_entry(symbol, seed, Dialect { ..dialect, definitions: :unlisted })
+    expect found == without_entry(symbol, seed, Dialect { ..dialect, definitions: :in_order })
+    expect found.all(each => each == "one(index) []")
+  }
+}
+
 test "a blank too many or too few is never taken for a misspelling, or blamed on the index" (
   seed: u64,
   dialect: Dialect,
