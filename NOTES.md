@@ -34,6 +34,7 @@
 - A comment line's mark is the first thing in its row, after a number on the left, or from the label's columns on. If the comment runs over a number's columns on the left, the row is passed over. On the right, what's in them is taken for its number.
 - A quote that's listed in `[alphabet]` is a part of its word, as in `A'`. The rule for quotes still says where the operand ends.
 - Symbols match only if their case does, but the index's order ignores case. Leading zeros in numbers don't matter. In the listing, tabs stop every 8 columns. In both files, a form feed is left out, and any other kind of space, such as a no-break one, is a blank.
+- Under `[definitions unlisted]` a label is never compared or reread, but it's evidence for its spelling, just as it is without the setting.
 - An entry or a number may be repeated in the index.
 - When an indented row of the index is judged by its first word, a label counts as a symbol that the listing uses, even under `[definitions unlisted]`. Only a typed entry counts as its entry, and not a lost range that it sorts into.
 - A definition is exempt from the order of its entry's numbers. A mark that stands alone is for the number before it on its row, or else the one after it.

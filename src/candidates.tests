@@ -3,7 +3,8 @@ import ./samples { Typed, mistyped }
 fn proposals(typed: Typed) -> List<Text> {
   transcription = typed.transcription()
   comparison = Comparison(transcription)
-  propose(transcription, comparison, Survey(comparison)).map(reading => {
+  survey = Survey(comparison, transcription.unlisted_labels)
+  propose(transcription, comparison, survey).map(reading => {
     reading.map((word, spelling) => "{comparison.spellings[word]}>{spelling}").join(" ")
   })
 }

@@ -77,7 +77,7 @@ pub fn gather(typed: Transcription, comparison: Comparison, places: Places) -> L
     typed,
     comparison,
     places,
-    survey: Survey(comparison),
+    survey: Survey(comparison, typed.unlisted_labels),
     lines: typed.words_with(:line_number),
     entries: typed.words_with(:entry_symbol),
     stray_rows: typed.words_with(:stray_row).group_by(row => typed.words[row].head),

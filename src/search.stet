@@ -65,7 +65,7 @@ fn Search.take_best_readings(edit self, typed: Transcription, places: Places) {
   claim if @explanations.size == (old @explanations).size { identical(@corrected, old @corrected) }
 
   // A reading of what's checked is dropped before the ranking, so that it can't be a rival either.
-  survey = Survey(@corrected)
+  survey = Survey(@corrected, typed.unlisted_labels)
   var ranked = candidates.propose(typed, @corrected, survey)
     .filter(reading => not reading.any((word, _) => typed.is_checked(word)))
     .map(reading => evidence.weigh(reading, typed, @corrected, survey, @holders))

@@ -29,7 +29,7 @@ spec fn is_broken_mention(id: LinkId, comparison: Comparison) -> Bool {
     and comparison.is_broken(id)
 }
 
-pub fn Survey.new(comparison: Comparison) -> Survey {
+pub fn Survey.new(comparison: Comparison, unlisted_labels: [Text]) -> Survey {
   // These two lists have just the uses and the references that disagree.
   claim every each in result.unlisted { is_broken_mention(each.link, comparison) }
   claim every each in result.unused { is_broken_mention(each.link, comparison) }
@@ -41,6 +41,7 @@ pub fn Survey.new(comparison: Comparison) -> Survey {
   }
 
   var survey = Survey {}
+  for label in unlisted_labels { survey.uses_per_symbol.increment(label) }
   for id, link in comparison.links {
     if link.kind is :line_order { survey.add_line_link(comparison, id) }
     (:used(reference) | :listed(reference)) = comparison.facts[id] else continue
@@ -88,6 +89,7 @@ fn Survey.add_line_link(edit self, comparison: Comparison, id: LinkId) {
   }
 }
 
+// A label counts, whether or not the index lists definitions.
 pub fn Survey.use_count(self, symbol: Str) -> Int { @uses_per_symbol.get(symbol) else 0 }
 
 // The link from the nearest lower line, if the listing doesn't have this one.

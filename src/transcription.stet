@@ -45,6 +45,7 @@ pub data Transcription {
   words: List<Word> = [],
   links: List<Link> = [],
   set_aside: List<SetAside> = [],
+  unlisted_labels: List<Text> = [],  // They need no reference, but bear out a spelling.
   misaligned_lines: Set<WordId> = Set(),
   checked: Set<WordId> = Set(),  // The heads of the lines and entries that match the paper.
 }
@@ -195,8 +196,11 @@ fn Transcription.add_listing(edit self, listing: Listing, index: Index) {
       }
 
       for word in row.words {
-        if word.is_label and @layout.definitions is :unlisted { continue }
-        @add_use(word, row, line, head, listed, listing, index)
+        if not (word.is_label and @layout.definitions is :unlisted) {
+          @add_use(word, row, line, head, listed, listing, index)
+        } else if @layout.is_symbol(word.text) {
+          @unlisted_labels.push(word.text)
+        }
       }
     }
   }
