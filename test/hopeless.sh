@@ -31,3 +31,26 @@ check 7 '"R1"' 'n + 7' '"R1"'
 
 # The numbers run backward, and no symbol is in both files.
 check '50001 - n' '"A" n' n 'sprintf("B%05d", n)'
+
+# A table of 4,000 random names and their values, whose fifth line is skipped.
+awk 'function name(  text) {
+  while (length(text) < 6) {
+    state = state * 16807 % 2147483647
+    text = text sprintf("%c", 65 + state % 26)
+  }
+  return text
+}
+BEGIN {
+  state = 1
+  print "[columns number 1-5 label 7-12 operation 14-18 operand 20-50]\n[page 1]" > "listing"
+  for (n = 1; n <= 4000; n++) {
+    label = name()
+    value = name()
+    if (n != 5) printf "%05d %s EQU   %s\n", ++typed, label, value > "listing"
+    print label, n "\n" value, n
+  }
+}' | LC_ALL=C sort > entries
+{ echo '[page 2]'; cat entries; } > index
+code=0
+timeout 30 "$PROGRAM" listing index > out || code=$?
+[ "$code" = 1 ] || { echo "a skipped line: expected exit code 1 in 30 s, but got $code"; exit 1; }
