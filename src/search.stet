@@ -7,6 +7,12 @@ import ./places { Places }
 import ./survey { Survey }
 import ./transcription { LinkId, LinkKind, Transcription, WordId }
 
+// If one skipped line puts all the rest out, each round takes a few readings that uncover a few
+// more, for thousands of rounds. So the search stops once it has made this much effort. A round
+// counts 1 for each disagreement, and 1 for as many words as it can go through in the same time.
+const max_effort = 300_000
+const words_per_effort = 20
+
 // The best reading in the other file for any of the same disagreements.
 pub data Rival { word: WordId, weight: Int, spoiled: List<LinkKind> }
 
@@ -40,11 +46,12 @@ pub fn run(typed: Transcription, as_typed: Comparison, places: Places) -> Search
   search.record_holders(as_typed.broken_links())
 
   // One reading can uncover another, as when a line's number and its symbol are both mistyped.
-  // Each mends a link and spoils none, so this ends.
+  var effort = 0
   loop {
     found = search.explanations.size
+    effort += search.corrected.broken_links().size + typed.words.size / words_per_effort
     search.take_best_readings(typed, places)
-    if search.explanations.size == found { return search }
+    if search.explanations.size == found or effort > max_effort { return search }
   }
 }
 
