@@ -1218,6 +1218,27 @@ test "a slip after a byte-order mark is reported on its own page" with scenarios
   expect_result(typed, CommandResult { exit_code: 1, stdout })
 }
 
+// Puts a mark before about one character in `spacing`, and at the end.
+fn with_byte_order_marks(text: Str, spacing: Int, edit rng: random.Rng) -> Text {
+  var marked = ""
+  for c in text.chars {
+    while rng.below(spacing) == 0 { marked.add("\u{feff}") }
+    marked.push_char(c)
+  }
+
+  marked + "\u{feff}"
+}
+
+test "a byte-order mark never changes the answer, wherever it is" (recipe: Recipe) {
+  var typed = typist.files(recipe.printout()), rng = random.new(recipe.seed)
+  expected = answer_to(typed)
+  spacing = each(2, 100)
+  ending = each("\n", "\r\n")
+  typed.listing = with_byte_order_marks(typed.listing.replace("\n", ending), spacing, edit rng)
+  typed.index = with_byte_order_marks(typed.index.replace("\n", ending), spacing, edit rng)
+  expect answer_to(typed) == expected
+}
+
 test "an indented page break or lost page still counts" {
   expect report_on(mistyped([("[page 2]", "     [page 2]"), ("DIV  COUNT", "DIV  C0UNT")]))
     .contains("listing page 2, line 0016, row 2 of the page")
