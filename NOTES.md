@@ -16,6 +16,7 @@
 10. Marks hide nothing: every disagreement is printed once, and is in a finding unless all of its places are checked.
 11. A suggestion names the row in which its word is typed.
 12. Without `[lines continued]`, no row continues a line.
+13. A byte-order mark never changes the answer.
 
 ## Other rules that a user would notice
 - The printout is an assembler listing in fixed columns, whose line numbers run on from page to page. The settings describe its dialect.

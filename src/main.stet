@@ -26,9 +26,7 @@ Options is cli.Cli { listing as "LISTING", index as "INDEX" }
 
 data Outcome { report: Text, is_clean: Bool }
 
-fn read_source(file: cli.File) -> Source {
-  Source { name: file.text(), text: io.read_text(file.path()) }
-}
+fn read_source(file: cli.File) -> Source { Source(file.text(), io.read_text(file.path())) }
 
 fn proofread(listing_file: Source, index_file: Source) -> Outcome {
   typed_listing = listing.parse(listing_file.text)

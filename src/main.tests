@@ -1042,10 +1042,7 @@ test "README.md's rounds of marking end with nothing to inspect" {
 }
 
 fn outcome_of(typed: Typed) -> Outcome {
-  proofread(
-    Source { name: "listing", text: typed.listing },
-    Source { name: "index", text: typed.index },
-  )
+  proofread(Source("listing", typed.listing), Source("index", typed.index))
 }
 
 fn report_on(typed: Typed) -> Text { outcome_of(typed).report }

@@ -10,7 +10,13 @@ import ./wording
 const heading_width = 11
 
 // A file's name and what's in it.
-pub data Source { name: Text, text: Text }
+pub type Source { name: Text, pub readonly text: Text }
+
+// Pages that were saved separately and joined may each begin with a byte-order mark. Nobody can see
+// one, so it's left out before the text is read or quoted.
+pub fn Source.new(name: Str, text: Str) -> Source {
+  Source { name, text: text.replace("\u{feff}", "") }
+}
 
 type Writer {
   typed: read Transcription,
