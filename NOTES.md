@@ -1,11 +1,11 @@
 # Notes
 
 ## Open questions
-- The ticket says that a continuing row's symbols are uses, and rule 2 that a comment's words never are. So a row gives no uses if it continues a comment line or a `[prose]` operation, or begins with a comment line's mark, even where `*SIZE` is meant to multiply. It still belongs to its line, and isn't counted as passed over. Is that what you want?
+None.
 
 ## Rules that must always hold
 1. A suggested reading removes at least one disagreement, and creates no other.
-2. Words in comments never count as symbol uses, within README.md's limit on quotes.
+2. Words in comments never count as symbol uses, within README.md's limits: the one on quotes, and a remark that wraps into the operand's first column under `[lines continued]`, or anywhere into its columns under `[operands spaced]`.
 3. References into a page declared lost are listed separately, and never blamed on a typist.
 4. No disagreement goes unreported. A faithful transcription gets no complaint, within README.md's limits: those on quotes, continuation rows, `*-TABLE` with no label or operation, a `[comment]` mark in object code, and line numbers that start again on each page.
 5. Every finding names a page and a line to inspect.
@@ -29,6 +29,7 @@
 - A reading is judged as if the rest of its row kept its meaning, which it does if the comment stays in its columns. If a longer or shorter word shifts the quote of a comment's `USER'S` into the operand's very last column, a lone quote before it pairs with it.
 - A row with no line number is passed over unless it continues a line, and the report counts such rows.
 - What's typed outside the four fields, such as object code, has no say in whether a row continues a line. A row with only a comment in the operand's columns continues it too.
+- A row gives no uses if it continues a comment line or a `[prose]` operation, or begins with a comment line's mark, even where `*SIZE` is meant to multiply. It still belongs to its line, and isn't counted as passed over.
 - Each row of a line has its own comment, its own quotes and its own room for a reading.
 - A `[page]`, `[lost]`, `[note]` or `[checked]` line may be indented. Any other indented row is the paper's, even in brackets.
 - Symbols aren't read from the operation's columns. The operation is the first word in them, so `REM THE TOTAL` is prose even if `THE` begins there.
