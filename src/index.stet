@@ -1,6 +1,7 @@
 // Reads the typed index. An entry is a symbol at the margin and then its line numbers, which may go
 // on in indented rows.
 import ./layout { Layout, illegible }
+import ./listing { Listing }
 import ./lost { LostSymbols }
 import ./paper { Place, Row, Unusable }
 import ./statement
@@ -27,14 +28,14 @@ spec fn is_contradicted(page: LostSymbols, entries: [Entry], layout: Layout) -> 
   }
 }
 
-// `symbols` are the listing's.
-pub fn parse(text: Str, layout: Layout, symbols: Set<Text>) -> Index {
+pub fn parse(text: Str, listing: Listing) -> Index {
   claim if succeeds {
-    every page in result.lost { not is_contradicted(page, result.entries, layout) }
+    every page in result.lost { not is_contradicted(page, result.entries, listing.layout) }
   }
 
+  layout = listing.layout
   rows = paper.rows(:index, text)
-  at_margin = Set.of(rows.filter_map(row => symbol_at_margin(row)))
+  indented_entry = first_indented_entry(rows, listing)
   var index = Index {}, is_in_entry = false
   for row in rows {
     match row {
@@ -44,11 +45,16 @@ pub fn parse(text: Str, layout: Layout, symbols: Set<Text>) -> Index {
       }
       :printed(place, with_tabs) => {
         typed = Text.from_chars(statement.expand_tabs(with_tabs))
-        if is_indented(typed) {
-          check_not_entry(place.row, typed, symbols, at_margin)
-          if not is_in_entry {
-            fail unusable(place.row, "this row is indented, but there's no symbol above it")
-          }
+        if indented_entry is some(start) and start.row == place.row {
+          fail unusable(
+            place.row,
+            "this row is indented, but it begins with the symbol {start.word}, which has no entry. "
+              + "An entry starts at the margin",
+          )
+        }
+
+        if is_indented(typed) and not is_in_entry {
+          fail unusable(place.row, "this row is indented, but there's no symbol above it")
         }
 
         index.add_row(place, typed, layout)
@@ -65,23 +71,30 @@ pub fn parse(text: Str, layout: Layout, symbols: Set<Text>) -> Index {
   index
 }
 
-fn symbol_at_margin(row: Row) -> Text? {
-  :printed(_, with_tabs) = row else return none
+data RowStart { row: Int, word: Text, is_indented: Bool }
+
+fn start_of(row: Row) -> RowStart? {
+  :printed(place, with_tabs) = row else return none
   typed = Text.from_chars(statement.expand_tabs(with_tabs))
-  if is_indented(typed) { none } else { "{words_of(typed)[0].1}" }
+  word = try typed.split_in(separators).first_where(part => not part.is_empty())
+  RowStart { row: place.row, word, is_indented: is_indented(typed) }
 }
 
-// Refuses an indented row that was meant to be an entry. If its first word has a ?, or an entry of
-// its own, that may just be a number which is faded or mistyped.
-fn check_not_entry(row: Int, typed: Str, symbols: Set<Text>, at_margin: Set<Text>) {
-  (_, word) = words_of(typed).first() else return
-  if symbols.has(word) and not word.chars.has(illegible) and not at_margin.has(word) {
-    fail unusable(
-      row,
-      "this row is indented, but it begins with the symbol {word}, which has no entry. "
-        + "An entry starts at the margin",
-    )
-  }
+// The first indented row that begins with a symbol of the listing. If that has a ?, or an entry of
+// its own, it may just be a number which is faded or mistyped.
+fn first_indented_entry(rows: [Row], listing: Listing) -> RowStart? {
+  suspects = rows.filter_map(row => {
+    start = try start_of(row)
+    is_clear = listing.layout.is_symbol(start.word) and not start.word.chars.has(illegible)
+    if start.is_indented and is_clear { start } else { none }
+  })
+
+  if suspects.is_empty() { return none }
+
+  words = listing.words()
+  starts = rows.filter_map(row => start_of(row))
+  entries = Set.of(starts.filter(start => not start.is_indented).map(start => start.word))
+  suspects.first_where(start => words.has(start.word) and not entries.has(start.word))
 }
 
 // Refuses a [lost] line that the typed entries contradict.

@@ -1,6 +1,6 @@
 // Writes each entry back, with a star after each definition.
 fn summary(text: Str, layout: Layout = Layout {}) -> Text {
-  entries = parse(text, layout, Set()).entries.map(entry => {
+  entries = parse(text, Listing { layout }).entries.map(entry => {
     numbers = entry.numbers.map(n => if n.is_definition { "{n.text}*" } else { "{n.text}" })
     "{entry.symbol}={numbers.join(" ")}"
   })
@@ -11,7 +11,7 @@ fn summary(text: Str, layout: Layout = Layout {}) -> Text {
 test "an entry goes on in indented rows, even on the next page" {
   text = "[page 8]\nA  1, 2\n   3\n[page 9]\n\t4\nB\nC #9 5 7*"
   expect summary(text) == "A=1 2 3 4; B=; C=9* 5 7*"
-  expect parse(text, Layout {}, Set()).entries[0].numbers[3].place
+  expect parse(text, Listing {}).entries[0].numbers[3].place
     == Place { side: :index, page: "9", position: 1, row: 5 }
 }
 
@@ -40,8 +40,7 @@ test "a mark below any row of an entry covers it all, and the entry may go on" {
   rows.insert(each(3, 4, 6), each("[checked]", "  [checked JM 9 Jan]"))
   text = rows.join("\n")
   expect summary(text) == "A=1; B=2 3 4; C=5"
-  expect parse(text, Layout {}, Set()).entries.map(entry => entry.is_checked)
-    == [false, true, false]
+  expect parse(text, Listing {}).entries.map(entry => entry.is_checked) == [false, true, false]
 }
 
 test "a mark that isn't below a row of an entry is refused by its own row" {

@@ -31,17 +31,8 @@ pub data Listing {
 }
 
 // All that are in a label or an operand.
-pub fn Listing.symbols(self) -> Set<Text> {
-  var symbols = Set<Text>()
-  for line in @lines {
-    for row in line.rows {
-      for word in row.words {
-        if @layout.is_symbol(word.text) { symbols.put(word.text) }
-      }
-    }
-  }
-
-  symbols
+pub fn Listing.words(self) -> Set<Text> {
+  Set.of(@lines.flat_map(line => line.rows.flat_map(row => row.words.map(word => word.text))))
 }
 
 // What a row would go on with, if it continued the row above it.

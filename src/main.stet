@@ -30,8 +30,7 @@ fn read_source(file: cli.File) -> Source { Source(file.text(), io.read_text(file
 
 fn proofread(listing_file: Source, index_file: Source) -> Outcome {
   typed_listing = listing.parse(listing_file.text)
-  typed_index = index.parse(index_file.text, typed_listing.layout, typed_listing.symbols())
-  typed = Transcription(typed_listing, typed_index)
+  typed = Transcription(typed_listing, index.parse(index_file.text, typed_listing))
   as_typed = Comparison(typed)
   places = Places(typed, as_typed)
   found = findings.find(typed, as_typed, places)

@@ -71,7 +71,7 @@ pub fn Typed.with_marks(self, endings: [Str]) -> Typed {
 
 pub fn Typed.transcription(self) -> Transcription {
   parsed = listing.parse(@listing)
-  Transcription(parsed, index.parse(@index, parsed.layout, parsed.symbols()))
+  Transcription(parsed, index.parse(@index, parsed))
 }
 
 pub fn findings_in(typed: Transcription) -> List<Finding> {
