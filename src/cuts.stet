@@ -11,9 +11,9 @@ import ./transcription { Word }
 // A line or an entry is known by its first row.
 pub type Cuts {
   pages: List<LostLines>,  // Those that may have cut a line.
+  pages_by_line: Map<Text, List<LostLines>> = Map(),
   uses: Set<Reference> = Set(),
   lines: Set<Place> = Set(),
-  numbers: Set<Int> = Set(),        // Of those lines.
   excusing: Set<Place> = Set(),     // The lines and entries that have a reference set aside.
   untidy: Set<Place> = Set(),       // Those entries, if it's faded or they're out of order.
   out_of_order: Set<Text> = Set(),  // Every number of each entry that's out of order.
@@ -23,9 +23,10 @@ pub fn Cuts.new(listing: Listing, index: Index) -> Cuts {
   var cuts = Cuts { pages: listing.lost.filter(page => page.cut_line is not none) }
   if cuts.pages.is_empty() { return cuts }
 
-  for line in cuts.pages.filter_map(page => page.cut_line) {
+  for page in listing.lost {
+    line = page.cut_line else continue
     cuts.lines.put(line.place)
-    if line.number.parse_digits(10) is some(number) { cuts.numbers.put(number) }
+    cuts.pages_by_line.get_or_insert(facts.line_of(line.number), []).push(page)
   }
 
   for line in listing.lines {
@@ -41,7 +42,8 @@ pub fn Cuts.new(listing: Listing, index: Index) -> Cuts {
 // The lost page that may have held this reference. Another line with its number may bear it out.
 pub fn Cuts.page_with(self, symbol: Str, number: Str) -> LostLines? {
   if @pages.is_empty() or @uses.has(facts.reference(symbol, number)) { return none }
-  @pages.first_where(page => page.has_rest_with(symbol, number))
+  pages = if number.has('?') { @pages } else { try @pages_by_line.get(facts.line_of(number)) }
+  pages.first_where(page => page.has_rest_with(symbol, number))
 }
 
 pub fn Cuts.has_line(self, line: Word) -> Bool { @lines.has(line.place) }
@@ -76,6 +78,6 @@ pub fn Cuts.may_be_upset_by(self, reading: Reading, words: [Word]) -> Bool {
 
 // Whether the line is cut or shares a cut one's number, and an entry that's out of order has it.
 fn Cuts.is_in_disorder(self, line: Word, number: Str) -> Bool {
-  (@has_line(line) or (number.parse_digits(10) is some(value) and @numbers.has(value)))
+  (@has_line(line) or @pages_by_line.has(facts.line_of(number)))
     and @out_of_order.any(listed => lost.could_be(listed, number))
 }

@@ -34,7 +34,11 @@ pub fn Fact.counterpart(self) -> Fact? {
 }
 
 pub fn reference(symbol: Str, number: Str) -> Reference {
-  Reference { symbol, line: if number.parse_digits(10) is some(n) { "{n}" } else { number } }
+  Reference { symbol, line: line_of(number) }
+}
+
+pub fn line_of(number: Str) -> Text {
+  if number.parse_digits(10) is some(n) { "{n}" } else { number }
 }
 
 fn is_next_line(first: Str, second: Str, step: Int?) -> Bool {
