@@ -10,7 +10,7 @@ import ./transcription { Word }
 
 // A line or an entry is known by its first row.
 pub type Cuts {
-  pages: List<LostLines>,  // Those that may have cut a line.
+  pub readonly pages: List<LostLines>,  // Those that may have cut a line.
   pages_by_line: Map<Text, List<LostLines>> = Map(),
   uses: Set<Reference> = Set(),
   lines: Set<Place> = Set(),
@@ -18,8 +18,19 @@ pub type Cuts {
   untidy: Set<Place> = Set(),       // Those entries, if it's faded or they're out of order.
   out_of_order: Set<Text> = Set(),  // Every number of each entry that's out of order.
 }
+  claim every _, pages in @pages_by_line {
+    every page in pages { @pages.has(page) }
+  }
+
+// Whether this could be a reference to the line that the page may have cut, whose rows lack it.
+pub spec fn is_in_rest(symbol: Str, number: Str, page: LostLines) -> Bool {
+  line = page.cut_line else return false
+  lost.could_be(number, line.number) and not line.symbols.has(symbol)
+}
 
 pub fn Cuts.new(listing: Listing, index: Index) -> Cuts {
+  claim every page in result.pages { listing.lost.has(page) }
+
   var cuts = Cuts { pages: listing.lost.filter(page => page.cut_line is not none) }
   if cuts.pages.is_empty() { return cuts }
 
@@ -41,6 +52,8 @@ pub fn Cuts.new(listing: Listing, index: Index) -> Cuts {
 
 // The lost page that may have held this reference. Another line with its number may bear it out.
 pub fn Cuts.page_with(self, symbol: Str, number: Str) -> LostLines? {
+  claim if result is some(page) { @pages.has(page) and is_in_rest(symbol, number, page) }
+
   if @pages.is_empty() or @uses.has(facts.reference(symbol, number)) { return none }
   pages = if number.has('?') { @pages } else { try @pages_by_line.get(facts.line_of(number)) }
   pages.first_where(page => page.has_rest_with(symbol, number))

@@ -100,9 +100,17 @@ pub fn parse(text: Str) -> Listing {
     every page in result.lost { not is_contradicted(page, result.lines) }
   }
 
+  // Without the setting, no line goes on into a lost page.
+  claim if succeeds {
+    every page in result.lost { page.cut_line is none or result.layout.has_continued_lines }
+  }
+
   var listing = Listing {}, above: Above = :nothing
   for row in paper.rows(:listing, text) {
     invariant listing.is_sound(text, above)
+    invariant every page in listing.lost {
+      page.cut_line is none or (listing.layout.has_continued_lines and listing.lines.size > 0)
+    }
 
     match row {
       :bracketed(number, words) if words.first() == "lost" => {

@@ -80,12 +80,17 @@ spec fn sets_aside_lost(
   }
 }
 
-// Whether the page that it's listed under is a lost one that held it.
+// Whether the page of this name held the reference's line, or may have held the rest of it.
+spec fn may_be_on(name: Str, symbol: Str, number: Str, pages: [LostLines]) -> Bool {
+  any page in pages {
+    page.place.page == name and (is_lost(number, [page]) or cuts.is_in_rest(symbol, number, page))
+  }
+}
+
+// Whether the page that it's listed under is a lost one that may have held it.
 spec fn is_under_its_page(each: SetAside, listing: Listing, index: Index) -> Bool {
   match each.side {
-    :listing => any page in listing.lost {
-      page.place.page == each.page and is_lost(each.number, [page])
-    }
+    :listing => may_be_on(each.page, each.symbol, each.number, listing.lost)
     :index => any page in index.lost {
       page.page == each.page and is_in_range(each.symbol, page, listing.layout)
     }
@@ -170,6 +175,7 @@ pub fn Transcription.new(listing: Listing, index: Index) -> Transcription {
 spec fn Transcription.is_sound(self, listing: Listing, index: Index) -> Bool {
   @layout == listing.layout
     and @lost_lines == listing.lost
+    and (every page in @cuts.pages { listing.lost.has(page) })
     and has_no_lost_reference(@words, listing.lost)
     and has_only_lost(@set_aside, listing, index)
     and has_only_fair_uses(@links, @words, listing, index)
@@ -291,14 +297,16 @@ fn Transcription.add_index(edit self, listing: Listing, index: Index) {
 
   var previous: WordId? = none
   for entry in index.entries {
+    invariant @is_sound(listing, index)
+
     head = @add_head(entry.symbol, :entry_symbol, entry.place)
     @chain(:symbol_order, edit previous, head)
     if entry.is_checked { @checked.put(head) }
     var previous_number: WordId? = none
     for number in entry.numbers {
-      lost_page =
-        @lost_page_of(number.text) else @cuts.page_with(entry.symbol, number.text)?.place.page
-      if lost_page is some(page) {
+      invariant @is_sound(listing, index)
+
+      if @lost_page_with(entry.symbol, number.text) is some(page) {
         @set_aside.push(SetAside {
           side: :listing,
           page,
@@ -321,6 +329,15 @@ fn Transcription.add_index(edit self, listing: Listing, index: Index) {
       if not number.is_definition { @chain(:number_order, edit previous_number, id) }
     }
   }
+}
+
+// The lost page that held this reference's line, or may have held the rest of it.
+fn Transcription.lost_page_with(self, symbol: Str, number: Str) -> Text? {
+  proved require every page in @cuts.pages { @lost_lines.has(page) }
+  claim if is_lost(number, @lost_lines) { result is not none }
+  claim if result is some(name) { may_be_on(name, symbol, number, @lost_lines) }
+
+  @lost_page_of(number) else @cuts.page_with(symbol, number)?.place.page
 }
 
 pub fn Transcription.lost_page_of(self, number: Str) -> Text? {
