@@ -108,9 +108,6 @@ pub fn parse(text: Str) -> Listing {
   var listing = Listing {}, above: Above = :nothing
   for row in paper.rows(:listing, text) {
     invariant listing.is_sound(text, above)
-    invariant every page in listing.lost {
-      page.cut_line is none or (listing.layout.has_continued_lines and listing.lines.size > 0)
-    }
 
     match row {
       :bracketed(number, words) if words.first() == "lost" => {

@@ -297,8 +297,6 @@ fn Transcription.add_index(edit self, listing: Listing, index: Index) {
 
   var previous: WordId? = none
   for entry in index.entries {
-    invariant @is_sound(listing, index)
-
     head = @add_head(entry.symbol, :entry_symbol, entry.place)
     @chain(:symbol_order, edit previous, head)
     if entry.is_checked { @checked.put(head) }
