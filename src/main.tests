@@ -952,6 +952,12 @@ test "an indented row is read as numbers unless it begins with a clear symbol of
   expect report_on(typed).contains("The index has TEMP2 on line {row.words().last() else ""},")
 }
 
+test "a contradicted [lost] line of the listing is named ahead of an indented entry"
+    with scenarios {
+  typed = mistyped([("TEMP2  23*", " TEMP2  23*")]).without_page(2, "[lost 2 15-]")
+  expect_refusal(typed, "listing:8", "0019")
+}
+
 test "an indented symbol that has an entry is a mistyped number" with scenarios {
   listing_text = """
     [page 1]
@@ -1055,7 +1061,7 @@ fn answer_to(typed: Typed) -> Text {
 // The files have to be refused just if the model finds an indented entry or a contradiction.
 fn check_refusal(printout: Printout) {
   _ = outcome_of(typist.files(printout)) catch Unusable(problem) {
-    if printout.indented_symbol() is some(symbol) {
+    if not printout.is_listing_refused() and printout.indented_symbol() is some(symbol) {
       expect problem.side is :index and problem.row == symbol.row + 1
       expect problem.message.contains(" {printout.word(symbol)},")
       expect problem.message.contains("starts at the margin")
@@ -1082,7 +1088,7 @@ test "an indented row is refused just if it begins with a symbol that lacks an e
   programs.indent(edit printout.index[spot.row])
 
   is_named = printout.indented_symbol() is some(symbol) and symbol.row <= spot.row
-  if above?.kind != :entry and not is_named {
+  if above?.kind != :entry and not is_named and not printout.is_listing_refused() {
     expect answer_to(typist.files(printout)).contains("there's no symbol above it")
   } else if printout.is_refused() {
     check_refusal(printout)

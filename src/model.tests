@@ -191,6 +191,9 @@ fn Printout.labels(self) -> List<Text> {
     .filter(word => @dialect.is_symbol(word))
 }
 
+// The listing's faults are named ahead of the index's.
+pub fn Printout.is_listing_refused(self) -> Bool { @contradiction()?.lost.is_index == false }
+
 pub fn Printout.is_refused(self) -> Bool {
   @indented_symbol() is not none or @contradiction() is not none
 }
