@@ -12,10 +12,10 @@ import ./transcription { Word }
 pub type Cuts {
   pub readonly pages: List<LostLines>,  // Those that may have cut a line.
   pages_by_line: Map<Text, List<LostLines>> = Map(),
-  uses: Set<Reference> = Set(),
-  lines: Set<Place> = Set(),
+  uses: Set<Reference> = Set(),     // All of the listing's.
+  lines: Set<Place> = Set(),        // Those that may be cut.
   excusing: Set<Place> = Set(),     // The lines and entries that have a reference set aside.
-  untidy: Set<Place> = Set(),       // Those entries, if it's faded or they're out of order.
+  untidy: Set<Place> = Set(),       // Such an entry, if it's out of order or that number is faded.
   out_of_order: Set<Text> = Set(),  // Every number of each entry that's out of order.
 }
   claim every _, pages in @pages_by_line {
