@@ -43,11 +43,11 @@ test "readings that don't fit their columns together aren't suggested together" 
   expect not found(slips.list() + [("18-40", "18-27")]).contains("COUNT+TABLE")
 }
 
-type Few = Int where 0 <= it <= 2
+type UpToTwo = Int where 0 <= it <= 2
 
 test "a suggestion fits a crowded operand, however many of its words were cut short" (
-  missing: [Few; 3],
-  spare: Few,
+  missing: [UpToTwo; 3],
+  spare: UpToTwo,
   is_misnumbered: Bool,
 ) {
   var words = List<Text>()

@@ -1,34 +1,35 @@
 import ./comparison { Comparison }
 import ./paper { Unusable }
-import ./samples { Typed, mistyped }
+import ./samples { Typed, mistyped, set_aside_in }
 
 // The number of disagreements, and then what's set aside.
-fn outcome(typed: Typed) -> Text {
+fn compared(typed: Typed) -> Text {
   transcription = typed.transcription()
-  aside = transcription.set_aside.map(each => " {each.symbol}@{each.number}/{each.page}")
-  "{Comparison(transcription).broken_links().size}{aside.join("")}"
+  disagreements = Comparison(transcription).broken_links().size
+  (["{disagreements}"] + set_aside_in(transcription)).join(" ")
 }
 
 test "references into a lost page of the listing are set aside" {
-  expect outcome(Typed {}.without_page(2, "[lost 2 15-18]"))
+  expect compared(Typed {}.without_page(2, "[lost 2 15-18]"))
     == "0 COUNT@16/2 OUT@18/2 TEMP1@15/2 TEMP2@17/2"
-  expect outcome(Typed {}.without_page(1, "[lost 1 10-14]")).starts_with("0 COUNT@11/1 LOOP@12/1")
-  expect outcome(Typed {}.without_page(3, "[lost 3 19-]"))
+  expect compared(Typed {}.without_page(1, "[lost 1 10-14]")).starts_with("0 COUNT@11/1 LOOP@12/1")
+  expect compared(Typed {}.without_page(3, "[lost 3 19-]"))
     == "0 COUNT@20/3 OUT@19/3 TABLE@21/3 TEMP1@22/3 TEMP2@23/3"
 }
 
 test "a page that's missing but not declared lost excuses nothing" {
-  expect outcome(Typed {}.without_page(2, "")) == "5"
+  expect compared(Typed {}.without_page(2, "")) == "5"
 }
 
 test "a reference into a lost page isn't blamed for being out of order" {
-  expect outcome(mistyped([("13 15", "15 13")]).without_page(2, "[lost 2 15-18]")).starts_with("0 ")
+  expect compared(mistyped([("13 15", "15 13")]).without_page(2, "[lost 2 15-18]"))
+    .starts_with("0 ")
 }
 
 test "a reference into a lost page isn't blamed for a digit that can't be made out" {
-  expect outcome(mistyped([("13 15", "13 1?")]).without_page(2, "[lost 2 15-18]"))
+  expect compared(mistyped([("13 15", "13 1?")]).without_page(2, "[lost 2 15-18]"))
     == "0 COUNT@16/2 OUT@18/2 TEMP1@1?/2 TEMP2@17/2"
-  expect outcome(mistyped([("13 15", "13 2?")]).without_page(2, "[lost 2 15-18]"))
+  expect compared(mistyped([("13 15", "13 2?")]).without_page(2, "[lost 2 15-18]"))
     == "1 COUNT@16/2 OUT@18/2 TEMP2@17/2"
 }
 
@@ -44,17 +45,17 @@ test "a number with a ? is lost just if some digit would put it on the page" (fi
 }
 
 test "the numbering has to meet both ends of a lost page" {
-  expect outcome(Typed {}.without_page(2, "[lost 2 16-17]")) == "4 COUNT@16/2 TEMP2@17/2"
+  expect compared(Typed {}.without_page(2, "[lost 2 16-17]")) == "4 COUNT@16/2 TEMP2@17/2"
 }
 
 test "a part of a page may be lost" {
-  expect outcome(mistyped([("0016        DIV  COUNT", "[lost 2 16-16]")])) == "0 COUNT@16/2"
+  expect compared(mistyped([("0016        DIV  COUNT", "[lost 2 16-16]")])) == "0 COUNT@16/2"
 }
 
 test "uses of the symbols on a lost page of the index are set aside" {
-  expect outcome(Typed {}.without_page(4, "[lost 4 -START]"))
+  expect compared(Typed {}.without_page(4, "[lost 4 -START]"))
     == "0 COUNT@0011/4 LOOP@0012/4 LOOP@0014/4 COUNT@0016/4 OUT@0018/4 OUT@0019/4 COUNT@0020/4"
-  expect outcome(mistyped([(" 15\nTEMP2  23* 17", "\n[lost 6 TEMP1-]")]))
+  expect compared(mistyped([(" 15\nTEMP2  23* 17", "\n[lost 6 TEMP1-]")]))
     == "0 TEMP1@0015/6 TEMP2@0017/6 TEMP2@0023/6"
 }
 
@@ -70,8 +71,8 @@ test "a use is set aside if its entry may be lost, and its own reference is" {
 
 test "a range isn't split at a hyphen inside one of its symbols" {
   typed = mistyped([("[page 1]", "[alphabet -A-Z0-9]\n[page 1]")])
-  expect outcome(typed.without_page(4, "[lost 4 ADD-UP-START]")) fails Unusable { .. }
-  expect outcome(typed.without_page(4, "[lost 4 ADD-UP - START]")).starts_with("0 COUNT@0011/4")
+  expect compared(typed.without_page(4, "[lost 4 ADD-UP-START]")) fails Unusable { .. }
+  expect compared(typed.without_page(4, "[lost 4 ADD-UP - START]")).starts_with("0 COUNT@0011/4")
 }
 
 type Part = add | end | job
@@ -105,7 +106,7 @@ test "a declaration that makes no sense is refused" {
     (5, "[lost 5 OUT-]\n[page 6]\n  17"),
   )
 
-  expect outcome(Typed {}.without_page(page, declaration)) fails Unusable { .. }
+  expect compared(Typed {}.without_page(page, declaration)) fails Unusable { .. }
 }
 
 // Why the files are refused, or "" if they aren't.

@@ -24,11 +24,11 @@ data Options {
 
 Options is cli.Cli { listing as "LISTING", index as "INDEX" }
 
-data Outcome { report: Text, is_clean: Bool }
+pub data Outcome { report: Text, is_clean: Bool }
 
 fn read_source(file: cli.File) -> Source { Source(file.text(), io.read_text(file.path())) }
 
-fn proofread(listing_file: Source, index_file: Source) -> Outcome {
+pub fn proofread(listing_file: Source, index_file: Source) -> Outcome {
   typed_listing = listing.parse(listing_file.text)
   typed = Transcription(typed_listing, index.parse(index_file.text, typed_listing))
   as_typed = Comparison(typed)
@@ -53,7 +53,7 @@ fn report_error(exit_code: u8, message: Str) -> u8 {
   io.report(exit_code, "proofread: {system.unquoted_line(message)}")
 }
 
-fn main() -> u8 {
+pub fn main() -> u8 {
   options = cli.read<Options>("proofread") catch e { return cli.report(e) }
   outcome = proofread(read_source(options.listing), read_source(options.index)) catch e {
     return match e {

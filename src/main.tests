@@ -6,17 +6,9 @@ import ./model { Contradiction, Printout, Spot }
 import ./pages
 import ./programs { Recipe }
 import ./reader
-import ./samples { Typed, mistyped }
+import ./samples { Typed, mistyped, usual_columns, wide_columns }
+import ./tool { answer_to, expect_refusal, expect_result, outcome_of, report_on, with_files }
 import ./typist
-
-fn with_files(typed: Typed, scene: fn()) {
-  files = [("listing", typed.listing.bytes), ("index", typed.index.bytes)]
-  scenarios.run(main, autostart: false, files: files, scene)
-}
-
-fn expect_result(typed: Typed, expected: CommandResult) {
-  with_files(typed, () => { expect run_command("listing index") == expected })
-}
 
 test "a faithful transcription exits with 0" with scenarios {
   expect_result(
@@ -82,17 +74,6 @@ test "references into a lost page are listed separately, and aren't a disagreeme
   expect_result(Typed {}.without_page(1, "[lost 1 10-14]"), CommandResult { stdout })
 }
 
-const lost_columns = "[columns number 1-4 label 7-12 operation 14-18 operand 20-50]\n"
-
-// The message has to begin with the file and row of the [lost] line, and name what contradicts it.
-fn expect_refusal(typed: Typed, place: Str, typing: Str) {
-  with_files(typed, () => {
-    result = run_command("listing index")
-    expect result.exit_code == 2 and result.stdout.is_empty()
-    expect result.stderr.starts_with("proofread: {place}: ") and result.stderr.contains(typing)
-  })
-}
-
 test "a lost range that's left open is refused if a line comes after it" with scenarios {
   listing_text = """
     [page 1]
@@ -102,7 +83,7 @@ test "a lost range that's left open is refused if a line comes after it" with sc
     0005  LOOP   TRA   START
     """
   typed = Typed {
-    listing: lost_columns + listing_text,
+    listing: usual_columns + listing_text,
     index: "[page 4]\nLOOP 5* 1 3\nSTART 1* 5\n",
   }
 
@@ -122,7 +103,7 @@ test "a lost range is refused if it takes in the three lines after it" with scen
     """
   index_text = "[page 4]\nLOOP 5* 1 3 6 7\nSTART 1* 5\n"
   expect_refusal(
-    Typed { listing: lost_columns + listing_text, index: index_text },
+    Typed { listing: usual_columns + listing_text, index: index_text },
     "listing:4",
     "0005",
   )
@@ -141,7 +122,7 @@ test "a lost range is refused if it takes in the three lines before it" with sce
     """
   index_text = "[page 4]\nLOOP 16* 10 11 12\nSTART 10* 14 16\n"
   expect_refusal(
-    Typed { listing: lost_columns + listing_text, index: index_text },
+    Typed { listing: usual_columns + listing_text, index: index_text },
     "listing:7",
     "0012",
   )
@@ -158,7 +139,7 @@ test "two lines in a lost range may be mistyped, so they're only reported" with 
     0007  LOOP   TRA   START
     """
   typed = Typed {
-    listing: lost_columns + listing_text,
+    listing: usual_columns + listing_text,
     index: "[page 4]\nLOOP 7* 1 3\nSTART 1* 7\n",
   }
 
@@ -180,7 +161,7 @@ test "two lines in a lost range may be mistyped, so they're only reported" with 
   expect_result(typed, CommandResult { exit_code: 1, stdout })
 }
 
-const five_symbols = lost_columns + """
+const five_symbols = usual_columns + """
   [page 1]
   0001  ALPHA  TRA   COUNT
   0002  COUNT  TRA   LOOP
@@ -230,7 +211,7 @@ test "an end may be left open if no line or entry is beyond it" with scenarios {
 
 test "a mark below a page break is refused" with scenarios {
   typed = Typed {
-    listing: lost_columns + "[page 1]\n0001  START  CLA   COUNT\n0002  COUNT  DEC   5\n",
+    listing: usual_columns + "[page 1]\n0001  START  CLA   COUNT\n0002  COUNT  DEC   5\n",
     index: "[page 2]\nCOUNT   2*  1\n[page 3]\n[checked]\nSTART   1*\n",
   }
 
@@ -238,7 +219,7 @@ test "a mark below a page break is refused" with scenarios {
   expect_result(typed, CommandResult { exit_code: 2, stderr })
 }
 
-const six_lines = lost_columns + """
+const six_lines = usual_columns + """
   [page 1]
   0001  START  CLA   COUNT
   0002  LOOP   ADD   TOTAL
@@ -316,7 +297,7 @@ test "what's settled comes between the findings and the lost pages" with scenari
 
     """
   typed = Typed {
-    listing: lost_columns + listing_text,
+    listing: usual_columns + listing_text,
     index: "[page 4]\nCOUNT   8*  1  7\n[checked]\nLOOP    2*  4\nSTART   1*\nTOTAL   9*  2  5\n",
   }
 
@@ -414,7 +395,7 @@ test "an unchecked place keeps its finding, and a checked one isn't offered too"
     Checked 5 lines against 4 index entries: 1 place to inspect.
 
     """
-  typed = Typed { listing: lost_columns + listing_text, index: index_text }
+  typed = Typed { listing: usual_columns + listing_text, index: index_text }
   expect_result(typed, CommandResult { exit_code: 1, stdout })
 }
 
@@ -432,7 +413,7 @@ test "a break moves from a checked line to the [lost] line beside it" with scena
 
     """
   typed = Typed {
-    listing: lost_columns + listing_text,
+    listing: usual_columns + listing_text,
     index: "[page 4]\nCOUNT   8*  1\nLOOP    2*  3\nSTART   1*\nTOTAL   9*  2\n",
   }
 
@@ -459,7 +440,7 @@ test "a checked line in a lost range doesn't get the index blamed for its refere
     0005  LOOP   NOP
     [checked]
     """
-  typed = Typed { listing: lost_columns + listing_text, index: "[page 4]\nLOOP 5* 1\nSTART 1*\n" }
+  typed = Typed { listing: usual_columns + listing_text, index: "[page 4]\nLOOP 5* 1\nSTART 1*\n" }
   stdout = """
     1. The listing is more likely wrong.
        Inspect:   listing page 2, which is declared lost (listing:4)
@@ -478,8 +459,6 @@ test "a checked line in a lost range doesn't get the index blamed for its refere
     """
   expect_result(typed, CommandResult { exit_code: 1, stdout })
 }
-
-const wide_columns = "[columns number 1-4 label 7-14 operation 16-20 operand 22-71]\n"
 
 test "a length attribute's symbol is a use, and the comment after it isn't" with scenarios {
   listing_text = """
@@ -637,7 +616,7 @@ test "a dropped closing quote points to its line" with scenarios {
   expect_result(typed, CommandResult { exit_code: 1, stdout })
 }
 
-const continued_top = lost_columns + "[lines continued]\n[page 1]\n"
+const continued_top = usual_columns + "[lines continued]\n[page 1]\n"
 
 // These rows, and then lines 2 to 4. The index has all of their symbols on line 1.
 fn with_call(rows: Str) -> Typed {
@@ -931,7 +910,7 @@ test "an entry that's indented is refused by its row" with scenarios {
     0003         STO   TOTAL
     """
   typed = Typed {
-    listing: lost_columns + listing_text,
+    listing: usual_columns + listing_text,
     index: "[page 2]\nTABLE 1* 2\n TOTAL 2* 1 3\n",
   }
 
@@ -966,7 +945,7 @@ test "an indented symbol that has an entry is a mistyped number" with scenarios 
     0010         ADD   TOTAL
     """
   typed = Typed {
-    listing: lost_columns + listing_text,
+    listing: usual_columns + listing_text,
     index: "[page 2]\nIO 8*\nTOTAL 9*\n      IO\n",
   }
 
@@ -1005,7 +984,7 @@ test "a skipped entry is the index's fault, even if it leaves out definitions" w
     Checked 2 lines against 1 index entry: 1 place to inspect.
 
     """
-  typed = Typed { listing: lost_columns + listing_text, index: "[page 2]\nSTART 2\n" }
+  typed = Typed { listing: usual_columns + listing_text, index: "[page 2]\nSTART 2\n" }
   expect_result(typed, CommandResult { exit_code: 1, stdout })
 }
 
@@ -1045,17 +1024,6 @@ test "README.md's rounds of marking end with nothing to inspect" {
 
     """
   expect outcome_of(typed.with_marks(["6  8"])) == Outcome { report: expected, is_clean: true }
-}
-
-fn outcome_of(typed: Typed) -> Outcome {
-  proofread(Source("listing", typed.listing), Source("index", typed.index))
-}
-
-fn report_on(typed: Typed) -> Text { outcome_of(typed).report }
-
-// The report, or else why there's none.
-fn answer_to(typed: Typed) -> Text {
-  report_on(typed) catch Unusable(problem) { "{problem}" }
 }
 
 // The files have to be refused just if the model finds an indented entry or a contradiction.
@@ -1185,7 +1153,7 @@ test "a form feed at the top of a page takes up no column" {
 
 test "pages that each begin with a byte-order mark may be joined" with scenarios {
   typed = Typed {
-    listing: "\u{feff}{lost_columns}[page 1]\n0001  START  HLT\n"
+    listing: "\u{feff}{usual_columns}[page 1]\n0001  START  HLT\n"
       + "\u{feff}[page 2]\n\u{feff}0002  TOTAL  TRA   START\n",
     index: "\u{feff}[page 8]\nSTART 1* 2\n\u{feff}[page 9]\nTOTAL 2*\n",
   }

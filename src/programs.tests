@@ -8,17 +8,17 @@ import ./pages { page }
 const close_symbols: List<Text> = ["A", "AB", "B", "BO", "I", "LOOP", "LOOP1", "S", "SO"]
 
 type SlipCount = Int where 0 <= it <= 12
-type Few = Int where 0 <= it <= 3
+type UpToThree = Int where 0 <= it <= 3
 
 // What a generated test draws.
 pub data Recipe {
   seed: u64,
   dialect: Dialect,
   slips: SlipCount,
-  listing_losses: Few,
-  index_losses: Few,
-  fillers: Few,
-  miscopied_rows: Few,
+  listing_losses: UpToThree,
+  index_losses: UpToThree,
+  fillers: UpToThree,
+  miscopied_rows: UpToThree,
 }
 
 pub fn Recipe.printout(self) -> Printout {

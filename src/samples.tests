@@ -6,6 +6,10 @@ import ./listing
 import ./places { Places }
 import ./transcription { Transcription }
 
+// First rows for the listings that tests write out themselves.
+pub const usual_columns = "[columns number 1-4 label 7-12 operation 14-18 operand 20-50]\n"
+pub const wide_columns = "[columns number 1-4 label 7-14 operation 16-20 operand 22-71]\n"
+
 pub const listing_text = """
   [columns number 1-4 label 6-11 operation 13-16 operand 18-40]
   [page 1]
@@ -77,6 +81,11 @@ pub fn Typed.transcription(self) -> Transcription {
 pub fn findings_in(typed: Transcription) -> List<Finding> {
   as_typed = Comparison(typed)
   findings.find(typed, as_typed, Places(typed, as_typed))
+}
+
+// Each reference that's set aside, as SYMBOL@LINE/PAGE.
+pub fn set_aside_in(typed: Transcription) -> List<Text> {
+  typed.set_aside.map(each => "{each.symbol}@{each.number}/{each.page}")
 }
 
 // Replaces a page of either file, up to the next page, with `declaration`.
