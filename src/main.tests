@@ -1,14 +1,8 @@
 // These tests run the real main on a simulated machine.
-import random
-import tasks
 import server/scenarios { CommandResult, run_command, start_command }
-import ./model { Contradiction, Printout, Spot }
-import ./pages
-import ./programs { Recipe }
-import ./reader
 import ./samples { Typed, mistyped, usual_columns, wide_columns }
-import ./tool { answer_to, expect_refusal, expect_result, outcome_of, report_on, with_files }
-import ./typist
+import ./tool { expect_refusal, expect_result, outcome_of, report_on, with_files }
+import ./generated/reader
 
 test "a faithful transcription exits with 0" with scenarios {
   expect_result(
@@ -1026,126 +1020,6 @@ test "README.md's rounds of marking end with nothing to inspect" {
   expect outcome_of(typed.with_marks(["6  8"])) == Outcome { report: expected, is_clean: true }
 }
 
-// The files have to be refused just if the model finds an indented entry or a contradiction.
-fn check_refusal(printout: Printout) {
-  _ = outcome_of(typist.files(printout)) catch Unusable(problem) {
-    if not printout.is_listing_refused() and printout.indented_symbol() is some(symbol) {
-      expect problem.side is :index and problem.row == symbol.row + 1
-      expect problem.message.contains(" {printout.word(symbol)},")
-      expect problem.message.contains("starts at the margin")
-      return
-    }
-
-    Contradiction { lost, typing } = printout.contradiction() else panic("refused: {problem}")
-    expect (problem.side is :index) == lost.is_index and problem.row == lost.row + 1
-    named = problem.message.split_in(ascii_set(" ,")).list()
-    expect typing.any(spot => named.has(printout.word(spot)))
-    return
-  }
-
-  expect not printout.is_refused()
-}
-
-test "an indented row is refused just if it begins with a symbol that lacks an entry" (
-  recipe: Recipe,
-) {
-  var printout = recipe.printout(), rng = random.new(recipe.seed)
-  entries = printout.spots(true, [:entry])
-  spot = entries[rng.below(entries.size)]
-  above = printout.index[..spot.row].last_where(row => row.kind is :entry | :lost)
-  programs.indent(edit printout.index[spot.row])
-
-  is_named = printout.indented_symbol() is some(symbol) and symbol.row <= spot.row
-  if above?.kind != :entry and not is_named and not printout.is_listing_refused() {
-    expect answer_to(typist.files(printout)).contains("there's no symbol above it")
-  } else if printout.is_refused() {
-    check_refusal(printout)
-  } else {
-    reader.check_report(report_on(typist.files(printout)), printout)
-  }
-}
-
-test "a [lost] line is refused by its row just if the typed pages contradict it" (recipe: Recipe) {
-  var printout = recipe.printout(), rng = random.new(recipe.seed)
-  for is_index in each([false].list(), [true].list(), [false, false, true, true].list()) {
-    pages.misdeclare(edit printout, is_index, edit rng)
-  }
-
-  check_refusal(printout)
-}
-
-test "a right [lost] line isn't refused, even if two of its neighbors are mistyped into it" (
-  recipe: Recipe,
-) {
-  faithful = Recipe { ..recipe, slips: 0, miscopied_rows: 0 }.printout()
-  for lost in faithful.spots(false, [:lost]) + faithful.spots(true, [:lost]) {
-    first = faithful.word(Spot { ..lost, column: 1 })
-    lowest = if faithful.dialect.has_own_alphabet { "$" } else { "0" }
-    inside = if lost.is_index { "{first}{lowest}" } else { first }
-    typed = faithful.spots(lost.is_index, [:line, :entry])
-    above = typed.filter(spot => spot.row < lost.row).last_items(2)
-    below = typed.filter(spot => spot.row > lost.row).first_items(2)
-    for side in [above, below] {
-      var printout = copy faithful
-      for spot in side { printout.word(spot) = inside }
-      _ = typist.files(printout).transcription()
-    }
-  }
-}
-
-test "the report says what the model does, whatever is mistyped" (recipe: Recipe) {
-  printout = recipe.printout()
-  if printout.is_refused() {
-    check_refusal(printout)
-    return
-  }
-
-  outcome = outcome_of(typist.files(printout))
-  expect outcome.is_clean == printout.disagreements().is_empty()
-  reader.check_report(outcome.report, printout)
-}
-
-type Tenths = Int where 0 <= it <= 10
-
-fn check_marked(printout: Printout) -> Outcome {
-  outcome = outcome_of(typist.files(printout))
-  expect outcome.is_clean == printout.disagreements().all(each => printout.is_settled(each))
-  reader.check_report(outcome.report, printout)
-  outcome
-}
-
-test "the report says what the model does, whatever is marked" (recipe: Recipe, marked: Tenths) {
-  var printout = recipe.printout(), rng = random.new(recipe.seed)
-  pages.add_marks(edit printout, marked, edit rng)
-  if printout.is_refused() { check_refusal(printout) } else { _ = check_marked(printout) }
-}
-
-test "marking each place to inspect ends the job, but for a [lost] line" (recipe: Recipe) {
-  var printout = recipe.printout(), rng = random.new(recipe.seed)
-  if printout.is_refused() { return }
-
-  // Each round checks something new, since a checked place is never given again.
-  loop {
-    outcome = check_marked(printout)
-    sent_to = reader.rows_to_inspect(outcome.report)
-    expect sent_to.is_empty() == outcome.is_clean
-    rows = sent_to.filter(spot => printout.rows(spot.is_index)[spot.row].kind is not :lost)
-    if rows.is_empty() { return }
-    for spot in rows.sorted_by(each => -each.row) { pages.add_mark(edit printout, spot, edit rng) }
-  }
-}
-
-test "it makes no difference what kind of space is typed" (recipe: Recipe) {
-  typed = typist.files(recipe.printout())
-  space = each("\u{a0}", "\u{2007}", "\u{3000}")
-  respaced = Typed {
-    listing: typed.listing.replace(" ", space),
-    index: typed.index.replace(" ", space),
-  }
-
-  expect answer_to(respaced) == answer_to(typed)
-}
-
 test "a form feed at the top of a page takes up no column" {
   expect outcome_of(mistyped([("START  11*", "\u{c}START  11*")])).is_clean
   expect outcome_of(mistyped([("0015", "\u{c}0015")])).is_clean
@@ -1189,48 +1063,11 @@ test "a slip after a byte-order mark is reported on its own page" with scenarios
   expect_result(typed, CommandResult { exit_code: 1, stdout })
 }
 
-// Puts a mark before about one character in `spacing`, and at the end.
-fn with_byte_order_marks(text: Str, spacing: Int, edit rng: random.Rng) -> Text {
-  var marked = ""
-  for c in text.chars {
-    while rng.below(spacing) == 0 { marked.add("\u{feff}") }
-    marked.push_char(c)
-  }
-
-  marked + "\u{feff}"
-}
-
-test "a byte-order mark never changes the answer, wherever it is" (recipe: Recipe) {
-  var typed = typist.files(recipe.printout()), rng = random.new(recipe.seed)
-  expected = answer_to(typed)
-  spacing = each(2, 100)
-  ending = each("\n", "\r\n")
-  typed.listing = with_byte_order_marks(typed.listing.replace("\n", ending), spacing, edit rng)
-  typed.index = with_byte_order_marks(typed.index.replace("\n", ending), spacing, edit rng)
-  expect answer_to(typed) == expected
-}
-
 test "an indented page break or lost page still counts" {
   expect report_on(mistyped([("[page 2]", "     [page 2]"), ("DIV  COUNT", "DIV  C0UNT")]))
     .contains("listing page 2, line 0016, row 2 of the page")
   expect outcome_of(Typed {}.without_page(2, "     [lost 2 15-18]")).is_clean
   expect outcome_of(mistyped([("[page 5]", " [page 5]")])).is_clean
-}
-
-test "it makes no difference how far a page, a loss or a note is indented" (
-  recipe: Recipe,
-  width: u8,
-) {
-  typed = typist.files(recipe.printout())
-  indent = " ".repeat(width)
-  var indented = copy typed
-  for start in ["[page ", "[lost ", "[note "] {
-    indented.listing = indented.listing.replace(start, indent + start)
-    indented.index = indented.index.replace(start, indent + start)
-  }
-
-  // The report may quote a [lost] line.
-  expect answer_to(indented).replace("| {indent}[lost ", "| [lost ") == answer_to(typed)
 }
 
 test "a joint suggestion says where each of its words is" {
@@ -1317,25 +1154,6 @@ test "a disagreement with no reading still has a page and a line" {
 
 test "a control character in a file doesn't reach the terminal" {
   expect not report_on(mistyped([("12* 14", "12* 14\u{1b}[2J")])).contains("\u{1b}")
-}
-
-// Each damage changes one byte of a file, or cuts the file off there.
-test "damaged files are checked or refused, without a panic or a hang" (
-  damages: List<(Bool, u16, u8?)>,
-) {
-  sample = Typed {}.without_page(2, "[lost 2 15-18]").without_page(5, "[lost 5 OUT-]")
-  var files = [copy sample.listing.bytes, copy sample.index.bytes]
-  for (is_index, position, new_byte) in damages {
-    edit file = files[if is_index { 1 } else { 0 }]
-    if file.is_empty() { continue }
-    at = Int(position) % file.size
-    if new_byte is some(byte) { file[at] = byte } else { file.truncate(at) }
-  }
-
-  typed = Typed { listing: files[0].utf8_lossy(), index: files[1].utf8_lossy() }
-  _ = tasks.isolated(limits: tasks.Limits { cpu: :total(1s), memory: 1 << 28 }, () => {
-    report_on(typed) catch Unusable(problem) { problem.message }
-  })
 }
 
 test "the largest numbers and columns don't overflow" {

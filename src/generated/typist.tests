@@ -1,7 +1,7 @@
 // Types the model's printouts into files.
 import ./dialect { Dialect, operand_width }
 import ./model { Printout, Row }
-import ./samples { Typed }
+import ../samples { Typed }
 
 pub fn files(printout: Printout) -> Typed {
   Typed {

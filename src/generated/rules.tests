@@ -1,13 +1,13 @@
 // The rules in NOTES.md, tried against the model on programs with planted slips.
 import random
-import ./comparison { Comparison }
+import ../comparison { Comparison }
+import ../paper { Unusable }
+import ../samples { findings_in }
+import ../transcription { LinkId, Transcription, WordId }
 import ./dialect { Dialect }
 import ./model { Printout, Spot }
 import ./pages
-import ./paper { Unusable }
 import ./programs { Recipe }
-import ./samples { findings_in }
-import ./transcription { LinkId, Transcription, WordId }
 import ./typist
 
 const usual_symbols: List<Text> = "BUFFER COUNT DONE ERROR FLAG GETCH INDEX LIMIT LOOP LOOP2 MASK NEXT ONE OUT PRINT PUTCH READ RETURN SAVE SIGN START SUM TABLE TEMP1 TEMP2 TEN WORD X Y ZERO".words()
