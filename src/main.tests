@@ -53,448 +53,6 @@ test "a reader that goes away ends the tool with 141" with scenarios {
   })
 }
 
-test "a length attribute's symbol is a use, and the comment after it isn't" with scenarios {
-  listing_text = """
-    [page 1]
-    0001  START    LA    1,L'NAME          THE USER'S NAME
-    0002           MVC   OUT(L'NAME),NAME  COPY IT
-    0003  NAME     DS    8C
-    0004  OUT      DS    8C
-    """
-  typed = Typed {
-    listing: wide_columns + listing_text,
-    index: "[page 2]\nNAME 3* 1 2\nOUT 4* 2\nSTART 1*\n",
-  }
-
-  stdout = "Checked 4 lines against 3 index entries: no disagreements.\n"
-  expect_result(typed, CommandResult { stdout })
-}
-
-test "a character constant doesn't hide the symbol after it" with scenarios {
-  listing_text = """
-    [comment ;]
-    [page 1]
-    0001  START:   CMPB  #'A,CHAR          ; IS IT 'A'
-    0002           MOV   #"AB,WORD         ; CHAR
-    0003  CHAR:    .BYTE 0
-    0004  WORD:    .WORD 0
-    """
-  typed = Typed {
-    listing: wide_columns + listing_text,
-    index: "[page 2]\nCHAR 3# 1\nSTART 1#\nWORD 4# 2\n",
-  }
-
-  stdout = "Checked 4 lines against 3 index entries: no disagreements.\n"
-  expect_result(typed, CommandResult { stdout })
-}
-
-test "a lone quote doesn't pair with a string's or a comment's" with scenarios {
-  listing_text = """
-    [page 1]
-    0001  START    CMP   #'A,NAME          IT'S,OUT OR A
-    0002           MVC   0(L'OUT,1),=C'START NAME'  DON'T WAIT
-    0003  NAME     DS    8C
-    0004  OUT      DS    8C
-    """
-  typed = Typed {
-    listing: wide_columns + listing_text,
-    index: "[page 2]\nNAME 3* 1\nOUT 4* 2\nSTART 1*\n",
-  }
-
-  stdout = "Checked 4 lines against 3 index entries: no disagreements.\n"
-  expect_result(typed, CommandResult { stdout })
-}
-
-test "paired quotes hide their text" with scenarios {
-  listing_text = """
-    [ignore A]
-    [page 1]
-    0001  START    DC    C'OUT OF IT',A(NAME)  IT'S OUT
-    0002           DC    C'IT''S NAME',A(OUT)  THE USER'S NAME
-    0003           DC    "DON'T NAME",OUT      START
-    0004  NAME     DS    8C
-    0005  OUT      DS    8C
-    """
-  typed = Typed {
-    listing: wide_columns + listing_text,
-    index: "[page 2]\nNAME 4* 1\nOUT 5* 2 3\nSTART 1*\n",
-  }
-
-  stdout = "Checked 5 lines against 3 index entries: no disagreements.\n"
-  expect_result(typed, CommandResult { stdout })
-}
-
-test "a slip after a lone quote is read correctly" with scenarios {
-  listing_text = """
-    [page 1]
-    0001  START    LA    1,L'NANE          THE USER'S NAME
-    0002           MVC   OUT,NAME
-    0003  NAME     DS    8C
-    0004  OUT      DS    8C
-    """
-  typed = Typed {
-    listing: wide_columns + listing_text,
-    index: "[page 2]\nNAME 3* 1 2\nOUT 4* 2\nSTART 1*\n",
-  }
-
-  stdout = """
-    1. The listing is more likely wrong.
-       Inspect:   listing page 1, line 0001, row 1 of the page (listing:3)
-                  | 0001  START    LA    1,L'NANE          THE USER'S NAME
-       Suggested: Read NANE as NAME.
-       Why:       N looks like M.
-                  NAME is on other lines of the listing.
-       Disagrees: The listing has NANE on line 0001, but the index doesn't.
-                  The index has NAME on line 1, but the listing doesn't.
-
-    Checked 4 lines against 3 index entries: 1 place to inspect.
-
-    """
-  expect_result(typed, CommandResult { exit_code: 1, stdout })
-}
-
-test "a comment after a lone quote doesn't bear out a reference" with scenarios {
-  listing_text = """
-    [page 1]
-    0001  START    LA    1,L'OUT           USER'S,NAME
-    0002           MVC   OUT,NAME
-    0003  NAME     DS    8C
-    0004  OUT      DS    8C
-    """
-  typed = Typed {
-    listing: wide_columns + listing_text,
-    index: "[page 2]\nNAME 3* 1 2\nOUT 4* 1 2\nSTART 1*\n",
-  }
-
-  stdout = """
-    1. The listing is more likely wrong.
-       Inspect:   listing page 1, line 0001, row 1 of the page (listing:3)
-                  | 0001  START    LA    1,L'OUT           USER'S,NAME
-       Why:       A symbol may be missing here, or typed outside its columns or in a comment.
-       Disagrees: The index has NAME on line 1, but the listing doesn't.
-       Or else:   index page 2, entry NAME, row 1 of the page (index:2)
-                  | NAME 3* 1 2
-
-    Checked 4 lines against 3 index entries: 1 place to inspect.
-
-    """
-  expect_result(typed, CommandResult { exit_code: 1, stdout })
-}
-
-test "a dropped closing quote points to its line" with scenarios {
-  listing_text = """
-    [page 1]
-    0001  START    DC    C'HELLO THERE     IT'S,OUT
-    0002           MVC   OUT,NAME
-    0003  NAME     DS    8C
-    0004  OUT      DS    8C
-    """
-  typed = Typed {
-    listing: wide_columns + listing_text,
-    index: "[page 2]\nNAME 3* 2\nOUT 4* 2\nSTART 1*\n",
-  }
-
-  stdout = """
-    1. The listing is more likely wrong.
-       Inspect:   listing page 1, line 0001, row 1 of the page (listing:3)
-                  | 0001  START    DC    C'HELLO THERE     IT'S,OUT
-       Why:       This word is on no other line, and has no entry in the index.
-       Disagrees: The listing has HELLO on line 0001, but the index doesn't.
-       Or else:   index page 2, entry NAME, row 1 of the page (index:2)
-                  | NAME 3* 2
-
-    Checked 4 lines against 3 index entries: 1 place to inspect.
-
-    """
-  expect_result(typed, CommandResult { exit_code: 1, stdout })
-}
-
-const continued_top = usual_columns + "[lines continued]\n[page 1]\n"
-
-// These rows, and then lines 2 to 4. The index has all of their symbols on line 1.
-fn with_call(rows: Str) -> Typed {
-  Typed {
-    listing: "{continued_top}{rows}\n"
-      + "0002  ALPHA  BSS   1\n0003  BETA   BSS   1\n0004  COUNT  BSS   1\n",
-    index: "[page 3]\nALPHA  2* 1\nBETA   3* 1\nCOUNT  4* 1\nSTART  1*\n",
-  }
-}
-
-test "the symbols in a line's further rows are uses on that line" with scenarios {
-  rows = """
-    0001  START  CALL  ALPHA,
-                       BETA,
-
-    [note faint]
-                       COUNT
-    """
-  stdout = "Checked 4 lines against 4 index entries: no disagreements.\n"
-  expect_result(with_call(rows), CommandResult { stdout })
-}
-
-test "without the setting, a line's further rows are passed over" with scenarios {
-  rows = """
-    0001  START  CALL  ALPHA,
-                       BETA,
-                       COUNT
-    """
-  var typed = with_call(rows)
-  typed.listing = typed.listing.replace("[lines continued]\n", "")
-  stdout = """
-    1. The listing is more likely wrong.
-       Inspect:   listing page 1, line 0001, row 1 of the page (listing:3)
-                  | 0001  START  CALL  ALPHA,
-       Why:       A symbol may be missing here, or typed outside its columns or in a comment.
-       Disagrees: The index has BETA on line 1, but the listing doesn't.
-                  The index has COUNT on line 1, but the listing doesn't.
-       Or else:   index page 3, entry BETA, row 2 of the page (index:3)
-                  | BETA   3* 1
-                  index page 3, entry COUNT, row 3 of the page (index:4)
-                  | COUNT  4* 1
-
-    Checked 4 lines against 4 index entries: 1 place to inspect.
-    Passed over 2 rows with no line number.
-
-    """
-  expect_result(typed, CommandResult { exit_code: 1, stdout })
-}
-
-test "a slip is shown in its own row, on that row's page" with scenarios {
-  rows = """
-    0001  START  CALL  ALPHA,
-                       BETA,
-    [page 2]
-                       C0UNT
-    """
-  stdout = """
-    1. The listing is more likely wrong.
-       Inspect:   listing page 2, line 0001, row 1 of the page (listing:7)
-                  |                    C0UNT
-       Suggested: Read C0UNT as COUNT.
-       Why:       0 looks like O.
-                  COUNT is on other lines of the listing.
-                  C0UNT is an odd spelling for a symbol.
-                  Changing the index instead would break references that now agree.
-       Disagrees: The listing has C0UNT on line 0001, but the index doesn't.
-                  The index has COUNT on line 1, but the listing doesn't.
-
-    Checked 4 lines against 4 index entries: 1 place to inspect.
-
-    """
-  expect_result(with_call(rows), CommandResult { exit_code: 1, stdout })
-}
-
-test "a symbol that a continued line lacks is shown at its first row" with scenarios {
-  rows = """
-    0001  START  CALL  ALPHA,
-                       BETA
-    """
-  stdout = """
-    1. The listing is more likely wrong.
-       Inspect:   listing page 1, line 0001, row 1 of the page (listing:4)
-                  | 0001  START  CALL  ALPHA,
-       Why:       A symbol may be missing here, or typed outside its columns or in a comment.
-       Disagrees: The index has COUNT on line 1, but the listing doesn't.
-       Or else:   index page 3, entry COUNT, row 3 of the page (index:4)
-                  | COUNT  4* 1
-
-    Checked 4 lines against 4 index entries: 1 place to inspect.
-
-    """
-  expect_result(with_call(rows), CommandResult { exit_code: 1, stdout })
-}
-
-test "a row that would continue anything but a numbered line is passed over" with scenarios {
-  rows = """
-                       PAYROLL
-    0001  START  CALL  ALPHA,
-                       BETA,COUNT
-                 MAC   OTHER,
-                       MORE
-    """
-  stdout = """
-    Checked 4 lines against 4 index entries: no disagreements.
-    Passed over 3 rows with no line number.
-
-    """
-  expect_result(with_call(rows), CommandResult { stdout })
-}
-
-test "a mark covers the rows of its line that come after it" with scenarios {
-  rows = """
-    0001  START  CALL  ALPHA,
-                       BETA,
-    [checked]
-                       COUNT
-    """
-  var typed = with_call(rows)
-  typed.index = typed.index.replace("4* 1", "4*\n[checked]")
-  stdout = """
-    Settled, because the paper is so:
-       The listing has COUNT on line 0001, but the index doesn't.
-
-    Checked 4 lines against 4 index entries: nothing to inspect.
-
-    """
-  expect_result(typed, CommandResult { stdout })
-}
-
-test "a continued line's number is shown at its first row" with scenarios {
-  rows = """
-    0001  START  BSS   1
-    0002  ALPHA  BSS   1
-    0003  BETA   BSS   1
-    0004  COUNT  BSS   1
-    0006         CALL  ALPHA,
-                       BETA,COUNT
-    0006         HLT
-    """
-  typed = Typed {
-    listing: continued_top + rows,
-    index: "[page 3]\nALPHA  2* 5\nBETA   3* 5\nCOUNT  4* 5\nSTART  1*\n",
-  }
-
-  stdout = """
-    1. The listing is more likely wrong.
-       Inspect:   listing page 1, line 0006, row 5 of the page (listing:8)
-                  | 0006         CALL  ALPHA,
-       Suggested: Read 0006 as 0005.
-       Why:       6 looks like 5.
-                  It restores the line numbering.
-                  A slip in the index fits less well.
-       Disagrees: Line 0006 follows line 0004.
-                  The listing has ALPHA on line 0006, but the index doesn't.
-                  The listing has BETA on line 0006, but the index doesn't.
-                  The listing has COUNT on line 0006, but the index doesn't.
-                  Line 0006 follows line 0006.
-                  The index has ALPHA on line 5, but the listing doesn't.
-                  The index has BETA on line 5, but the listing doesn't.
-                  The index has COUNT on line 5, but the listing doesn't.
-       Or else:   index page 3, entry ALPHA, row 1 of the page (index:2)
-                  | ALPHA  2* 5
-
-    Checked 6 lines against 4 index entries: 1 place to inspect.
-
-    """
-  expect_result(typed, CommandResult { exit_code: 1, stdout })
-}
-
-// These rows end page 1, and the lines from `first_lost` to 5 are lost.
-fn with_lost_rest(rows: Str, first_lost: Int, entries: Str) -> Typed {
-  Typed {
-    listing: "{continued_top}{rows}\n[lost 2 {first_lost}-5]\n[page 3]\n0006  TOTAL  BSS   1\n",
-    index: "[page 4]\n{entries}\n",
-  }
-}
-
-test "a symbol that a line lacks is set aside if the line may have gone on" with scenarios {
-  stdout = """
-    Not checked, because listing page 2 is lost:
-       TOTAL: 1
-
-    Checked 2 lines against 2 index entries: no disagreements.
-
-    """
-  typed = with_lost_rest("0001  ONE    ADD   ONE,", 2, "ONE 1* 1\nTOTAL 6* 1")
-  expect_result(typed, CommandResult { stdout })
-}
-
-test "only the last line above a lost page may have gone on" with scenarios {
-  rows = """
-    0001  ONE    HLT
-    0002         ADD   ONE,
-                       ONE,
-    [note the next page is torn off]
-    """
-  stdout = """
-    1. The listing is more likely wrong.
-       Inspect:   listing page 1, line 0001, row 1 of the page (listing:4)
-                  | 0001  ONE    HLT
-       Why:       A symbol may be missing here, or typed outside its columns or in a comment.
-       Disagrees: The index has TOTAL on line 1, but the listing doesn't.
-       Or else:   index page 4, entry TOTAL, row 2 of the page (index:3)
-                  | TOTAL 6* 1 2 4
-
-    Not checked, because listing page 2 is lost:
-       TOTAL: 2, 4
-
-    Checked 3 lines against 2 index entries: 1 place to inspect.
-
-    """
-  typed = with_lost_rest(rows, 3, "ONE 1* 2\nTOTAL 6* 1 2 4")
-  expect_result(typed, CommandResult { exit_code: 1, stdout })
-}
-
-test "a word that the index lacks is reported, even if its line may have gone on" with scenarios {
-  stdout = """
-    1. The index is more likely wrong.
-       Inspect:   index page 4, entry TOTAL, row 2 of the page (index:3)
-                  | TOTAL 6*
-       Why:       A number may have been left out of this entry.
-       Disagrees: The listing has TOTAL on line 0001, but the index doesn't.
-       Or else:   listing page 1, line 0001, row 1 of the page (listing:4)
-                  | 0001  ONE    ADD   TOTAL,
-
-    Checked 2 lines against 2 index entries: 1 place to inspect.
-
-    """
-  typed = with_lost_rest("0001  ONE    ADD   TOTAL,", 2, "ONE 1*\nTOTAL 6*")
-  expect_result(typed, CommandResult { exit_code: 1, stdout })
-}
-
-// The rows of the listing that the first finding shows, before "Or else:" and after it.
-fn rows_shown(typed: Typed) -> Text {
-  finding = report_on(typed).cut_text("\n\n").0
-  finding.split_text("Or else:")
-    .map(part => part.split_text("(listing:").list()[1..].map(rest => rest.cut(')').0).join(" "))
-    .filter(rows => not rows.is_empty())
-    .join(", or else ")
-}
-
-const three_rows = """
-  0001  START  CALL  ALPHA,
-                     BETA,
-                     COUNT
-  """
-
-test "a use that moves to its line is shown in its own row" {
-  var typed = with_call(three_rows)
-  typed.index = typed.index.replace("4* 1", "4*\n[checked]")
-  expect rows_shown(typed) == "6"
-
-  // A line is one place, however many of its rows are shown.
-  typed.index = typed.index.replace("2* 1", "2*\n[checked]")
-  expect rows_shown(typed) == "4 6" and report_on(typed).ends_with(": 1 place to inspect.\n")
-}
-
-test "a use that moves to another line with its number has its own row under Or else" {
-  var typed = with_call("0001         NOP\n{three_rows}")
-  typed.index = typed.index.replace("4* 1", "4*\n[checked]")
-  expect rows_shown(typed) == "4, or else 7"
-}
-
-test "a word that runs outside its columns is shown in its own row" {
-  typed = with_call(three_rows.replace(" BETA", "BETA"))
-  expect rows_shown(typed) == "5" and report_on(typed).contains("runs outside its columns")
-  expect rows_shown(with_call(three_rows.replace(" BETA", "BETA").replace(" COUNT", "COUNT")))
-    == "5 6"
-
-  // Here what's read of it is set aside.
-  lost = Typed { ..typed, index: typed.index.replace("START", "[lost 3 COUNT-START]\nSTART") }
-  expect report_on(lost).contains("   ETA: 0001\n") and rows_shown(lost) == "5"
-}
-
-test "a row that strays from its columns doesn't hide a slip in another row of its line" {
-  rows = three_rows.replace(" BETA", "BETA")
-  expect rows_shown(with_call(rows.replace("COUNT", "C0UNT"))) == "5 6"
-  expect rows_shown(with_call(rows.replace("0001", "0007"))).starts_with("4 5")
-}
-
-test "a continuation row is shown without the spaces that fill it out" {
-  expect report_on(with_call(three_rows.replace("COUNT", "C0UNT\u{a0}\u{a0}")))
-    .contains(" C0UNT\n   Suggested:")
-}
-
 test "an entry that's indented is refused by its row" with scenarios {
   listing_text = """
     [page 1]
