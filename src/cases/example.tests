@@ -1,9 +1,9 @@
 // The example in README.md.
 import server/scenarios { CommandResult, run_command }
+import ../generated/reader
 import ../main { Outcome }
 import ../samples { Typed }
 import ../tool { outcome_of, report_on }
-import ../generated/reader
 
 const example_listing: [u8] = embed "../../example/listing.txt"
 const example_index: [u8] = embed "../../example/index.txt"

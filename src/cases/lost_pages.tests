@@ -158,3 +158,37 @@ test "a contradicted [lost] line of the listing is named ahead of an indented en
   typed = mistyped([("TEMP2  23*", " TEMP2  23*")]).without_page(2, "[lost 2 15-]")
   expect_refusal(typed, "listing:8", "0019")
 }
+
+test "a mistyped entry beside a lost page is pointed to, with no suggestion" with scenarios {
+  listing_text = """
+    [page 1]
+    0001  COUNT  DEC   5
+    0002  LOOP   CLA   COUNT
+    0003  OUT    TRA   LOOP
+
+    """
+  typed = Typed {
+    listing: usual_columns + listing_text,
+    index: "[page 2]\nC0UNT 1* 2\n[lost 3 COUNT-OUT]\n[page 4]\nOUT 3*\n",
+  }
+
+  stdout = """
+    1. The index is more likely wrong.
+       Inspect:   index page 2, entry C0UNT, row 1 of the page (index:2)
+                  | C0UNT 1* 2
+       Why:       The listing has a similar symbol on its lines, in a lost page's range.
+       Disagrees: The index has C0UNT on lines 1, 2, but the listing doesn't.
+       Or else:   listing page 1, line 0001, row 1 of the page (listing:3)
+                  | 0001  COUNT  DEC   5
+                  listing page 1, line 0002, row 2 of the page (listing:4)
+                  | 0002  LOOP   CLA   COUNT
+
+    Not checked, because index page 3 is lost:
+       COUNT: 0001, 0002
+       LOOP: 0002, 0003
+
+    Checked 3 lines against 2 index entries: 1 place to inspect.
+
+    """
+  expect_result(typed, CommandResult { exit_code: 1, stdout })
+}

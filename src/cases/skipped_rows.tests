@@ -43,3 +43,29 @@ test "a skipped entry is the index's fault, even if it leaves out definitions" w
   typed = Typed { listing: usual_columns + listing_text, index: "[page 2]\nSTART 2\n" }
   expect_result(typed, CommandResult { exit_code: 1, stdout })
 }
+
+test "references past the last line mean that the listing may end early" with scenarios {
+  listing_text = """
+    [page 1]
+    0001  START  CLA   COUNT
+    0002         STO   TOTAL
+
+    """
+  typed = Typed {
+    listing: usual_columns + listing_text,
+    index: "[page 3]\nCOUNT 3* 1\nSTART 1*\nTOTAL 4* 2\n",
+  }
+
+  stdout = """
+    1. The listing is more likely wrong.
+       Inspect:   listing page 1, line 0002, row 2 of the page (listing:4)
+                  | 0002         STO   TOTAL
+       Why:       The index refers to later lines, so the listing's end may be missing.
+       Disagrees: The index has COUNT on line 3, but the listing doesn't.
+                  The index has TOTAL on line 4, but the listing doesn't.
+
+    Checked 2 lines against 3 index entries: 1 place to inspect.
+
+    """
+  expect_result(typed, CommandResult { exit_code: 1, stdout })
+}
