@@ -18,8 +18,8 @@ pub fn Line.place(self) -> Place { @rows[0].place }
 // The symbols that the index has to have on this line.
 pub fn Line.symbols_used(self, layout: Layout) -> List<Text> {
   @rows.flat_map(row => row.words.filter_map(word => {
-    is_exempt = word.is_label and layout.definitions is :unlisted
-    if layout.is_symbol(word.text) and not is_exempt { word.text } else { none }
+    is_use = layout.is_symbol(word.text) and not word.is_unlisted_label(layout)
+    if is_use { word.text } else { none }
   }))
 }
 

@@ -7,6 +7,11 @@ const form_feed: Char = '\u{c}'
 // A word in the label or the operand. `room` is the longest spelling that would fit in its place.
 pub data CodeWord { text: Text, column: Int, is_label: Bool, room: Int }
 
+// Under [definitions unlisted], the index isn't expected to have a label's own line.
+pub fn CodeWord.is_unlisted_label(self, layout: Layout) -> Bool {
+  @is_label and layout.definitions is :unlisted
+}
+
 pub data Statement {
   number: Text,
   number_column: Int,

@@ -202,7 +202,7 @@ fn Transcription.add_listing(edit self, listing: Listing, index: Index) {
       }
 
       for word in row.words {
-        if not (word.is_label and @layout.definitions is :unlisted) {
+        if not word.is_unlisted_label(@layout) {
           @add_use(word, row, line, head, listed, listing, index)
         } else if @layout.is_symbol(word.text) {
           @unlisted_labels.push(word.text)
