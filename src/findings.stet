@@ -101,7 +101,7 @@ fn batches(
 fn can_suggest(reading: Reading, typed: Transcription, as_typed: Comparison) -> Bool {
   typed.has_room_for(reading.into_list())
     and as_typed.is_improved_by(reading)
-    and not typed.cuts.may_be_upset_by(reading, typed.words)
+    and not typed.hazards.rule_out(reading, typed.words, typed.cuts)
 }
 
 fn joint_reading(batch: [Explanation]) -> Reading {

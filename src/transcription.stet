@@ -2,6 +2,7 @@
 // A reading changes only how words are spelled, so the links stay as they are.
 import ./cuts { Cuts }
 import ./facts { Reference }
+import ./hazards { Hazards }
 import ./index { Index, Number }
 import ./layout { Layout }
 import ./listing { CodeRow, Line, Listing }
@@ -41,6 +42,7 @@ pub data Transcription {
   lost_lines: List<LostLines>,
   lost_symbols: List<LostSymbols>,
   cuts: Cuts,
+  hazards: Hazards,
   unnumbered_rows: Int,
   words: List<Word> = [],
   links: List<Link> = [],
@@ -158,11 +160,13 @@ pub fn Transcription.new(listing: Listing, index: Index) -> Transcription {
   // no lost page of the index.
   claim has_only_fair_uses(result.links, result.words, listing, index)
 
+  cut_lines = Cuts(listing)
   var typed = Transcription {
     layout: listing.layout,
     lost_lines: listing.lost,
     lost_symbols: index.lost,
-    cuts: Cuts(listing, index),
+    cuts: cut_lines,
+    hazards: Hazards(cut_lines, index, listing.lost),
     unnumbered_rows: listing.unnumbered_rows,
   }
 
