@@ -63,7 +63,7 @@ fn Proposer.may_reread(self, id: WordId, spelling: Str) -> Bool {
     }
 
     // Moving a number into a lost page would only hide its disagreement.
-    :line_number | :entry_number => @typed.lost_page_of(spelling) is none
+    :line_number | :entry_number => not @typed.is_in_lost_range(spelling)
     :lost_end | :stray_row => false
   }
 }

@@ -22,7 +22,7 @@ pub type Hazards {
 
 pub fn Hazards.new(cuts: Cuts, index: Index, lost_pages: [LostLines]) -> Hazards {
   var hazards = Hazards {}
-  if cuts.pages.is_empty() { return hazards }
+  if cuts.lines.is_empty() { return hazards }
 
   for entry in index.entries { hazards.add_entry(entry, cuts, lost_pages) }
   hazards
@@ -36,7 +36,7 @@ fn Hazards.add_entry(edit self, entry: Entry, cuts: Cuts, lost_pages: [LostLines
   }
 
   for number in entry.numbers {
-    line = cuts.page_with(entry.symbol, number.text)?.cut_line else continue
+    line = cuts.line_lacking(entry.symbol, number.text) else continue
 
     // What's in a lost page's range stays set aside, whatever is reread.
     if lost_pages.any(page => page.has(number.text)) { continue }
@@ -76,7 +76,7 @@ fn Hazards.may_strand_references(self, reread: Word) -> Bool {
 // that shares its number. If one comes or goes in an entry that's out of order, its neighbors
 // change, and may make a new break. `number` is the line's, as the reading has it.
 fn Hazards.may_upset_unordered_entry(self, line: Word, number: Str, cuts: Cuts) -> Bool {
-  (cuts.has_line(line) or cuts.has_number(number))
+  (cuts.has_line_at(line.place) or cuts.has_number(number))
     and @numbers_of_unordered_entries.any(listed => lost.could_be(listed, number))
 }
 

@@ -145,7 +145,7 @@ fn Sorter.fill_lookups(edit self) {
   for line in @lines {
     // The index's references to such a line are set aside, so it mustn't be blamed for lacking
     // them.
-    if @typed.lost_page_of(@comparison.spellings[line]) is not none { @misplaced.add(line) }
+    if @typed.is_in_lost_range(@comparison.spellings[line]) { @misplaced.add(line) }
     if @comparison.number_of(line) is some(number) {
       @line_by_number[number] = line
     } else {
@@ -345,7 +345,7 @@ fn Sorter.suspect_of_unused(self, listed: Mention) -> Suspect {
     last = @lines[@lines.size - 1]
     if @line_by_number.get(number) is some(word) {
       // If this line may have gone on, the reference would be set aside but for its typed number.
-      is_cut = @typed.cuts.has_line(@typed.words[word])
+      is_cut = @typed.cuts.has_line_at(@typed.words[word].place)
       return Suspect { cause: if is_cut { :numbering } else { :dropped_use }, word }
     }
 

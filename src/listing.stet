@@ -1,6 +1,6 @@
 // Reads the typed listing: its settings, and then its pages of numbered lines.
 import ./layout { Layout }
-import ./lost { CutLine, LostLines }
+import ./lost { LostLines }
 import ./paper { Place, Unusable }
 import ./statement { CodeWord }
 
@@ -15,8 +15,18 @@ pub data Line {
 
 pub fn Line.place(self) -> Place { @rows[0].place }
 
+pub spec fn Line.has_use_of(self, symbol: Str, layout: Layout) -> Bool {
+  layout.is_symbol(symbol) and any row in @rows {
+    any word in row.words {
+      word.text == symbol and not (word.is_label and layout.definitions is :unlisted)
+    }
+  }
+}
+
 // The symbols that the index has to have on this line.
 pub fn Line.symbols_used(self, layout: Layout) -> List<Text> {
+  claim every symbol: Text { result.has(symbol) == @has_use_of(symbol, layout) }
+
   @rows.flat_map(row => row.words.filter_map(word => {
     is_use = layout.is_symbol(word.text) and not word.is_unlisted_label(layout)
     if is_use { word.text } else { none }
@@ -102,7 +112,7 @@ pub fn parse(text: Str) -> Listing {
 
   // Without the setting, no line goes on into a lost page.
   claim if succeeds {
-    every page in result.lost { page.cut_line is none or result.layout.has_continued_lines }
+    every page in result.lost { not page.may_cut_line or result.layout.has_continued_lines }
   }
 
   var listing = Listing {}, above: Above = :nothing
@@ -167,12 +177,7 @@ fn Listing.apply_setting(edit self, row: Int, words: [Str]) {
 fn Listing.add_lost(edit self, row: Int, words: [Str], above: Above) {
   var page = lost.parse_lines(words, row, @lines.size)
     else fail unusable(row, "expected a page and its first and last line, as in [lost 7 120-159]")
-  if above is not :nothing {
-    line = @lines.last() else panic("only a numbered line can be continued")
-    symbols = Set.of(line.symbols_used(@layout))
-    page.cut_line = CutLine { place: line.place(), number: line.number, symbols }
-  }
-
+  page.may_cut_line = above is not :nothing
   @lost.push(page)
 }
 

@@ -3,16 +3,13 @@
 import ./layout { Layout }
 import ./paper { Place }
 
-// A typed line that may have gone on into a lost page, and the symbols that its typed rows use.
-pub data CutLine { place: Place, number: Text, symbols: Set<Text> }
-
 // `lines_before` is how many typed lines come before the page.
 pub data LostLines {
   place: Place,
   first: Int,
   last: Int?,
   lines_before: Int,
-  cut_line: CutLine? = none,
+  may_cut_line: Bool = false,  // The last of those may have gone on into it.
 }
 
 // `first` is empty if that end is open.
@@ -60,11 +57,6 @@ fn symbol_ends(range: [Str]) -> (Str, Str)? {
 pub fn LostLines.has(self, number: Str) -> Bool {
   line = number.parse_digits(10) else fill_in(number, @first) else return false
   @first <= line and not (@last is some(last) and last < line)
-}
-
-// Whether the page may have held this reference, in the rest of the line above it.
-pub fn LostLines.has_rest_with(self, symbol: Str, number: Str) -> Bool {
-  @cut_line is some(line) and could_be(number, line.number) and not line.symbols.has(symbol)
 }
 
 // Whether the index's number is this line's, or would be with some digit for each ?.

@@ -83,16 +83,17 @@ spec fn sets_aside_lost(
 }
 
 // Whether the page of this name held the reference's line, or may have held the rest of it.
-spec fn may_be_on(name: Str, symbol: Str, number: Str, pages: [LostLines]) -> Bool {
-  any page in pages {
-    page.place.page == name and (is_lost(number, [page]) or cuts.is_in_rest(symbol, number, page))
+spec fn may_be_on(name: Str, symbol: Str, number: Str, listing: Listing) -> Bool {
+  any page in listing.lost {
+    page.place.page == name
+      and (is_lost(number, [page]) or cuts.is_in_rest(symbol, number, page, listing))
   }
 }
 
 // Whether the page that it's listed under is a lost one that may have held it.
 spec fn is_under_its_page(each: SetAside, listing: Listing, index: Index) -> Bool {
   match each.side {
-    :listing => may_be_on(each.page, each.symbol, each.number, listing.lost)
+    :listing => may_be_on(each.page, each.symbol, each.number, listing)
     :index => any page in index.lost {
       page.page == each.page and is_in_range(each.symbol, page, listing.layout)
     }
@@ -179,7 +180,7 @@ pub fn Transcription.new(listing: Listing, index: Index) -> Transcription {
 spec fn Transcription.is_sound(self, listing: Listing, index: Index) -> Bool {
   @layout == listing.layout
     and @lost_lines == listing.lost
-    and (every page in @cuts.pages { listing.lost.has(page) })
+    and cuts.are_from(@cuts.lines, listing)
     and has_no_lost_reference(@words, listing.lost)
     and has_only_lost(@set_aside, listing, index)
     and has_only_fair_uses(@links, @words, listing, index)
@@ -227,7 +228,7 @@ fn Transcription.listed_in(self, index: Index) -> Set<Reference> {
   var listed = Set<Reference>()
   for entry in index.entries {
     for number in entry.numbers {
-      if @lost_page_of(number.text) is none {
+      if not @is_in_lost_range(number.text) {
         listed.put(facts.reference(entry.symbol, number.text))
       }
     }
@@ -308,7 +309,7 @@ fn Transcription.add_index(edit self, listing: Listing, index: Index) {
     for number in entry.numbers {
       invariant @is_sound(listing, index)
 
-      if @lost_page_with(entry.symbol, number.text) is some(page) {
+      if @page_to_set_aside_under(entry.symbol, number.text, listing) is some(page) {
         @set_aside.push(SetAside {
           side: :listing,
           page,
@@ -334,21 +335,27 @@ fn Transcription.add_index(edit self, listing: Listing, index: Index) {
 }
 
 // The lost page that held this reference's line, or may have held the rest of it.
-fn Transcription.lost_page_with(self, symbol: Str, number: Str) -> Text? {
-  proved require every page in @cuts.pages { @lost_lines.has(page) }
-  claim if is_lost(number, @lost_lines) { result is not none }
-  claim if result is some(name) { may_be_on(name, symbol, number, @lost_lines) }
-
-  @lost_page_of(number) else @cuts.page_with(symbol, number)?.place.page
-}
-
-pub fn Transcription.lost_page_of(self, number: Str) -> Text? {
-  claim (result is not none) == is_lost(number, @lost_lines)
-  claim if result is some(name) {
-    any page in @lost_lines { page.place.page == name and is_lost(number, [page]) }
+fn Transcription.page_to_set_aside_under(
+  self,
+  symbol: Str,
+  number: Str,
+  listing: Listing,
+) -> Text? {
+  proved require cuts.are_from(@cuts.lines, listing)
+  claim if result is some(name) { may_be_on(name, symbol, number, listing) }
+  claim if is_lost(number, listing.lost) {
+    any page in listing.lost { result == page.place.page and is_lost(number, [page]) }
   }
 
-  @lost_lines.first_where(page => page.has(number))?.place.page
+  listing.lost.first_where(page => page.has(number))?.place.page
+    else @cuts.line_lacking(symbol, number)?.lost_page
+}
+
+// Whether a lost page of the listing is declared to have a line with this number.
+pub fn Transcription.is_in_lost_range(self, number: Str) -> Bool {
+  claim result == is_lost(number, @lost_lines)
+
+  @lost_lines.any(page => page.has(number))
 }
 
 // Whether the word is on a line that strays from its columns, and so may be just a part of a word.
