@@ -64,7 +64,7 @@ fn Proposer.may_reread(self, id: WordId, spelling: Str) -> Bool {
 
     // Moving a number into a lost page would only hide its disagreement.
     :line_number | :entry_number => not @typed.is_in_lost_range(spelling)
-    :lost_end | :stray_row => false
+    :lost_end | :misaligned_row => false
   }
 }
 

@@ -59,7 +59,7 @@ pub fn find(typed: Transcription, as_typed: Comparison, places: Places) -> List<
     leftovers.gather(typed, searched.corrected, places).map(leftover => from_leftover(leftover))
   prove every finding in unexplained { leaves_checked_alone(finding, typed) }
 
-  (explained + unexplained).sorted_by(finding => finding.words[0])
+  (explained + unexplained).sorted_by(finding => typed.typing_order(finding.words[0]))
 }
 
 // Groups the explanations that touch or mend the same links, directly or through others.

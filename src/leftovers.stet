@@ -49,8 +49,7 @@ type Sorter {
   survey: Survey,
   lines: List<WordId>,
   entries: List<WordId>,
-  stray_rows: Map<WordId, List<WordId>>,  // For each misaligned line.
-  set_aside: Set<Reference>,              // The index's references into lost pages.
+  set_aside: Set<Reference>,  // The index's references into lost pages.
   line_by_number: Map<Int, WordId> = Map(),
   entry_by_symbol: Map<Text, WordId> = Map(),
   misplaced: Set<WordId> = Set(),  // Numbers that are wrong by their order and by something else.
@@ -80,7 +79,6 @@ pub fn gather(typed: Transcription, comparison: Comparison, places: Places) -> L
     survey: Survey(comparison, typed.unlisted_labels),
     lines: typed.words_with(:line_number),
     entries: typed.words_with(:entry_symbol),
-    stray_rows: typed.words_with(:stray_row).group_by(row => typed.words[row].head),
     set_aside: Set.of(
       typed.set_aside
         .filter(each => each.side is :listing)
@@ -108,15 +106,15 @@ fn Sorter.words_to_inspect(self, leftover: Leftover) -> List<WordId> {
   rows = match cause {
     :moved_to_line => leftover.links.map(link => @row_of_use(link, word) else word)
 
-    // A symbol that the line lacks is likely to be one that was cut, so it adds no row.
-    :misaligned => @stray_rows[word].filter_map(row => @typed.row_in(word, row))
+    // A symbol that the line lacks is likely to be one that was read in part, so it adds no row.
+    :misaligned => @typed.misaligned_rows(word).filter_map(row => @typed.row_in(word, row))
       + leftover.links.filter_map(link => {
         if @typed.links[link].kind is :line_order { word } else { @row_of_use(link, word) }
       })
     else => return [word]
   }
 
-  Set.of(rows).keys().sorted()
+  Set.of(rows).keys().sorted_by(row => @typed.typing_order(row))
 }
 
 // The row that has the link's word, if it's a use on this line.
@@ -141,8 +139,9 @@ fn Sorter.others_to_inspect(self, leftover: Leftover) -> List<WordId> {
 }
 
 fn Sorter.fill_lookups(edit self) {
-  @misplaced.add_all(@typed.misaligned_lines)
   for line in @lines {
+    if @typed.is_misaligned(line) { @misplaced.add(line) }
+
     // The index's references to such a line are set aside, so it mustn't be blamed for lacking
     // them.
     if @typed.is_in_lost_range(@comparison.spellings[line]) { @misplaced.add(line) }
@@ -168,7 +167,7 @@ fn Sorter.fill_lookups(edit self) {
 fn Sorter.add(edit self, link: LinkId, guess: Suspect, other: WordId? = none) {
   if @places.settled.has(link) { return }
 
-  // A line that strays from its columns accounts for whatever is wrong with it.
+  // A misaligned line accounts for whatever is wrong with it.
   likelier = if @typed.is_misaligned(guess.word) {
     Suspect { cause: :misaligned, word: @typed.words[guess.word].head }
   } else {

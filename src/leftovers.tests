@@ -51,7 +51,7 @@ test "the index's order is the index's fault" {
   expect causes(mistyped([("13 15", "13 17 15")])) == "number_order 17 2"
 }
 
-test "a number that's cut by its columns isn't the index's fault, even if it's in order" {
+test "a misaligned number isn't the index's fault, even if it's in order" {
   slips = [("[page 1]", "[step any]\n[page 1]"), ("0010 * ADD UP A TABLE, AND KEEP A COUNT\n", "")]
   expect causes(mistyped(slips.list() + [("0011 START  LXA", " 0011 START LXA")]))
     == "misaligned 001 4"
@@ -73,7 +73,7 @@ test "a disagreement doesn't join one that was at its new place anyway" {
   expect causes(typed.with_marks(["20* 11"])) == "dropped_use 0016 1, moved_to_line 0016 1"
 }
 
-test "a checked line isn't blamed for straying from its columns" {
+test "a checked line isn't blamed for being misaligned" {
   typed = mistyped([("DIV  COUNT", "DIV COUNT")])
   expect causes(typed) == "misaligned 0016 2"
 

@@ -128,7 +128,7 @@ fn Writer.paper_position(self, id: WordId) -> Text {
   head = @typed.words[word.head].text
   page = "{word.place.side.name} page {word.place.page}"
   match word.role {
-    :label | :operand | :line_number | :stray_row =>
+    :label | :operand | :line_number | :misaligned_row =>
       "{page}, line {head}, row {word.place.position} of the page"
     :entry_symbol | :entry_number => "{page}, entry {head}, row {word.place.position} of the page"
     :lost_end => "{page}, which is declared lost"

@@ -16,7 +16,7 @@ pub data Statement {
   number: Text,
   number_column: Int,
   words: List<CodeWord>,
-  is_misaligned: Bool = false,  // The number or a word is cut by the edge of its columns.
+  is_misaligned: Bool = false,  // The number or a word runs outside its columns.
 }
 
 // The columns from `start` up to but not including `end`, which may be empty.
@@ -49,8 +49,8 @@ pub fn parse(text: Str, fields: Fields, layout: Layout) -> Statement {
     number_column: first_nonblank(row, fields.number.start, fields.number.end)
       else fields.number.start,
     words,
-    is_misaligned: is_number_cut(row, fields)
-      or spans.any(span => is_word_cut(span, row, fields, layout)),
+    is_misaligned: is_number_misaligned(row, fields)
+      or spans.any(span => is_word_misaligned(span, row, fields, layout)),
   }
 }
 
@@ -80,14 +80,14 @@ pub fn is_commentary(text: Str, fields: Fields, layout: Layout) -> Bool {
 }
 
 // Only a digit counts, since a card's number may follow the name of its deck, as in PAY00120.
-fn is_number_cut(row: [Char], fields: Fields) -> Bool {
+fn is_number_misaligned(row: [Char], fields: Fields) -> Bool {
   Columns { start, end } = fields.number
   [(start, start - 1), (end - 1, end)].any(((inside, outside)) => {
     (row.get(inside) else ' ') != ' ' and between_fields(row, outside, fields).is_digit()
   })
 }
 
-fn is_word_cut(word: Span, row: [Char], fields: Fields, layout: Layout) -> Bool {
+fn is_word_misaligned(word: Span, row: [Char], fields: Fields, layout: Layout) -> Bool {
   [word.start - 1, word.end].any(at => layout.is_word_char(between_fields(row, at, fields)))
 }
 

@@ -15,9 +15,16 @@ pub type WordId = Size
 pub type LinkId = Size
 
 // A lost_end is the first or the last line number that a lost page is declared to have. A
-// stray_row has no text and no links. It stands for a row that strays from its columns, whose own
-// words may all be set aside.
-pub type Role = label | operand | line_number | lost_end | stray_row | entry_symbol | entry_number
+// misaligned_row stands for a row that runs outside its columns, whose own words may all be set
+// aside. It has no text and no links, and a line's come straight after its number.
+pub type Role =
+  | label
+  | operand
+  | line_number
+  | lost_end
+  | misaligned_row
+  | entry_symbol
+  | entry_number
 
 pub data Word {
   text: Text,
@@ -48,8 +55,7 @@ pub data Transcription {
   links: List<Link> = [],
   set_aside: List<SetAside> = [],
   unlisted_labels: List<Text> = [],  // They need no reference, but bear out a spelling.
-  misaligned_lines: Set<WordId> = Set(),
-  checked: Set<WordId> = Set(),  // The heads of the lines and entries that match the paper.
+  checked: Set<WordId> = Set(),      // The heads of the lines and entries that match the paper.
 }
 
 spec fn is_lost(number: Str, pages: [LostLines]) -> Bool {
@@ -202,10 +208,11 @@ fn Transcription.add_listing(edit self, listing: Listing, index: Index) {
     if line.is_checked { @checked.put(head) }
     for row in line.rows {
       if row.is_misaligned {
-        @misaligned_lines.put(head)
-        _ = @add(Word { text: "", role: :stray_row, place: row.place, column: 0, head })
+        _ = @add(Word { text: "", role: :misaligned_row, place: row.place, column: 0, head })
       }
+    }
 
+    for row in line.rows {
       for word in row.words {
         if not word.is_unlisted_label(@layout) {
           @add_use(word, row, line, head, listed, listing, index)
@@ -358,9 +365,26 @@ pub fn Transcription.is_in_lost_range(self, number: Str) -> Bool {
   @lost_lines.any(page => page.has(number))
 }
 
-// Whether the word is on a line that strays from its columns, and so may be just a part of a word.
+// Whether the word's line has a misaligned row, so that what was read may be just a part of it.
 pub fn Transcription.is_misaligned(self, word: WordId) -> Bool {
-  @misaligned_lines.has(@words[word].head)
+  @words.get(@words[word].head + 1)?.role == :misaligned_row
+}
+
+pub fn Transcription.misaligned_rows(self, line: WordId) -> List<WordId> {
+  var rows = List<WordId>()
+  for id in line + 1..@words.size {
+    if @words[id].role is not :misaligned_row { break }
+    rows.push(id)
+  }
+
+  rows
+}
+
+// Sorts words as their rows are typed, with the listing's first. An id alone wouldn't do for a
+// misaligned_row.
+pub fn Transcription.typing_order(self, id: WordId) -> (Bool, Int, WordId) {
+  place = @words[id].place
+  (place.side is :index, place.row, id)
 }
 
 // A word that stands for this one's row, if that's a row of `line`. The first has its number.

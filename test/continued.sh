@@ -30,7 +30,7 @@ check 100000 '" " symbol' "$listed" 0 'no disagreements'
 check 3 'n % 101 == 100 ? sprintf(" W0RD%05d", n) : " " symbol' "$listed" 1 '990 places to inspect'
 [ "$(grep -c 'Suggested: Read W0RD\([0-9]*\) as WORD\1\.$' out)" = 990 ]
 
-# Every row strays from its columns.
+# Every row is misaligned.
 check 100000 symbol "$listed" 1 '1 place to inspect'
 [ "$(grep -c 'line 000001, row' out)" = 100000 ]
 

@@ -15,10 +15,15 @@ test "a word that runs outside its columns is shown in its own row" {
   expect report_on(lost).contains("   ETA: 0001\n") and rows_shown(lost) == "5"
 }
 
-test "a row that strays from its columns doesn't hide a slip in another row of its line" {
+test "a misaligned row doesn't hide a slip in another row of its line" {
   rows = three_rows.replace(" BETA", "BETA")
   expect rows_shown(with_call(rows.replace("COUNT", "C0UNT"))) == "5 6"
   expect rows_shown(with_call(rows.replace("0001", "0007"))).starts_with("4 5")
+}
+
+test "a line's rows are shown in their order, whichever of them is misaligned" {
+  rows = three_rows.replace("BETA", "BEIA").replace(" COUNT", "COUNT")
+  expect rows_shown(with_call(rows)) == "5 6"
 }
 
 test "a misaligned row gets no reading, and is given as the reason" with scenarios {
