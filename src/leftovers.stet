@@ -1,10 +1,11 @@
 // Guesses the cause of each disagreement that no reading explains, and gathers those that share
 // one.
+import ./beside_lost
 import ./comparison { Comparison }
 import ./facts { Reference }
 import ./paper { Side }
 import ./places { Places }
-import ./slips
+import ./shown_rows
 import ./survey { Mention, Survey }
 import ./transcription { LinkId, Transcription, WordId }
 
@@ -79,11 +80,7 @@ pub fn gather(typed: Transcription, comparison: Comparison, places: Places) -> L
     survey: Survey(comparison, typed.unlisted_labels),
     lines: typed.words_with(:line_number),
     entries: typed.words_with(:entry_symbol),
-    set_aside: Set.of(
-      typed.set_aside
-        .filter(each => each.side is :listing)
-        .map(each => facts.reference(each.symbol, each.number))
-    ),
+    set_aside: Set.of(typed.set_aside_for(:listing)),
   }
 
   sorter.fill_lookups()
@@ -92,50 +89,9 @@ pub fn gather(typed: Transcription, comparison: Comparison, places: Places) -> L
   sorter.add_unlisted()
   sorter.leftovers.values().map(each => Leftover {
     ..each,
-    words: sorter.words_to_inspect(each),
-    others: sorter.others_to_inspect(each),
+    words: shown_rows.to_inspect(each, typed),
+    others: shown_rows.otherwise(each, typed, places),
   })
-}
-
-fn Sorter.words_to_inspect(self, leftover: Leftover) -> List<WordId> {
-  claim if @typed.is_unchecked(leftover.suspect.word) {
-    every word in result { @typed.is_unchecked(word) }
-  }
-
-  Suspect { cause, word, .. } = leftover.suspect
-  rows = match cause {
-    :moved_to_line => leftover.links.map(link => @row_of_use(link, word) else word)
-
-    // A symbol that the line lacks is likely to be one that was read in part, so it adds no row.
-    :misaligned => @typed.misaligned_rows(word).filter_map(row => @typed.row_in(word, row))
-      + leftover.links.filter_map(link => {
-        if @typed.links[link].kind is :line_order { word } else { @row_of_use(link, word) }
-      })
-    else => return [word]
-  }
-
-  Set.of(rows).keys().sorted_by(row => @typed.typing_order(row))
-}
-
-// The row that has the link's word, if it's a use on this line.
-fn Sorter.row_of_use(self, id: LinkId, line: WordId) -> WordId? {
-  link = @typed.links[id]
-  if link.kind is :used { @typed.row_in(line, link.first) } else { none }
-}
-
-fn Sorter.others_to_inspect(self, leftover: Leftover) -> List<WordId> {
-  claim every word in result { @typed.is_unchecked(word) }
-
-  if leftover.suspect.cause is :moved_to_line | :moved_to_entry {
-    by_line = leftover.links.group_by(link => @typed.links[link].second)
-    heads = @places.unchecked_of(leftover.links).filter(head => head != leftover.suspect.word)
-    heads.flat_map(head => {
-      rows = (by_line.get(head) else []).filter_map(link => @row_of_use(link, head))
-      if rows.is_empty() { [head].list() } else { rows }
-    })
-  } else {
-    leftover.others.filter(word => not @typed.is_checked(word))
-  }
 }
 
 fn Sorter.fill_lookups(edit self) {
@@ -248,10 +204,14 @@ spec fn Sorter.are_settled(self, mentions: [Mention]) -> Bool {
 fn Sorter.add_unused(edit self) {
   claim @leftovers.is_empty() == ((old @leftovers).is_empty() and @are_settled(@survey.unused))
 
-  beside_lost = @entries_beside_lost()
-  suspects = @survey.unused.map(
-    listed => beside_lost.get(listed.symbol_word) else @suspect_of_unused(listed)
-  )
+  mistyped = beside_lost.mistyped_entries(@entries, @typed, @comparison, @survey)
+  suspects = @survey.unused.map(listed => {
+    entry = listed.symbol_word
+    if not mistyped.has(entry) { return @suspect_of_unused(listed) }
+    is_alone = @survey.references_per_entry[entry] == 1
+    Suspect { cause: if is_alone { :entry_or_use } else { :mistyped_entry }, word: entry }
+  })
+
   early = suspects.count(suspect => suspect.cause is :starts_late)
   late = suspects.count(suspect => suspect.cause is :ends_early)
   unlisted = Set.of(
@@ -283,51 +243,6 @@ fn Sorter.add_unused(edit self) {
 
 fn Sorter.line_of(self, listed: Mention) -> WordId? {
   @line_by_number.get(try listed.line.parse_digits(10))
-}
-
-// The index isn't expected to list the uses of a symbol in a lost range. So if that symbol's entry
-// survived and is mistyped, nothing bears it out, and no use is left over to suggest a reading.
-fn Sorter.entries_beside_lost(self) -> Map<WordId, Suspect> {
-  unused_per_entry = @survey.unused.group_by(listed => listed.symbol_word)
-  excused_on_line = @uses_in_lost_ranges().group_by(used => used.line)
-  var suspects = Map<WordId, Suspect>()
-  for at, entry in @entries {
-    unused = unused_per_entry.get(entry) else continue
-    if unused.size < @survey.references_per_entry[entry] { continue }
-    for used in unused.flat_map(listed => excused_on_line.get(listed.line) else []) {
-      is_alike = slips.between(@comparison.spellings[entry], used.symbol) is not :unlike
-      if is_alike and @is_in_order_at(at, used.symbol) {
-        cause: Cause = if unused.size > 1 { :mistyped_entry } else { :entry_or_use }
-        suspects[entry] = Suspect { cause, word: entry }
-      }
-    }
-  }
-
-  suspects
-}
-
-// Those that were set aside, and those that a surviving part of their entry has.
-fn Sorter.uses_in_lost_ranges(self) -> List<Reference> {
-  var uses = @typed.set_aside
-    .filter(each => each.side is :index)
-    .map(each => facts.reference(each.symbol, each.number))
-  for fact in @comparison.facts {
-    if fact is some(:used(used))
-        and @typed.lost_symbols.any(page => page.has(used.symbol, @typed.layout)) {
-      uses.push(used)
-    }
-  }
-
-  uses
-}
-
-// Whether the symbol could take the place of the entry at this position.
-fn Sorter.is_in_order_at(self, at: Int, symbol: Str) -> Bool {
-  layout = @typed.layout
-  spellings = @comparison.spellings
-  not (@entries.get(at - 1) is some(above) and not layout.is_alphabetical(spellings[above], symbol))
-    and not (@entries.get(at + 1) is some(below)
-      and not layout.is_alphabetical(symbol, spellings[below]))
 }
 
 fn Sorter.suspect_of_unused(self, listed: Mention) -> Suspect {

@@ -358,6 +358,13 @@ fn Transcription.page_to_set_aside_under(
     else @cuts.line_lacking(symbol, number)?.lost_page
 }
 
+// What's set aside because a page of this file is lost.
+pub fn Transcription.set_aside_for(self, side: Side) -> List<Reference> {
+  @set_aside
+    .filter(each => each.side == side)
+    .map(each => facts.reference(each.symbol, each.number))
+}
+
 // Whether a lost page of the listing is declared to have a line with this number.
 pub fn Transcription.is_in_lost_range(self, number: Str) -> Bool {
   claim result == is_lost(number, @lost_lines)
