@@ -1,10 +1,11 @@
 // Turns the search's guesses into findings. Only here does a reading become a suggestion.
 import graph
 import ./comparison { Comparison, Reading }
-import ./leftovers { Cause, Leftover }
+import ./leftovers { Leftover }
 import ./paper { Side }
 import ./places { Places }
 import ./search { Explanation }
+import ./suspects { Cause }
 import ./transcription { LinkId, Transcription, WordId }
 
 // Which file is more likely wrong.

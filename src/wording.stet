@@ -1,9 +1,9 @@
 // The sentences of the report.
 import ./evidence { Clue }
 import ./findings { Finding, Verdict }
-import ./leftovers { Cause }
 import ./search { Explanation }
 import ./slips { Slip }
+import ./suspects { Cause }
 import ./transcription { Link, LinkId, LinkKind, Transcription, Word }
 
 pub fn verdict(judged: Verdict) -> Text {
