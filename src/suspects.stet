@@ -47,7 +47,7 @@ type Guesser {
   set_aside: Set<Reference>,  // The index's references into lost pages.
   line_by_number: Map<Int, WordId> = Map(),
   entry_by_symbol: Map<Text, WordId> = Map(),
-  misplaced: Set<WordId> = Set(),  // Numbers that are wrong by their order and by something else.
+  doubtful_numbers: Set<WordId> = Set(),
 }
 
 pub fn guess(typed: Transcription, comparison: Comparison) -> List<Guess> {
@@ -72,33 +72,40 @@ pub fn guess(typed: Transcription, comparison: Comparison) -> List<Guess> {
   }
 
   guesser.fill_lookups()
+  guesser.find_doubtful_numbers()
   comparison.broken_links().filter_map(link => guesser.guess_at_break(link))
-    + guesser.guess_unused()
+    + guesser.guess_all_unused()
     + guesser.survey.unlisted.map(used => guesser.guess_unlisted(used))
 }
 
 fn Guesser.fill_lookups(edit self) {
   for line in @lines {
-    if @typed.is_misaligned(line) { @misplaced.add(line) }
-
-    // The index's references to such a line are set aside, so it mustn't be blamed for lacking
-    // them.
-    if @typed.is_in_lost_range(@comparison.spellings[line]) { @misplaced.add(line) }
-    if @comparison.number_of(line) is some(number) {
-      @line_by_number[number] = line
-    } else {
-      @misplaced.add(line)
-    }
+    if @comparison.number_of(line) is some(number) { @line_by_number[number] = line }
   }
 
   for entry in @entries { @entry_by_symbol[@comparison.spellings[entry]] = entry }
+}
 
-  var doubted = Set.of(@survey.unused.map(listed => listed.number_word))
+// Finds the numbers that are suspect in themselves, and so take the blame for what they're part of.
+fn Guesser.find_doubtful_numbers(edit self) {
+  for line in @lines {
+    // The index's references into a lost range are set aside, so it mustn't be blamed for lacking
+    // those of a line that's typed there.
+    if @typed.is_misaligned(line)
+        or @comparison.number_of(line) is none
+        or @typed.is_in_lost_range(@comparison.spellings[line]) {
+      @doubtful_numbers.put(line)
+    }
+  }
+
+  // In either file, so is one that's at a break in its order and in another disagreement too: a
+  // second break, or a reference that the listing lacks.
+  var disagreeing = Set.of(@survey.unused.map(listed => listed.number_word))
   for id in @comparison.broken_links() {
     link = @comparison.links[id]
     if link.kind is not (:line_order | :number_order) { continue }
     for word in [link.first, link.second] {
-      if not doubted.add(word) { @misplaced.add(word) }
+      if not disagreeing.add(word) { @doubtful_numbers.put(word) }
     }
   }
 }
@@ -117,7 +124,7 @@ fn Guesser.blame(self, link: LinkId, cause: Cause, word: WordId, other: WordId? 
 // Which of the two words at a break in the order to look at first.
 fn Guesser.word_at_break(self, id: LinkId) -> WordId {
   link = @comparison.links[id]
-  if @misplaced.has(link.first) or @typed.words[link.second].role is :lost_end {
+  if @doubtful_numbers.has(link.first) or @typed.words[link.second].role is :lost_end {
     link.first
   } else {
     link.second
@@ -138,87 +145,96 @@ fn Guesser.guess_at_break(self, id: LinkId) -> Guess? {
   @blame(id, cause, word, if word == link.first { link.second } else { link.first })
 }
 
-fn Guesser.guess_unused(self) -> List<Guess> {
+// How things stand for a reference that the listing lacks.
+type Situation =
+  | entry_beside_lost      // Its entry looks like a symbol in a lost range of the index.
+  | doubtful_number        // Its number breaks its entry's order too.
+  | at_break(LinkId)       // Its line would be where the numbering breaks.
+  | on_line(WordId)        // Its line is typed.
+  | before_start(WordId)   // Its line would come before this one, which is the first.
+  | after_end(WordId)      // Or after this one, which is the last.
+  | between_lines(WordId)  // Or next to this one, under [step any].
+  | nowhere
+
+// What tells a slip in a reference from lines that the listing has skipped.
+data Tally { before_start: Int, after_end: Int, unlisted_symbols: Set<Text> }
+
+fn Guesser.guess_all_unused(self) -> List<Guess> {
   claim result.size == @survey.unused.size
   claim every at, listed in @survey.unused { result[at].link == listed.link }
 
   mistyped = beside_lost.mistyped_entries(@entries, @typed, @comparison, @survey)
-  suspects = @survey.unused.map(listed => {
-    entry = listed.symbol_word
-    if not mistyped.has(entry) { return @suspect_of_unused(listed) }
-    is_alone = @survey.references_per_entry[entry] == 1
-    Suspect { cause: if is_alone { :entry_or_use } else { :mistyped_entry }, word: entry }
-  })
-
-  early = suspects.count(suspect => suspect.cause is :starts_late)
-  late = suspects.count(suspect => suspect.cause is :ends_early)
-  unlisted = Set.of(
-    @survey.unlisted
-      .filter(used => not @typed.is_misaligned(used.symbol_word))
-      .map(used => used.symbol)
-  )
-  var guesses = List<Guess>()
-  for at, listed in @survey.unused {
-    suspect = suspects[at]
-
-    // A single number that's out of range is likelier to be a slip in the index, and so is one
-    // that could be meant for a use that the index lacks.
-    is_slip = (suspect.cause is :starts_late and early == 1)
-      or (suspect.cause is :ends_early and late == 1)
-      or (suspect.cause is :dropped_line and unlisted.has(listed.symbol))
-    if is_slip and not @typed.is_misaligned(suspect.word) {
-      guesses.push(@blame(listed.link, :no_such_line, listed.number_word, suspect.word))
-    } else {
-      other: WordId? = match suspect.cause {
-        :dropped_use | :dropped_line => listed.number_word
-        :mistyped_entry | :entry_or_use => @line_of(listed)
-        else => none
-      }
-
-      guesses.push(@blame(listed.link, suspect.cause, suspect.word, other))
-    }
+  situations = @survey.unused.map(listed => @situation_of(listed, mistyped))
+  tally = Tally {
+    before_start: situations.count(each => each is :before_start(_)),
+    after_end: situations.count(each => each is :after_end(_)),
+    unlisted_symbols: Set.of(
+      @survey.unlisted
+        .filter(used => not @typed.is_misaligned(used.symbol_word))
+        .map(used => used.symbol)
+    ),
   }
 
-  guesses
+  List.filled_by(situations.size, at => @guess_unused(@survey.unused[at], situations[at], tally))
+}
+
+fn Guesser.situation_of(self, listed: Mention, mistyped_entries: Set<WordId>) -> Situation {
+  if mistyped_entries.has(listed.symbol_word) { return :entry_beside_lost }
+  if @doubtful_numbers.has(listed.number_word) { return :doubtful_number }
+  if @survey.gap_at(@comparison, listed.line) is some(gap) { return :at_break(gap) }
+
+  number = listed.line.parse_digits(10) else return :nowhere
+  if @line_by_number.get(number) is some(line) { return :on_line(line) }
+
+  first = @lines[0]
+  last = @lines[@lines.size - 1]
+  if @comparison.number_of(first) is some(start) and number < start { return :before_start(first) }
+  if @comparison.number_of(last) is some(end) and number > end { return :after_end(last) }
+
+  // With no fixed step, a skipped line leaves the numbering whole.
+  if @typed.layout.step is none and @survey.link_below(number) is some(link) {
+    return :between_lines(@word_at_break(link))
+  }
+
+  :nowhere
+}
+
+fn Guesser.guess_unused(self, listed: Mention, situation: Situation, tally: Tally) -> Guess {
+  claim result.link == listed.link
+
+  link = listed.link
+  number = listed.number_word
+  match situation {
+    :entry_beside_lost => {
+      is_alone = @survey.references_per_entry[listed.symbol_word] == 1
+      cause: Cause = if is_alone { :entry_or_use } else { :mistyped_entry }
+      @blame(link, cause, listed.symbol_word, @line_of(listed))
+    }
+    :doubtful_number => @blame(link, :number_order, number)
+    :at_break(gap) => @blame(link, :numbering, @word_at_break(gap))
+
+    // A cut line would have the reference set aside, but for its typed number.
+    :on_line(line) if @typed.cuts.has_line_at(@typed.words[line].place) =>
+      @blame(link, :numbering, line)
+    :on_line(line) => @blame(link, :dropped_use, line, number)
+
+    // A single number that's out of range is likelier to be a slip in the index, and so is one that
+    // could be meant for a use that the index lacks. But a misaligned line is likelier still.
+    :before_start(line) if tally.before_start > 1 or @typed.is_misaligned(line) =>
+      @blame(link, :starts_late, line)
+    :after_end(line) if tally.after_end > 1 or @typed.is_misaligned(line) =>
+      @blame(link, :ends_early, line)
+    :between_lines(line)
+      if not tally.unlisted_symbols.has(listed.symbol) or @typed.is_misaligned(line) =>
+        @blame(link, :dropped_line, line, number)
+    :before_start(line) | :after_end(line) | :between_lines(line) =>
+      @blame(link, :no_such_line, number, line)
+    :nowhere => @blame(link, :no_such_line, number)
+  }
 }
 
 fn Guesser.line_of(self, listed: Mention) -> WordId? {
   @line_by_number.get(try listed.line.parse_digits(10))
-}
-
-fn Guesser.suspect_of_unused(self, listed: Mention) -> Suspect {
-  if @misplaced.has(listed.number_word) {
-    return Suspect { cause: :number_order, word: listed.number_word }
-  }
-
-  if @survey.gap_at(@comparison, listed.line) is some(gap) {
-    return Suspect { cause: :numbering, word: @word_at_break(gap) }
-  }
-
-  if listed.line.parse_digits(10) is some(number) {
-    first = @lines[0]
-    last = @lines[@lines.size - 1]
-    if @line_by_number.get(number) is some(word) {
-      // If this line may have gone on, the reference would be set aside but for its typed number.
-      is_cut = @typed.cuts.has_line_at(@typed.words[word].place)
-      return Suspect { cause: if is_cut { :numbering } else { :dropped_use }, word }
-    }
-
-    if @comparison.number_of(first) is some(start) and number < start {
-      return Suspect { cause: :starts_late, word: first }
-    }
-
-    if @comparison.number_of(last) is some(end) and number > end {
-      return Suspect { cause: :ends_early, word: last }
-    }
-
-    // With no fixed step, a skipped line leaves the numbering whole.
-    if @typed.layout.step is none and @survey.link_below(number) is some(link) {
-      return Suspect { cause: :dropped_line, word: @word_at_break(link) }
-    }
-  }
-
-  Suspect { cause: :no_such_line, word: listed.number_word }
 }
 
 fn Guesser.guess_unlisted(self, used: Mention) -> Guess {
@@ -231,7 +247,7 @@ fn Guesser.guess_unlisted(self, used: Mention) -> Guess {
     return Guess { ..@blame(used.link, :numbering, used.number_word), is_listed_in_lost_page: true }
   }
 
-  if @misplaced.has(used.number_word) {
+  if @doubtful_numbers.has(used.number_word) {
     @blame(used.link, :numbering, used.number_word)
   } else if @entry_by_symbol.get(used.symbol) is some(entry) {
     @blame(used.link, :dropped_number, entry, used.symbol_word)
