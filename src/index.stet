@@ -4,7 +4,7 @@ import ./layout { Layout, illegible }
 import ./listing { Listing }
 import ./lost { LostSymbols }
 import ./paper { Place, Row, Unusable }
-import ./statement
+import ./source
 
 const separators = ascii_set(" ,")
 const definition_marks = ascii_set("*#")
@@ -44,7 +44,7 @@ pub fn parse(text: Str, listing: Listing) -> Index {
         is_in_entry = false
       }
       :printed(place, with_tabs) => {
-        typed = Text.from_chars(statement.expand_tabs(with_tabs))
+        typed = Text.from_chars(source.expand_tabs(with_tabs))
         if indented_entry is some(start) and start.row == place.row {
           fail unusable(
             place.row,
@@ -75,7 +75,7 @@ data RowStart { row: Int, word: Text, is_indented: Bool }
 
 fn start_of(row: Row) -> RowStart? {
   :printed(place, with_tabs) = row else return none
-  typed = Text.from_chars(statement.expand_tabs(with_tabs))
+  typed = Text.from_chars(source.expand_tabs(with_tabs))
   word = try typed.split_in(separators).first_where(part => not part.is_empty())
   RowStart { row: place.row, word, is_indented: is_indented(typed) }
 }

@@ -2,6 +2,7 @@
 import ./layout { Layout }
 import ./lost { LostLines }
 import ./paper { Place, Unusable }
+import ./source
 import ./statement { CodeWord }
 
 pub data CodeRow { place: Place, words: List<CodeWord> = [], is_misaligned: Bool = false }
@@ -53,7 +54,7 @@ spec fn has_only_code(line: Line, text: Str, layout: Layout) -> Bool {
   fields = layout.fields else return false
   every row in line.rows {
     paper.row_at(text, row.place.row) is some(typed) and every word in row.words {
-      statement.is_from_code(word.text, statement.expand_tabs(typed), fields, layout)
+      statement.is_from_code(word.text, source.expand_tabs(typed), fields, layout)
     }
   }
 }
@@ -65,7 +66,7 @@ spec fn is_rightly_continued(line: Line, text: Str, layout: Layout) -> Bool {
   line.rows.size > 0 and every at in 1..line.rows.size {
     layout.has_continued_lines
       and paper.row_at(text, line.rows[at].place.row) is some(typed)
-      and statement.is_bare_operand(statement.expand_tabs(typed), fields)
+      and statement.is_bare_operand(source.expand_tabs(typed), fields)
       and (line.rows[at].words.is_empty() or has_operand(line, text, layout))
   }
 }
@@ -74,7 +75,7 @@ spec fn has_operand(line: Line, text: Str, layout: Layout) -> Bool {
   fields = layout.fields else return false
   first = line.rows.first() else return false
   typed = paper.row_at(text, first.place.row) else return false
-  not statement.has_comment_for_operand(statement.expand_tabs(typed), fields, layout)
+  not statement.has_comment_for_operand(source.expand_tabs(typed), fields, layout)
 }
 
 // What reading each row keeps true.

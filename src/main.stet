@@ -8,7 +8,8 @@ import ./index
 import ./listing
 import ./paper { Unusable }
 import ./places { Places }
-import ./report { Source }
+import ./report
+import ./source { Source }
 import ./transcription { Transcription }
 
 const exit_agrees: u8 = 0

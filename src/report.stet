@@ -3,20 +3,11 @@ import printf
 import ./comparison { Reading }
 import ./findings { Finding }
 import ./paper { Place, Side }
-import ./statement
+import ./source { Source }
 import ./transcription { LinkId, Transcription, WordId }
 import ./wording
 
 const heading_width = 11
-
-// A file's name and what's in it.
-pub type Source { name: Text, pub readonly text: Text }
-
-// Pages that were saved separately and joined may each begin with a byte-order mark. Nobody can see
-// one, so it's left out before the text is read or quoted.
-pub fn Source.new(name: Str, text: Str) -> Source {
-  Source { name, text: text.replace("\u{feff}", "") }
-}
 
 type Writer {
   typed: read Transcription,
@@ -102,11 +93,7 @@ fn Writer.continues_word(self, neighbor: Char?, side: Side) -> Bool {
 
 fn Writer.row_at(self, place: Place) -> List<Char> {
   rows = if place.side is :listing { @listing_rows[..] } else { @index_rows[..] }
-  var row = statement.expand_tabs(rows[place.row - 1].trim_end())
-
-  // A continuation row may be filled out with any kind of space, up to where a number would be.
-  while @typed.layout.has_continued_lines and row.last() == ' ' { _ = row.pop() }
-  row
+  source.as_quoted(rows[place.row - 1], @typed.layout)
 }
 
 // Says where each word's row is, on paper and in its file, and shows it.

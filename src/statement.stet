@@ -1,8 +1,6 @@
 // Splits one row of the listing into its line number and the words of its code.
 import ./layout { Columns, Fields, Layout }
-
-const tab_width = 8
-const form_feed: Char = '\u{c}'
+import ./source { expand_tabs }
 
 // A word in the label or the operand. `room` is the longest spelling that would fit in its place.
 pub data CodeWord { text: Text, column: Int, is_label: Bool, room: Int }
@@ -121,21 +119,6 @@ fn line_number(row: [Char], fields: Fields, layout: Layout) -> Text {
 
 fn begins_with_mark(row: [Char], start: Int, end: Int, layout: Layout) -> Bool {
   first_nonblank(row, start, end) is some(at) and layout.begins_comment(row[at])
-}
-
-// A form feed takes up no column. Any other kind of space becomes a blank, since a typist can't
-// tell them apart.
-pub fn expand_tabs(text: Str) -> List<Char> {
-  var row = List<Char>()
-  for c in text.chars {
-    if c == '\t' {
-      row.grow_by(tab_width - row.size % tab_width, ' ')
-    } else if c != form_feed {
-      row.push(if c.is_space() { ' ' } else { c })
-    }
-  }
-
-  row
 }
 
 // What's typed in these columns. A row may end before they do.

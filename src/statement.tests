@@ -45,11 +45,6 @@ test "a no-break space sets a comment apart as a blank does" {
   expect words_of("0012\u{a0}\u{a0}* KEEP A RUNNING TOTAL") == ""
 }
 
-test "a tab goes on to the next multiple of 8 columns" (size: u8) {
-  before = "Ø".repeat(size)
-  expect Text.from_chars(expand_tabs("{before}\tA")) == before + " ".repeat(8 - size % 8) + "A"
-}
-
 test "prose may begin in the operation's own columns" {
   expect words_of("0012 LOOP   Z A TOTAL", ["prose Z"]) == "LOOP"
   expect words_of("0012 LOOP    z A TOTAL", ["prose Z"]) == "LOOP"

@@ -2,8 +2,8 @@
 import server/scenarios { CommandResult, run_command }
 import ./main { Outcome }
 import ./paper { Unusable }
-import ./report { Source }
 import ./samples { Typed }
+import ./source { Source }
 
 pub fn with_files(typed: Typed, scene: fn()) {
   files = [("listing", typed.listing.bytes), ("index", typed.index.bytes)]
