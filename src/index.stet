@@ -16,6 +16,11 @@ pub data Entry { place: Place, symbol: Text, numbers: List<Number>, is_checked: 
 
 pub data Index { entries: List<Entry> = [], lost: List<LostSymbols> = [] }
 
+data RowWord { text: Text, column: Int }
+
+// A row that isn't indented has at least one word.
+data SplitRow { place: Place, is_indented: Bool, words: List<RowWord> }
+
 spec fn has_entry_beyond(page: LostSymbols, entries: [Entry]) -> Bool {
   (page.first.is_empty() and 0 < page.entries_before <= entries.size)
     or (page.last is none and 0 <= page.entries_before < entries.size)
@@ -35,29 +40,33 @@ pub fn parse(text: Str, listing: Listing) -> Index {
 
   layout = listing.layout
   rows = paper.rows(:index, text)
-  indented_entry = first_indented_entry(rows, listing)
-  var index = Index {}, is_in_entry = false
+
+  // All are split first, since a later row may show that an indented one isn't an entry.
+  printed = rows.filter_map(row => split(row))
+  indented_entry = first_indented_entry(printed, listing)
+  var index = Index {}, is_in_entry = false, printed_so_far = 0
   for row in rows {
     match row {
       :bracketed(number, words) => {
         index.add_lost(number, words, layout)
         is_in_entry = false
       }
-      :printed(place, with_tabs) => {
-        typed = Text.from_chars(source.expand_tabs(with_tabs))
-        if indented_entry is some(start) and start.row == place.row {
+      :printed(place, _) => {
+        typed = printed[printed_so_far]
+        printed_so_far += 1
+        if indented_entry?.place == place {
           fail unusable(
             place.row,
-            "this row is indented, but it begins with the symbol {start.word}, which has no entry. "
-              + "An entry starts at the margin",
+            "this row is indented, but it begins with the symbol {typed.words[0].text}, "
+              + "which has no entry. An entry starts at the margin",
           )
         }
 
-        if is_indented(typed) and not is_in_entry {
+        if typed.is_indented and not is_in_entry {
           fail unusable(place.row, "this row is indented, but there's no symbol above it")
         }
 
-        index.add_row(place, typed, layout)
+        index.add_row(typed, layout)
         is_in_entry = true
       }
       :mark(number, above) => index.add_mark(number, above)
@@ -71,30 +80,32 @@ pub fn parse(text: Str, listing: Listing) -> Index {
   index
 }
 
-data RowStart { row: Int, word: Text, is_indented: Bool }
-
-fn start_of(row: Row) -> RowStart? {
+// Returns none for a typist's own line.
+fn split(row: Row) -> SplitRow? {
   :printed(place, with_tabs) = row else return none
   typed = Text.from_chars(source.expand_tabs(with_tabs))
-  word = try typed.split_in(separators).first_where(part => not part.is_empty())
-  RowStart { row: place.row, word, is_indented: is_indented(typed) }
+  var words = List<RowWord>(), column = 0
+  for part in typed.split_in(separators) {
+    if not part.is_empty() { words.push(RowWord { text: part, column }) }
+    column += part.char_count() + 1
+  }
+
+  SplitRow { place, is_indented: separators.has(typed[0]), words }
 }
 
 // The first indented row that begins with a symbol of the listing. If that has a ?, or an entry of
 // its own, it may just be a number which is faded or mistyped.
-fn first_indented_entry(rows: [Row], listing: Listing) -> RowStart? {
-  suspects = rows.filter_map(row => {
-    start = try start_of(row)
-    is_clear = listing.layout.is_symbol(start.word) and not start.word.chars.has(illegible)
-    if start.is_indented and is_clear { start } else { none }
+fn first_indented_entry(rows: [SplitRow], listing: Listing) -> SplitRow? {
+  suspects = rows.filter(row => {
+    word = row.words.first()?.text else return false
+    row.is_indented and listing.layout.is_symbol(word) and not word.chars.has(illegible)
   })
 
   if suspects.is_empty() { return none }
 
   words = listing.words()
-  starts = rows.filter_map(row => start_of(row))
-  entries = Set.of(starts.filter(start => not start.is_indented).map(start => start.word))
-  suspects.first_where(start => words.has(start.word) and not entries.has(start.word))
+  entries = Set.of(rows.filter_map(row => if row.is_indented { none } else { row.words[0].text }))
+  suspects.first_where(row => words.has(row.words[0].text) and not entries.has(row.words[0].text))
 }
 
 // Refuses a [lost] line that the typed entries contradict.
@@ -136,19 +147,6 @@ fn beyond_open_end(page: LostSymbols, entry: Entry, side: Str) -> Unusable {
   )
 }
 
-fn is_indented(typed: Str) -> Bool { separators.has(typed[0]) }
-
-// Each word, and the column where it begins.
-fn words_of(typed: Str) -> List<(Int, Str)> {
-  var words = List<(Int, Str)>(), column = 0
-  for part in typed.split_in(separators) {
-    if not part.is_empty() { words.push((column, part)) }
-    column += part.char_count() + 1
-  }
-
-  words
-}
-
 fn Index.add_lost(edit self, row: Int, words: [Str], layout: Layout) {
   if words.first() != "lost" {
     fail unusable(row, "settings belong at the top of the listing")
@@ -172,17 +170,19 @@ fn Index.add_mark(edit self, row: Int, above: Int?) {
   entry.is_checked = true
 }
 
-fn Index.add_row(edit self, place: Place, typed: Str, layout: Layout) {
-  var words = words_of(typed)
-  if not is_indented(typed) {
-    @entries.push(Entry { place, symbol: words.remove(0).1, numbers: [] })
-    words.remove_range(0, min(layout.skipped_index_words, words.size))
+fn Index.add_row(edit self, row: SplitRow, layout: Layout) {
+  place = row.place
+  var words = row.words[..]
+  if not row.is_indented {
+    @entries.push(Entry { place, symbol: words[0].text, numbers: [] })
+    words = words[1..]
+    words = words[min(layout.skipped_index_words, words.size)..]
   }
 
   edit entry = @entries.last() else panic("an indented row follows an entry")
   var is_mark_waiting = false
-  for at, (start, word) in words {
-    text = word.trim_chars(definition_marks)
+  for at, word in words {
+    text = word.text.trim_chars(definition_marks)
 
     // A mark that stands alone is for the number before it on its row, or else the one after it.
     if text.is_empty() {
@@ -195,10 +195,11 @@ fn Index.add_row(edit self, place: Place, typed: Str, layout: Layout) {
       continue
     }
 
-    is_definition =
-      text != word or is_mark_waiting or (layout.definitions is :first and entry.numbers.is_empty())
+    is_definition = text != word.text
+      or is_mark_waiting
+      or (layout.definitions is :first and entry.numbers.is_empty())
     is_mark_waiting = false
-    column = start + word.skip(0, definition_marks)
+    column = word.column + word.text.skip(0, definition_marks)
     entry.numbers.push(Number { place, column, text, is_definition })
   }
 }
