@@ -2,10 +2,12 @@
 set -eu
 # Checks 100,000 continuation rows, spread over many lines or all in one. Each takes seconds, unless
 # every row or disagreement looks at the rest of its line.
+. "$(dirname "$0")/helpers.sh"
 
 # Each line has $1 such rows, and the awk expression $2 is what the nth has from column 21 on. The
 # awk statement $3 prints the nth entry. Then come the exit code and the end of the summary.
 check() {
+  trying=$*
   awk -v rows="$1" 'BEGIN {
     print "[columns number 1-6 label 8-15 operation 17-19 operand 22-50]" > "listing"
     print "[lines continued]" > "listing"
@@ -18,22 +20,20 @@ check() {
       '"$3"'
     }
   }' > index
-  code=0
-  timeout 60 "$PROGRAM" listing index > out || code=$?
-  [ "$code" = "$4" ] || { echo "$*: expected exit code $4 within a minute, but got $code"; exit 1; }
-  tail -n 1 out | grep -qF ": $5." || { echo "$*: got $(tail -n 1 out)"; exit 1; }
+  proofread "$4"
+  expect_summary "$5"
 }
 
 listed='print symbol, line'
 check 100000 '" " symbol' "$listed" 0 'no disagreements'
 
 check 3 'n % 101 == 100 ? sprintf(" W0RD%05d", n) : " " symbol' "$listed" 1 '990 places to inspect'
-[ "$(grep -c 'Suggested: Read W0RD\([0-9]*\) as WORD\1\.$' out)" = 990 ]
+expect_count 990 'Suggested: Read W0RD\([0-9]*\) as WORD\1\.$'
 
 # Every row is misaligned.
 check 100000 symbol "$listed" 1 '1 place to inspect'
-[ "$(grep -c 'line 000001, row' out)" = 100000 ]
+expect_count 100000 'line 000001, row'
 
 # Every entry is checked and lacks the line, so every use moves to it.
 check 100000 '" " symbol' 'print symbol "\n[checked]"' 1 '1 place to inspect'
-[ "$(grep -c 'line 000001, row' out)" = 100000 ]
+expect_count 100000 'line 000001, row'

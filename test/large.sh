@@ -1,9 +1,11 @@
 #!/bin/sh
 set -eu
 # Checks a listing of 100,000 lines and 5,000 symbols, as typed well and as typed hopelessly.
+. "$(dirname "$0")/helpers.sh"
 
 # Writes the files listing and index. Every $1th line has a slip, and the index is $2 lines out.
 write_files() {
+  trying=$*
   awk -v every="$1" -v shift="$2" 'BEGIN {
     print "[columns number 1-6 label 8-15 operation 17-20 operand 22-50]" > "listing"
     for (line = 1; line <= 100000; line++) {
@@ -18,21 +20,15 @@ write_files() {
   }'
 }
 
-check() {
-  code=0
-  "$PROGRAM" listing index > out || code=$?
-  [ "$code" = "$1" ] || { echo "expected exit code $1, but got $code"; exit 1; }
-}
-
 write_files 999999 0
-check 0
+proofread 0
 grep -qx 'Checked 100,000 lines against 5,000 index entries: no disagreements.' out
 
 write_files 101 0
-check 1
-[ "$(grep -c 'Suggested: Read W0RD\([0-9]*\) as WORD\1\.$' out)" = 990 ]
-grep -q ': 990 places to inspect' out
+proofread 1
+expect_count 990 'Suggested: Read W0RD\([0-9]*\) as WORD\1\.$'
+expect_summary '990 places to inspect'
 
 write_files 999999 1
-check 1
+proofread 1
 grep -q 'places to inspect' out

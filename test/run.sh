@@ -1,21 +1,10 @@
 #!/bin/sh
 set -eu
 # Tests the output and exit codes of the built program, $PROGRAM. It runs in an empty folder.
-
-# Runs a command, saves what it prints in the files out and err, and checks its exit code.
-expect_exit() {
-  expected_code=$1
-  shift
-  code=0
-  "$@" > out 2> err || code=$?
-  if [ "$code" != "$expected_code" ]; then
-    echo "$*: expected exit code $expected_code, but got $code: $(cat err)"
-    exit 1
-  fi
-}
+. "$(dirname "$0")/helpers.sh"
 
 expect_text() {
-  grep -qF -- "$2" "$1" || { echo "expected '$2' in $1, but got: $(cat "$1")"; exit 1; }
+  grep -qF -- "$2" "$1" || fail "expected '$2' in $1, but got: $(cat "$1")"
 }
 
 cat > listing <<'END'
@@ -32,7 +21,7 @@ printf '[page 2]\nL0OP 1 2\n' > index
 before=$(cksum listing index)
 expect_exit 1 "$PROGRAM" listing index
 expect_text out L0OP
-[ "$(cksum listing index)" = "$before" ] || { echo "a file was changed"; exit 1; }
+[ "$(cksum listing index)" = "$before" ] || fail "a file was changed"
 
 if [ -w /dev/full ]; then
   expect_exit 3 sh -c '"$PROGRAM" listing index > /dev/full'
